@@ -1,0 +1,19 @@
+fn targets(source: Str) -> Text { in_html(source).map(link => link.target).join(" ") }
+
+expect in_html("<p>One\n<A HREF=a.html>a</A>\n<!-- \n --><area\nhref='b&amp;c.html'>")
+  == [Link { line: 2, target: "a.html" }, Link { line: 4, target: "b&c.html" }]
+
+test "only what a reader can click is a link" {
+  expect targets(`<a name="x"></a><img src="a.png"><link href="b.css">`) == ""
+  expect targets(`<!-- <a href="a"> --><script>"<a href='b'>"</script>&lt;a href="c"&gt;`) == ""
+}
+
+test "links in code examples don't count" {
+  expect targets(`<pre><a href="a"></a><code></code><a href="b"></a></pre><a href="c">`) == "c"
+  expect targets(`<code><a href="a"></a></code><samp><a href="b"></a></samp><a href="c">`) == "c"
+  expect targets(`<a href="a"><code>f()</code></a>`) == "a"
+}
+
+test "unbalanced code tags don't hide the rest of the page" {
+  expect targets(`</code></pre><a href="a"></a><code/><pre><code></pre><a href="b">`) == "a b"
+}
