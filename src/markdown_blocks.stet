@@ -1,0 +1,225 @@
+// Splits Markdown into blocks as CommonMark does, and drops the code blocks. Quotes and list items
+// have to be tracked, since they decide whether an indented line is code.
+import ./markdown_html { Ending }
+
+pub type Kind = paragraph | heading | html
+
+// `text` has a line for each line of the source, without the markers of quotes and lists.
+pub data Block { kind: Kind, line: Size, text: Text }
+
+const code_indent = 4
+const digits = ascii_set("0123456789")
+
+// An item is a list item or a footnote. Its later lines are indented by `width`.
+type Container = quote | item(width: Size)
+
+// What the next line may continue.
+type Leaf = nothing | paragraph | fence(marker: u8, size: Size) | html(Ending)
+
+// A line whose tabs are expanded. The markers before `at` have been read, and `start` is the first
+// thing after those that isn't a space.
+type Line { number: Size, text: Text, at: Size = 0, start: Size = 0 }
+
+type Splitter {
+  blocks: List<Block> = [],
+  containers: List<Container> = [],
+  leaf: Leaf = :nothing,
+  is_item_empty: Bool = false,  // the previous line opened an item and put nothing in it
+}
+
+pub fn split(source: Str) -> List<Block> {
+  lines = source.lines()
+  var splitter = Splitter {}
+  for index in front_matter_size(lines)..lines.size {
+    splitter.read(Line.new(index + 1, lines[index]))
+  }
+
+  splitter.blocks
+}
+
+// Returns how many lines the settings for a site generator take up at the top of the page.
+fn front_matter_size(lines: [Str]) -> Size {
+  [first, second, ..] = lines else return 0
+  is_setting = second.contains(": ") or second.ends_with(":")
+  if first.trim_end() != "---" or not is_setting { return 0 }
+  last = lines[1..].find_where(line => line.trim_end() is "---" | "...") else return 0
+  last + 2
+}
+
+fn Splitter.read(edit self, take line: Line) {
+  var depth = @continue_containers(edit line)
+  @is_item_empty = false
+  if depth == @containers.size and @continue_verbatim(line) { return }
+
+  while @start_container(edit line, depth) is some(container) {
+    @close(depth)
+    @containers.push(container)
+    @is_item_empty = line.is_blank() and container is :item(_)
+    depth += 1
+  }
+
+  @read_leaf(line, depth)
+}
+
+// Reads the markers of the open containers, and returns how many of them the line continues.
+fn Splitter.continue_containers(self, edit line: Line) -> Size {
+  for depth, container in @containers {
+    match container {
+      :quote => if not line.read_quote_marker() { return depth }
+      :item(_) if line.is_blank() => {
+        if @is_item_empty and depth == @containers.size - 1 { return depth }
+      }
+      :item(width) if line.indent() >= width => line.advance(width)
+      :item(_) => return depth
+    }
+  }
+
+  @containers.size
+}
+
+// Returns whether the line belongs to an open fence or HTML block.
+fn Splitter.continue_verbatim(edit self, line: Line) -> Bool {
+  match @leaf {
+    :nothing | :paragraph => return false
+    :fence(marker, size) => {
+      is_closed = line.indent() < code_indent and line.is_run_of(marker) and line.run_size() >= size
+      if is_closed { @leaf = :nothing }
+    }
+    :html(ending) => {
+      if ending.is_in(line.rest()) { @leaf = :nothing }
+      @append(line)
+    }
+  }
+
+  true
+}
+
+fn Splitter.start_container(self, edit line: Line, depth: Size) -> Container? {
+  if line.is_blank() or line.indent() >= code_indent { return none }
+  if line.read_quote_marker() { return :quote }
+  if footnote_marker_size(line.rest()) is some(size) {
+    line.advance(line.indent() + size)
+    line.advance(line.indent())
+    return :item(code_indent)
+  }
+
+  marker = try list_marker(line.rest())
+  if line.is_rule() { return none }
+  after = line.rest()[marker.size..]
+  spaces = after.skip(0, " ")
+  is_empty = spaces == after.size
+  if spaces == 0 and not is_empty { return none }
+
+  // Otherwise a sentence that wraps before a number would turn into a list.
+  may_interrupt = not is_empty and marker is "-" | "+" | "*" | "1." | "1)"
+  if @is_in_paragraph(depth) and not may_interrupt { return none }
+
+  width = line.indent() + marker.size + if is_empty or spaces > code_indent { 1 } else { spaces }
+  line.advance(if is_empty { line.text.size - line.at } else { width })
+  :item(width)
+}
+
+fn list_marker(rest: Str) -> Text? {
+  if rest[0] is '-' | '+' | '*' { return rest[..1] }
+  size = rest.skip(0, digits)
+  if 1 <= size <= 9 and rest.get(size) is some('.' | ')') { rest[..size + 1] } else { none }
+}
+
+fn footnote_marker_size(rest: Str) -> Size? {
+  if not rest.starts_with("[^") { return none }
+  end = try rest.find(']')
+  if rest.get(end + 1) == ':' { end + 2 } else { none }
+}
+
+fn Splitter.read_leaf(edit self, line: Line, depth: Size) {
+  is_underline = @is_in_paragraph(depth) and (line.is_run_of('=') or line.is_run_of('-'))
+  if line.is_blank() {
+    @close(depth)
+  } else if line.indent() >= code_indent {
+    if @leaf is :paragraph { @append(line) } else { @close(depth) }
+  } else if is_underline or line.is_rule() {
+    @close(depth)
+  } else if line.opens_fence() {
+    @close(depth)
+    @leaf = :fence(line.rest()[0], line.run_size())
+  } else if line.is_heading() {
+    @begin(:heading, line, depth)
+  } else if markdown_html.block_ending(line.rest(), @leaf is :paragraph) is some(ending) {
+    @begin(:html, line, depth)
+    if not ending.is_in(line.rest()) { @leaf = :html(ending) }
+  } else if @leaf is :paragraph {
+    @append(line)  // A paragraph goes on even if its containers' markers are left out.
+  } else {
+    @begin(:paragraph, line, depth)
+    @leaf = :paragraph
+  }
+}
+
+fn Splitter.is_in_paragraph(self, depth: Size) -> Bool {
+  @leaf is :paragraph and depth == @containers.size
+}
+
+// Ends the open leaf, and the containers after the first `depth`.
+fn Splitter.close(edit self, depth: Size) {
+  @containers.truncate(depth)
+  @leaf = :nothing
+}
+
+fn Splitter.begin(edit self, kind: Kind, line: Line, depth: Size) {
+  @close(depth)
+  @blocks.push(Block { kind, line: line.number, text: line.rest() })
+}
+
+fn Splitter.append(edit self, line: Line) { @blocks[@blocks.size - 1].text.add("\n{line.rest()}") }
+
+fn Line.new(number: Size, source: Str) -> Line {
+  var text = ""
+  for index, piece in source.split('\t').list() {
+    if index > 0 { text.add(" ".repeat(code_indent - text.size % code_indent)) }
+    text.add(piece)
+  }
+
+  Line { number, start: text.skip(0, " "), text }
+}
+
+fn Line.rest(self) -> Str { @text[@start..] }
+fn Line.indent(self) -> Size { @start - @at }
+fn Line.is_blank(self) -> Bool { @start == @text.size }
+
+fn Line.advance(edit self, columns: Size) {
+  @at += columns
+  if @at > @start { @start = @text.skip(@at, " ") }
+}
+
+fn Line.read_quote_marker(edit self) -> Bool {
+  if @indent() >= code_indent or not @rest().starts_with(">") { return false }
+  @advance(@indent() + if @rest().starts_with("> ") { 2 } else { 1 })
+  true
+}
+
+// Returns how many times the first character is repeated.
+fn Line.run_size(self) -> Size {
+  rest = @rest().bytes
+  rest.find_where(byte => byte != rest[0]) else rest.size
+}
+
+fn Line.is_run_of(self, marker: u8) -> Bool {
+  @rest().get(0) == marker and @rest().bytes[@run_size()..].all(byte => byte == ' ')
+}
+
+fn Line.is_rule(self) -> Bool {
+  rest = @rest().bytes
+
+  // Testing the end first keeps a long line of nested list markers from being read once for each.
+  rest[0] is '-' | '_' | '*'
+    and rest.find_last_where(byte => byte != rest[0] and byte != ' ') is none
+    and rest.count(byte => byte != ' ') >= 3
+}
+
+fn Line.opens_fence(self) -> Bool {
+  @rest().starts_with("~~~") or (@rest().starts_with("```") and not @rest()[@run_size()..].has('`'))
+}
+
+fn Line.is_heading(self) -> Bool {
+  @rest().starts_with("#") and @run_size() <= 6 and @rest().get(@run_size()) is none | some(' ')
+}

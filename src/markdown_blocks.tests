@@ -1,0 +1,51 @@
+// Shows the blocks that are kept, with | between them.
+fn kept(source: Str) -> Text { split(source).map(block => block.text).join("|") }
+
+expect split("# a\r\n\r\nb\r\nc\n<div>\nd") == [
+  Block { kind: :heading, line: 1, text: "# a" },
+  Block { kind: :paragraph, line: 3, text: "b\nc" },
+  Block { kind: :html, line: 5, text: "<div>\nd" },
+]
+
+test "fenced code is dropped" {
+  expect kept("a\n```md\nx\n\nx\n```\nb") == "a|b"
+  expect kept("~~~\n```\nx\n~~~~  \nb") == "b"
+  expect kept("````\n```\nx\n```\n````\nb") == "b"
+  expect kept("```\n``` x\n    ```\nx") == ""
+  expect kept("```a```\nb") == "```a```\nb"
+}
+
+test "a fence in a list or a quote ends with it" {
+  expect kept("1. a\n\n    ```\n    x\n\n    ```\n\n    b") == "a|b"
+  expect kept("- ```\n  x\nb") == "b"
+  expect kept("> ```\n> x\n\nb") == "b"
+  expect kept("> - ~~~\n>   x\n>   ~~~\n>   b") == "b"
+}
+
+test "indented code is dropped" {
+  expect kept("a\n\n    x\n\tx\nb") == "a|b"
+  expect kept("# a\n    x\nb\n===\n    x\n* * *\n    x") == "# a|b"
+  expect kept("- a\n\n      x\n-     x\n>     x") == "a"
+  expect kept("-\n\n    x") == ""
+  expect kept("a\n2. b\n\n    x") == "a\n2. b"
+}
+
+test "other indented lines are kept" {
+  expect kept("a\n    b") == "a\nb"
+  expect kept("- a\n    - b\n\t\t- c\n\n    d") == "a|b|c|d"
+  expect kept("10. a\nb\n\n    c") == "a\nb|c"
+  expect kept("> a\n    b") == "a\nb"
+  expect kept("[^1]: a\n\n    b") == "a|b"
+}
+
+test "a block of HTML runs to its own kind of end" {
+  expect kept("<pre>\n\n```\n</PRE>\na") == "<pre>\n\n```\n</PRE>|a"
+  expect kept("<!--\n\n-->\na") == "<!--\n\n-->|a"
+  expect kept("<details>\n\n    x\n\na") == "<details>\n|a"
+  expect kept("a\n<b>\nc") == "a\n<b>\nc"
+}
+
+test "front matter is dropped, but a rule at the top isn't taken for it" {
+  expect kept("---\ntitle: x\n---\na") == "a"
+  expect kept("---\na\n\n---\nb") == "a|b"
+}

@@ -1,0 +1,84 @@
+// Recognizes the HTML that CommonMark allows in a Markdown page.
+
+const name_chars = ascii_set_where(c => c is 'a'..='z' | 'A'..='Z' | '0'..='9' | '-')
+
+const attribute_chars =
+  ascii_set_where(c => c is 'a'..='z' | 'A'..='Z' | '0'..='9' | '-' | '_' | '.' | ':')
+
+const end_of_value = ascii_set(" \n\"'=<>`")
+pub const spaces = ascii_set(" \n")
+
+const verbatim_tags: List<Text> = ["pre", "script", "style", "textarea"]
+
+const block_tags: Set<Text> = Set.of(
+  """
+    address article aside base basefont blockquote body caption center col colgroup dd details
+    dialog dir div dl dt fieldset figcaption figure footer form frame frameset h1 h2 h3 h4 h5 h6
+    head header hr html iframe legend li link main menu menuitem nav noframes ol optgroup option p
+    param search section summary table tbody td tfoot th thead title tr track ul
+    """.words()
+    .map(word => copy word)
+)
+
+// What ends a block of HTML.
+pub type Ending = blank_line | verbatim_end_tag | marker(Text)
+
+pub fn Ending.is_in(self, line: Str) -> Bool {
+  match self {
+    :blank_line => line.is_empty()
+    :verbatim_end_tag => verbatim_tags.any(name => line.lower_ascii().contains("</{name}>"))
+    :marker(marker) => line.contains(marker)
+  }
+}
+
+// If the line begins a block of HTML, returns what ends that block.
+pub fn block_ending(line: Str, is_in_paragraph: Bool) -> Ending? {
+  rest = try line.strip_prefix("<")
+  if rest.starts_with("!--") { return :marker("-->") }
+  if rest.starts_with("?") { return :marker("?>") }
+  if rest.starts_with("![CDATA[") { return :marker("]]>") }
+  if rest.starts_with("!") and rest.get(1)?.is_letter() == true { return :marker(">") }
+
+  tag = rest.trim_prefix("/")
+  name = tag[..tag.skip(0, name_chars)].lower_ascii()
+  is_whole_name = tag.get(name.size) is none | some(' ' | '>' | '/')
+  if is_whole_name and verbatim_tags.has(name) and tag.size == rest.size {
+    return :verbatim_end_tag
+  }
+
+  if is_whole_name and block_tags.has(name) { return :blank_line }
+  if not is_in_paragraph and tag_size(line) == line.trim_end().size { :blank_line } else { none }
+}
+
+// If the text begins with a whole start or end tag, returns its size.
+pub fn tag_size(text: Str) -> Size? {
+  name_start = if text.starts_with("</") { 2 } else { 1 }
+  if not (try text.get(name_start)).is_letter() { return none }
+
+  var at = text.skip(name_start, name_chars)
+  loop {
+    next = text.skip(at, spaces)
+    if text[next..].starts_with(">") { return next + 1 }
+    if text[next..].starts_with("/>") { return next + 2 }
+    if next == at { return none }
+    at = try attribute_end(text, next)
+  }
+}
+
+fn attribute_end(text: Str, start: Size) -> Size? {
+  name_end = text.skip(start, attribute_chars)
+  if name_end == start { return none }
+  equals = text.skip(name_end, spaces)
+  if text.get(equals) != '=' { return name_end }
+
+  value = text.skip(equals + 1, spaces)
+  first = try text.get(value)
+  if first is '"' | '\'' { return value + (try text.bytes[value + 1..].find(first)) + 2 }
+  size = try text[value..].find_in(end_of_value)
+  if size > 0 { value + size } else { none }
+}
+
+expect tag_size(`<a href="a>b" hidden id=c>d`) == 26
+expect tag_size("</code\n>") == 8
+expect tag_size("<a [b](c)>") is none
+expect tag_size("<3>") is none
