@@ -12,6 +12,16 @@ pub fn Collector.add(edit self, take link: Link) {
   if @open_pre_tags == 0 and @open_code_tags == 0 { @links.push(link) }
 }
 
+// Runs `scan`, and then closes the code tags that it left open. Prose often mentions a <code> that
+// it never closes, which shouldn't hide the paragraphs after it.
+pub fn Collector.within_paragraph(edit self, scan: fn(edit Collector)) {
+  pre_tags = @open_pre_tags
+  code_tags = @open_code_tags
+  scan(edit self)
+  @open_pre_tags = min(@open_pre_tags, pre_tags)
+  @open_code_tags = min(@open_code_tags, code_tags)
+}
+
 // Reads a whole HTML page, or a piece of HTML from a Markdown one.
 pub fn Collector.read_html(edit self, source: Str, first_line: Size) {
   var tokens = html.tokenizer(source), line = first_line, start = 0

@@ -1,0 +1,74 @@
+fn targets(source: Str) -> Text { links_in(source).map(link => link.target).join(" ") }
+
+test "each link has the line where its target is written" {
+  source = "# [a](a.md)\n\n[c]: c.md\ntext `x\ny` [b](b.md)\n<a href=d.md>[C]\n\n<p>\n<a href=e>"
+  expect links_in(source).map(link => "{link.line}:{link.target}").join(" ")
+    == "1:a.md 5:b.md 6:d.md 3:c.md 9:e"
+}
+
+test "brackets nest, but links don't" {
+  expect targets("[a [b] c](x) [d\ne](y)") == "x y"
+  expect targets("[a [b](x) c](y)") == "x"
+  expect targets(`\[a](x) [b\](y) \\[c](z)`) == "z"
+}
+
+test "an image isn't a link, but may be inside one" {
+  expect targets("![a](x.png) [![b](y.png)](z) ![[c](w)](v.png)") == "z"
+}
+
+test "a reference counts only if it's both used and defined" {
+  expect targets("[a][One] [two][] [three] [four][no]\n\n[one]: 1\n[two]: 2\n[three]: 3\n[four]: 4")
+    == "1 2 3"
+  expect targets("[a]: first\n[a]: second\n\n[a]") == "first"
+  expect targets("[a]\n\n```\n[a]: x\n```") == ""
+  expect targets("a[^1]\n\n[^1]: Ibid\n[^2]: [b](x)") == "x"
+}
+
+test "links in code spans don't count" {
+  expect targets("`[a](x)` ``[b](y) ` [c](z)`` [`d`](w)") == "w"
+  expect targets("`a\n[b](x)` [c`](y)`") == ""
+  expect targets("a ` [b](x)\n\n` \\`[c](y)") == "x y"
+  expect targets("\\`[a](x)\\` <b title='`'>[c](y)`") == "x y"
+}
+
+test "links in HTML code examples and comments don't count" {
+  expect targets("a <code>[b](x)</code> <!-- [c](y) --> [d](z) <!-- [e](w)") == "z w"
+  expect targets("<div><pre>\n\n[a](x)\n\n</pre></div>\n\n[b](y)") == "y"
+  expect targets("The <code> tag\n\n[a](x)") == "x"
+}
+
+table Example | text: Str {
+  fence       | "```\n[x](code)\n\n<a href=code>\n```"
+  long_fence  | "~~~~\n~~~\n[x](code)\n~~~~"
+  indented    | "text\n\n    [x](code)"
+  span        | "`[x](code)`"
+  double_span | "`` ` [x](code)\n[x](code) ``"
+  pre         | "<pre>\n\n<a href=code>\n</pre>"
+  code_tag    | "<code>[x](code)</code>"
+}
+
+table Nesting | first: Str | later: Str {
+  quote       | "> "       | "> "
+  bullet      | "- "       | "  "
+  number      | "12.  "    | "     "
+}
+
+test "code is skipped and the links around it are found, however it's nested" (
+  example: Example,
+  nestings: List<Nesting>,
+) {
+  first = nestings.map(nesting => nesting.first).join("")
+  later = nestings.map(nesting => nesting.later).join("")
+  body = "[a](before)\n\n{example.text}\n\n[b](after)"
+  expect targets(first + body.replace("\n", "\n{later}")) == "before after"
+}
+
+const pieces: List<Text> = [
+  "[", "]", "(", ")", "![", "]:", "`", "```", "\\", "<", ">", "<a href=", "<!--", "-->", "<pre>",
+  "\"", "&", "&amp;", "\n", "\r", "\t", " ", "    ", "- ", "1.", "#", "=", "---", "[^", "a", "é",
+]
+
+test "no page makes the reader panic" (choices: List<u8>) {
+  source = choices.map(choice => pieces[Int(choice) % pieces.size]).join("")
+  expect links_in(source).all(link => 1 <= link.line <= source.count("\n") + 1)
+}
