@@ -7,29 +7,23 @@ const max_symlinks = 40
 pub const top_folder = 0
 
 // Why a link leads nowhere.
-pub table Fault     | message: Str {
-  missing           | "there's no such file or folder"
-  not_folder        | "a file is used as a folder"
-  no_index          | "the folder has no index page"
-  above_top         | "it climbs out of the documentation folder"
-  unreadable_page   | "the page can't be read"
-  unreadable_folder | "a folder on the way can't be read"
-  symlink_dangles   | "a symbolic link points to nothing"
-  symlink_leaves    | "a symbolic link leads out of the documentation folder"
-  symlink_cycle     | "symbolic links point to each other without end"
+pub table Fault   | message: Str {
+  missing         | "there's no such file or folder"
+  not_folder      | "a file is used as a folder"
+  no_index        | "the folder has no index page"
+  above_top       | "it climbs out of the documentation folder"
+  unreadable      | "it leads to a page or a folder that can't be read"
+  symlink_dangles | "a symbolic link points to nothing"
+  symlink_leaves  | "a symbolic link leads out of the documentation folder"
+  symlink_cycle   | "symbolic links point to each other without end"
 }
 
 // Folders and files are numbered by their positions in the Tree.
 pub type Target = folder(Size) | file(Size)
-pub type Item = real(Target) | symlink(Text)
+pub type Item = real(Target) | symlink(Text) | unreadable
 
 // A folder's `prefix` is its path with a slash after it, or empty for the top folder.
-pub data Folder {
-  prefix: Text,
-  parent: Size?,
-  items: Map<Text, Item> = Map(),
-  is_listed: Bool = true,
-}
+pub data Folder { prefix: Text, parent: Size?, items: Map<Text, Item> = Map() }
 
 pub data File { folder: Size, name: Text }
 
@@ -67,9 +61,10 @@ pub fn Tree.add_symlink(edit self, path: Str, target: Str) {
   @folders[folder].items[name] = :symlink(target)
 }
 
-pub fn Tree.mark_unlisted(edit self, path: Str) {
-  folder = @folder_at(path)
-  @folders[folder].is_listed = false
+// Adds a folder that can't be listed, or a name that can't be examined.
+pub fn Tree.add_unreadable(edit self, path: Str) {
+  (folder, name) = @split(path)
+  @folders[folder].items[name] = :unreadable
 }
 
 fn Tree.split(self, path: Str) -> (Size, Text) {
@@ -91,6 +86,7 @@ pub fn Tree.is_symlink(self, folder: Size, name: Str) -> Bool {
 pub fn Tree.look_up(self, folder: Size, name: Str) -> Target fails Fault {
   match @item(folder, name) {
     :real(target) => target
+    :unreadable => fail Fault.unreadable
     :symlink(path) => @follow(folder, path) catch fault {
       fail if fault is :missing { Fault.symlink_dangles } else { fault }
     }
@@ -98,7 +94,6 @@ pub fn Tree.look_up(self, folder: Size, name: Str) -> Target fails Fault {
 }
 
 fn Tree.item(self, folder: Size, name: Str) -> read Item fails Fault {
-  if not @folders[folder].is_listed { fail Fault.unreadable_folder }
   @folders[folder].items.get(name) else fail Fault.missing
 }
 
@@ -119,6 +114,7 @@ fn Tree.follow(self, folder: Size, path: Str) -> Target fails Fault {
       :inside(:folder(here)) if name == ".." => position = @parent_of(here)
       :inside(:folder(here)) => match @item(here, name) {
         :real(target) => position = :inside(target)
+        :unreadable => fail Fault.unreadable
         :symlink(_) if symlinks == max_symlinks => fail Fault.symlink_cycle
         :symlink(next) => {
           symlinks += 1

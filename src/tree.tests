@@ -1,11 +1,11 @@
 // Follows a symbolic link in a/, in a tree at /srv/docs.
 fn follow_from_a(target: Str) -> Text fails Fault {
   var tree = Tree.new("/srv/docs")
-  for folder in ["a", "b", "b/c", "locked"] { tree.add_folder(folder) }
+  for folder in ["a", "b", "b/c"] { tree.add_folder(folder) }
   tree.add_file("b/page.md")
   tree.add_symlink("deep", "b/c")
   tree.add_symlink("a/link", target)
-  tree.mark_unlisted("locked")
+  tree.add_unreadable("locked")
   match tree.look_up(tree.folder_at("a"), "link") {
     :folder(folder) => tree.folders[folder].prefix
     :file(file) => tree.path_of(tree.files[file])
@@ -27,7 +27,7 @@ test "a path may leave the tree if it comes straight back" {
 
 expect follow_from_a("nothing/../link") fails :symlink_dangles
 expect follow_from_a("../b/page.md/") fails :not_folder
-expect follow_from_a("../locked/page.md") fails :unreadable_folder
+expect follow_from_a("../locked/page.md") fails :unreadable
 expect follow_from_a("link") fails :symlink_cycle
 
 test "a chain of 40 symbolic links is followed, and one of 41 isn't" {

@@ -1,0 +1,28 @@
+// Builds sites for tests, with no disk.
+import ./site { Site, Unread }
+import ./tree { Tree }
+
+// Each entry is `path -> target` for a symbolic link, `path: text` for a file, or just the path of
+// an empty file. A file whose text is "denied" can't be read.
+pub fn site_of(entries: [Str]) -> Site {
+  var tree = Tree.new("/docs"), folders = Set<Text>(), texts = Map<Text, Text>()
+  for entry in entries {
+    (head, text) = entry.cut_text(": ")
+    (path, target) = head.cut_text(" -> ")
+    for at, byte in path.bytes {
+      if byte == '/' and not folders.has(path[..at]) {
+        folders.add(path[..at])
+        tree.add_folder(path[..at])
+      }
+    }
+
+    if target is some(to) { tree.add_symlink(path, to) } else { tree.add_file(path) }
+    texts[path] = text else ""
+  }
+
+  Site.load(tree, [], path => {
+    text = texts.get(path) else panic("only files are read")
+    if text == "denied" { fail Unread { path, reason: "denied" } }
+    copy text.bytes
+  })
+}

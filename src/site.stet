@@ -1,0 +1,133 @@
+// The pages of a tree, and the links on each.
+import system
+import ./links
+import ./markdown
+import ./route { Route }
+import ./tree { Fault, File, Tree }
+
+// The first of these that a folder has is its index page.
+pub const index_names: List<Text> = [
+  "index.html", "index.htm", "index.md", "index.markdown", "README.md", "readme.md",
+]
+
+type Format = markdown | html
+
+pub data RelativeLink { line: Size, target: Text, route: Route }
+
+pub data Page {
+  home: File,  // where the page really is, whatever other addresses it has
+  path: Text,
+  links: List<RelativeLink>,
+  has_alias_elsewhere: Bool,  // a symbolic link in another folder leads to this very file
+}
+
+// A file or a folder that the survey couldn't look into.
+pub data Unread { path: Text, reason: Text }
+
+type Contents = page(Size) | unreadable_page | other
+
+// `pages` has only the readable ones, in order of their paths.
+pub type Site {
+  pub readonly tree: Tree,
+  pub readonly pages: List<Page>,
+  pub readonly unread: List<Unread>,
+  contents: List<Contents>,  // for each of the tree's files
+}
+
+// `unread` is what went wrong while the tree was listed.
+pub fn Site.load(
+  take tree: Tree,
+  take unread: List<Unread>,
+  read_file: fn(Str) -> List<u8> fails Unread,
+) -> Site {
+  names = names_of_files(tree, edit unread)
+  var found = List<(Size, Page)>(), contents = List.filled(tree.files.size, Contents.other)
+  for number, file in tree.files {
+    home = names[number].first_where(name => format_of(name) is not none) else continue
+    bytes = read_file(tree.path_of(file)) catch problem {
+      unread.push(problem)
+      contents[number] = :unreadable_page
+      continue
+    }
+
+    has_alias_elsewhere = names[number].any(name => name.folder != home.folder)
+    links = relative_links(bytes, format_of(home) else panic("a home has a page's name"))
+    found.push((number, Page { home, path: tree.path_of(home), links, has_alias_elsewhere }))
+  }
+
+  found.sort_by(((_, page)) => page.path[..])
+  var pages = List<Page>()
+  for (number, page) in take found {
+    contents[number] = :page(pages.size)
+    pages.push(page)
+  }
+
+  unread.sort_by(item => item.path[..])
+  Site { tree, pages, unread, contents }
+}
+
+// Returns each file's own name, followed by the symbolic links that lead to it.
+fn names_of_files(tree: Tree, edit unread: List<Unread>) -> List<List<File>> {
+  var names = tree.files.map(file => List.filled(1, file))
+  for number, folder in tree.folders {
+    for name, item in folder.items {
+      if item is not :symlink(_) { continue }
+      target = tree.look_up(number, name) catch fault {
+        unread.push(Unread { path: folder.prefix + name, reason: fault.message })
+        continue
+      }
+
+      if target is :file(file) { names[file].push(File { folder: number, name }) }
+    }
+  }
+
+  names
+}
+
+fn format_of(file: File) -> Format? {
+  (_, extension) = file.name.cut_last('.')
+  match (try extension).lower_ascii() {
+    "md" | "markdown" => :markdown
+    "html" | "htm" => :html
+    else => none
+  }
+}
+
+fn relative_links(bytes: [u8], format: Format) -> List<RelativeLink> {
+  // Bytes that aren't UTF-8 are escaped as they are in file names, so a link still matches its
+  // file.
+  text = system.decode_file_name(bytes).replace("\r\n", "\n").replace("\r", "\n")
+  source = text.trim_prefix("\u{feff}")
+  found = match format {
+    :markdown => markdown.links_in(source)
+    :html => links.in_html(source)
+  }
+
+  found.filter_map(link => {
+    RelativeLink { line: link.line, target: link.target, route: try Route.parse(link.target) }
+  })
+}
+
+// Returns the page that a file is, or none for another kind of file, such as a download.
+pub fn Site.page_in(self, file: Size) -> Size? fails Fault {
+  match @contents[file] {
+    :page(page) => page
+    :unreadable_page => fail Fault.unreadable
+    :other => none
+  }
+}
+
+// Returns the name and the number of a folder's index page.
+pub fn Site.index_of(self, folder: Size) -> (Text, Size) fails Fault {
+  var first_fault: Fault? = none
+  for name in index_names {
+    target = @tree.look_up(folder, name) catch fault {
+      if fault is not :missing and first_fault is none { first_fault = fault }
+      continue
+    }
+
+    if target is :file(file) and @page_in(file) is some(page) { return (name, page) }
+  }
+
+  fail first_fault else Fault.no_index
+}

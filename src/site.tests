@@ -1,0 +1,34 @@
+import ./samples { site_of }
+import ./tree { top_folder }
+
+fn summary(site: Site) -> List<Text> {
+  site.pages.map(page => "{page.path}:" + page.links.map(link => " {link.target}").join(""))
+}
+
+test "a page is read in the format that its name gives" {
+  text = "[a](a) <a href=b> [c](https://c)"
+  expect summary(site_of(["b.HTM: {text}", "a.md: {text}", "c.txt: {text}", "md: {text}"]))
+    == ["a.md: a b", "b.HTM: b"]
+}
+
+test "a page with several addresses is one page" {
+  site = site_of(["a.md", "b.md -> a.md", "c.md", "d/e.md -> ../c.md"])
+  expect summary(site) == ["a.md:", "c.md:"]
+  expect site.pages.map(page => page.has_alias_elsewhere) == [false, true]
+}
+
+test "a symbolic link with a page's name makes its file a page" {
+  expect summary(site_of(["README: [a](b)", "README.md -> README"])) == ["README.md: b"]
+}
+
+test "a byte order mark and old line endings don't hide a fence" {
+  expect summary(site_of(["a.md: \u{feff}~~~\r[a](x)\r\n~~~\r[b](y)"])) == ["a.md: y"]
+}
+
+test "a folder's index is the first index name that is a file" {
+  site = site_of(["README.md", "index.md", "index.html -> gone", "index.htm/a.txt"])
+  expect site.index_of(top_folder) == ("index.md", 1)
+  expect site_of(["a.md"]).index_of(top_folder) fails :no_index
+  expect site_of(["index.md -> ../README.md"]).index_of(top_folder) fails :symlink_leaves
+  expect site_of(["index.md: denied", "README.md"]).index_of(top_folder) fails :unreadable
+}
