@@ -1,0 +1,44 @@
+// Works out, for each stranded page, the link that would lead to it.
+import ./route { Route }
+import ./site { Site }
+
+// A link to write on the page `source`. A suggestion goes by the number of its `entry` page.
+pub data Suggestion { source: Size, entry: Size, target: Text, route: Route }
+
+// `distances` says which pages can be reached today.
+pub fn for_stranded_pages(
+  site: Site,
+  distances: [Size?],
+  front_page: Size,
+  front_path: Str,
+) -> Map<Size, Suggestion> {
+  var suggestions = Map<Size, Suggestion>()
+  for entry, page in site.pages {
+    if distances[entry] is not none { continue }
+    index = nearest_index(site, distances, page.home.folder)
+    from = if index is some(source) { site.pages[source].path[..] } else { front_path }
+    target = route.link_between(from, page.path)
+
+    // The text is parsed as any other link's is, so the survey tries just what would be written.
+    way = Route.parse(target) else panic("a suggested link is relative")
+    suggestions[entry] = Suggestion { source: index else front_page, entry, target, route: way }
+  }
+
+  suggestions
+}
+
+// Returns the reachable index page of this folder or of the nearest one above it. A link that goes
+// down from there works at each of that page's addresses, unless it's also in another folder.
+fn nearest_index(site: Site, distances: [Size?], start: Size) -> Size? {
+  var folder = start
+  loop {
+    index: Size? = site.index_of(folder).1 catch _ { none }  // Any fault rules the folder out.
+    if index is some(page)
+        and distances[page] is not none
+        and not site.pages[page].has_alias_elsewhere {
+      return page
+    }
+
+    folder = try site.tree.folders[folder].parent
+  }
+}
