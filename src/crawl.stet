@@ -1,11 +1,16 @@
 // Follows every link from every address that's reached, and builds the web of clicks.
 import ./addresses { Address, Places }
 import ./clicks { Edge, Node, Web }
-import ./site { Site }
+import ./route { Route }
+import ./site { Page, Site }
+import ./suggestions { Suggestion }
 import ./tree { Fault }
 
-// A page's link, by its position on the page, that leads nowhere from one node's address.
-pub data DeadEnd { node: Size, link: Size, fault: Fault }
+// One of a page's links.
+pub type LinkId = written(position: Size) | suggested(entry: Size)
+
+// A link that leads nowhere from one node's address.
+pub data DeadEnd { node: Size, link: LinkId, fault: Fault }
 
 // `addresses` has an item for each of the web's nodes.
 pub data Crawl { web: Web, addresses: List<Address>, dead_ends: List<DeadEnd> }
@@ -19,24 +24,47 @@ fn Reached.node_at(edit self, take address: Address) -> Size {
   node
 }
 
-pub fn crawl(site: Site, edit places: Places, front: Address) -> Crawl {
+// A suggestion is judged just as a written link is, from each address of the page that it would be
+// on.
+pub fn crawl(
+  site: Site,
+  edit places: Places,
+  front: Address,
+  suggestions: Map<Size, Suggestion>,
+) -> Crawl {
+  var suggested_on = List.filled(site.pages.size, List<Size>())
+  for entry, suggestion in suggestions { suggested_on[suggestion.source].push(entry) }
+
   var reached = Reached {}, nodes = List<Node>(), dead_ends = List<DeadEnd>()
   _ = reached.node_at(front)
   while nodes.size < reached.addresses.size {
     place = reached.addresses[nodes.size].place
     page = reached.addresses[nodes.size].page
     var edges = List<Edge>()
-    for number, link in site.pages[page].links {
-      destination = places.follow(site, place, link.route) catch fault {
-        dead_ends.push(DeadEnd { node: nodes.size, link: number, fault })
-        continue
+    each_link(site.pages[page], suggested_on[page], suggestions, (link, route) => {
+      destination = places.follow(site, place, route) catch fault {
+        dead_ends.push(DeadEnd { node: nodes.size, link, fault })
+        return
       }
 
-      if destination is :page(address) { edges.push(Edge { to: reached.node_at(address) }) }
-    }
+      suggestion = if link is :suggested(entry) { some(entry) } else { none }
+      if destination is :page(address) {
+        edges.push(Edge { to: reached.node_at(address), suggestion })
+      }
+    })
 
     nodes.push(Node { page, edges })
   }
 
   Crawl { web: Web { nodes, page_count: site.pages.size }, addresses: reached.addresses, dead_ends }
+}
+
+fn each_link(
+  page: Page,
+  entries: [Size],
+  suggestions: Map<Size, Suggestion>,
+  visit: fn(LinkId, Route),
+) {
+  for position, link in page.links { visit(:written(position), link.route) }
+  for entry in entries { visit(:suggested(entry), suggestions[entry].route) }
 }

@@ -29,9 +29,15 @@ test "a tree with nothing to mend gets its distances, and exit code 0" with scen
 
 test "findings are listed, with exit code 1" with scenarios {
   expected = """
-    4 pages, 1 stranded. The front page is index.md
+    5 pages, 2 stranded. The front page is index.md
+
+    Links to add
+      In index.md, link to notes.md
+        entry  notes.md
+        then   draft.md
 
     Broken links
+      draft.md:2: gone.md: there's no such file or folder
       guide/setup.md:1: ../index.md: it climbs out of the documentation folder
         when read at setup.md
 
@@ -39,12 +45,14 @@ test "findings are listed, with exit code 1" with scenarios {
        0  index.md
        1  guide/index.html
        1  guide/setup.md
+       -  draft.md
        -  notes.md
 
     """
   with_docs(() => {
     write_file("docs/index.md", "[Guide](guide/) [Setup](setup.md)")
-    write_file("docs/notes.md", "")
+    write_file("docs/notes.md", "[Draft](draft.md)")
+    write_file("docs/draft.md", "# Draft\n[Gone](gone.md)")
     file_details.make_symlink("guide/setup.md", "docs/setup.md")
     expect run_command("docs") == CommandResult { exit_code: 1, stdout: expected }
   })

@@ -8,6 +8,7 @@ pub fn render(site: Site, survey: Survey) -> Text {
   pages = site.pages.size.with_noun("page", "pages")
   var report =
     "{pages}, {stranded.with_commas()} stranded. The front page is {show(survey.front)}\n"
+  add_section(edit report, "Links to add", cluster_lines(site, survey))
   add_section(edit report, "Broken links", broken_lines(site, survey))
   add_section(edit report, "Not read", site.unread.map(item => "{show(item.path)}: {item.reason}"))
   add_section(edit report, "Clicks from the front page", distance_lines(site, survey))
@@ -20,13 +21,38 @@ fn add_section(edit report: Text, title: Str, lines: [Text]) {
   for line in lines { report.add("  {line}\n") }
 }
 
+fn cluster_lines(site: Site, survey: Survey) -> List<Text> {
+  var lines = List<Text>()
+  for cluster in survey.clusters {
+    suggestion = cluster.suggestion
+    lines.push("In {show(site.pages[suggestion.source].path)}, link to {suggestion.target}")
+    lines.push("  entry  {show(site.pages[suggestion.entry].path)}")
+    for page in cluster.other_pages { lines.push("  then   {show(site.pages[page].path)}") }
+    for address in cluster.broken_at {
+      lines.push("  The link won't work when read at {show(address)}")
+    }
+  }
+
+  lines
+}
+
 fn broken_lines(site: Site, survey: Survey) -> List<Text> {
   var lines = List<Text>()
   for link in survey.broken_links {
     path = site.pages[link.page].path
     lines.push("{show(path)}:{link.line}: {show(link.target)}: {link.fault.message}")
-    if link.addresses.all(address => address == path) { continue }
-    for address in link.addresses { lines.push("  when read at {show(address)}") }
+
+    // The address goes without saying if it's the page's own, and is reached as soon as the page
+    // is.
+    is_stranded = survey.distances[link.page] is none
+    if link.addresses is [only] and only.path == path and (only.is_today or is_stranded) {
+      continue
+    }
+
+    for visit in link.addresses {
+      condition = if visit.is_today { "" } else { ", once the links above are added" }
+      lines.push("  when read at {show(visit.path)}{condition}")
+    }
   }
 
   lines

@@ -1,16 +1,28 @@
 // Puts the findings about a site together.
 import ./addresses { Address, Places, top_place }
+import ./clusters
 import ./crawl { Crawl, crawl }
 import ./route { Route }
 import ./site { Site }
+import ./suggestions { Suggestion }
 import ./tree { Fault }
 
 // A link that fails in the same way at each of these addresses of its page.
-pub data BrokenLink { page: Size, line: Size, target: Text, fault: Fault, addresses: List<Text> }
+pub data BrokenLink { page: Size, line: Size, target: Text, fault: Fault, addresses: List<Visit> }
+
+// An address that's reached today, or else once the suggested links are added.
+pub data Visit { path: Text, is_today: Bool }
+
+pub data Cluster {
+  suggestion: Suggestion,
+  other_pages: List<Size>,
+  broken_at: List<Text> = [],  // the addresses of the link's page from which it would lead nowhere
+}
 
 pub data Survey {
   front: Text,
-  distances: List<Size?>,  // for each page, or none if it's stranded
+  distances: List<Size?>,   // for each page, or none if it's stranded
+  clusters: List<Cluster>,  // the largest first
   broken_links: List<BrokenLink>,
 }
 
@@ -20,12 +32,22 @@ pub data NoFrontPage { reason: Text }
 pub fn survey(site: Site, front_path: Str) -> Survey fails NoFrontPage {
   var places = Places.new()
   front = find_front(site, edit places, front_path)
-  today = crawl(site, edit places, front)
-  Survey {
-    front: places.path_of(front),
-    distances: today.web.page_distances(Set()),
-    broken_links: broken_links(site, places, today),
+  front_address = places.path_of(front)
+  distances = crawl(site, edit places, front, Map()).web.page_distances(Set())
+
+  offered = suggestions.for_stranded_pages(site, distances, front.page, front_address)
+  found = crawl(site, edit places, front, offered)
+  entries = clusters.choose_entries(site, found.web)
+  (broken_links, broken_suggestions) = group_dead_ends(site, places, found, entries)
+
+  var all_clusters = List<Cluster>()
+  for entry, other_pages in clusters.members(found.web, entries) {
+    broken_at = broken_suggestions.get(entry)?.sorted() else []
+    all_clusters.push(Cluster { suggestion: offered[entry], other_pages, broken_at })
   }
+
+  all_clusters.sort_by(cluster => (-cluster.other_pages.size, cluster.suggestion.entry))
+  Survey { front: front_address, distances, clusters: all_clusters, broken_links }
 }
 
 fn find_front(site: Site, edit places: Places, path: Str) -> Address fails NoFrontPage {
@@ -40,27 +62,44 @@ fn find_front(site: Site, edit places: Places, path: Str) -> Address fails NoFro
   address
 }
 
-fn broken_links(site: Site, places: Places, found: Crawl) -> List<BrokenLink> {
-  var addresses = Map<(Size, Size, Text, Fault), Set<Text>>()
+// Returns the broken links, and the addresses at which each suggested link would be broken. A
+// stranded page is judged at the addresses that it will have once the entries' links are added.
+fn group_dead_ends(
+  site: Site,
+  places: Places,
+  found: Crawl,
+  entries: Set<Size>,
+) -> (List<BrokenLink>, Map<Size, List<Text>>) {
+  today = found.web.node_distances(Set())
+  later = found.web.node_distances(entries)
+  var written = Map<(Size, Size, Text, Fault), Set<Visit>>(), suggested = Map<Size, List<Text>>()
   for dead_end in found.dead_ends {
+    if later[dead_end.node] is none { continue }
     address = found.addresses[dead_end.node]
-    link = site.pages[address.page].links[dead_end.link]
-    key = (address.page, link.line, copy link.target, dead_end.fault)
-    addresses.get_or_insert(key, Set()).add(places.path_of(address))
+    match dead_end.link {
+      :written(position) => {
+        link = site.pages[address.page].links[position]
+        visit = Visit { path: places.path_of(address), is_today: today[dead_end.node] is not none }
+        written.get_or_insert((address.page, link.line, copy link.target, dead_end.fault), Set())
+          .add(visit)
+      }
+      :suggested(entry) => if entries.has(entry) {
+        suggested.get_or_insert(entry, []).push(places.path_of(address))
+      }
+    }
   }
 
   var broken = List<BrokenLink>()
-  for (page, line, target, fault), paths in addresses {
-    broken.push(BrokenLink { page, line, target, fault, addresses: paths.keys().sorted() })
+  for (page, line, target, fault), visits in written {
+    addresses = visits.keys().sorted_by(visit => visit.path[..])
+    broken.push(BrokenLink { page, line, target, fault, addresses })
   }
 
   broken.sort_by(link => (link.page, link.line))
-  broken
+  (broken, suggested)
 }
 
 // Whether there's nothing for anyone to mend.
 pub fn Survey.is_clean(self, site: Site) -> Bool {
-  @distances.all(clicks => clicks is not none)
-    and @broken_links.is_empty()
-    and site.unread.is_empty()
+  @clusters.is_empty() and @broken_links.is_empty() and site.unread.is_empty()
 }

@@ -1,0 +1,77 @@
+import ./samples { site_of }
+
+// Shows each cluster as its entry page and then its other pages.
+fn clusters_of(entries: [Str]) -> List<Text> {
+  site = site_of(entries)
+  survey(site, ".").clusters.map(cluster => {
+    pages = [cluster.suggestion.entry] + cluster.other_pages
+    pages.map(page => site.pages[page].path).join(" ")
+  })
+}
+
+test "a cluster's entry is the page that leads to the others" {
+  expect clusters_of(["index.md", "a.md", "b.md: [](a.md)", "c.md: [](b.md) [](index.md)", "0.md"])
+    == ["c.md a.md b.md", "0.md"]
+}
+
+test "in a ring, an index page is preferred, and then the one nearest the top" {
+  expect clusters_of(["index.md", "a.md: [](x/)", "x/index.md: [](../a.md)"]) == ["x/index.md a.md"]
+  expect clusters_of(["index.md", "z.md: [](x/a.md)", "x/a.md: [](../z.md)"]) == ["z.md x/a.md"]
+}
+
+test "a page that two entries lead to is in the nearer one's cluster" {
+  expect clusters_of(["index.md", "a.md: [](b.md)", "b.md: [](d.md)", "c.md: [](d.md)", "d.md"])
+    == ["a.md b.md", "c.md d.md"]
+}
+
+test "a stranded page may lead to a new address of a reachable one" {
+  entries = [
+    "index.md: [](a.md)", "a.md: [](b.md)", "x/a.md -> ../a.md", "x/b.md", "y.md: [](x/a.md)",
+  ]
+  expect clusters_of(entries) == ["y.md x/b.md"]
+}
+
+test "a page reached only where its links fail doesn't reconnect what they name" {
+  expect clusters_of(["index.md", "a.md: [](b.md)", "b.md -> x/b.md", "x/b.md: [](c.md)", "x/c.md"])
+    == ["a.md x/b.md", "x/c.md"]
+}
+
+test "one link on a front page with two addresses may reconnect two pages" {
+  expect clusters_of(["index.md: [](x/)", "x/index.md -> ../index.md", "a.md", "x/a.md"])
+    == ["a.md x/a.md"]
+}
+
+test "a suggested link that would be broken at another address says so" {
+  found = survey(site_of(["index.md: [](x/)", "x/index.md -> ../index.md", "a.md"]), ".")
+  expect found.clusters.map(cluster => cluster.broken_at) == [["x/index.md"]]
+}
+
+test "a link is broken only at the addresses that are reached" {
+  site = site_of([
+    "index.md: [](v/2/a.md) [](new/a.md)",
+    "v/2/a.md: [](../b.md)",
+    "v/b.md",
+    "c.md: [](next/a.md)",
+    "new -> v/2",
+    "next -> v/2",
+    "unused -> v/2",
+  ])
+  expect survey(site, ".").broken_links.map(link => link.addresses)
+    == [[Visit { path: "new/a.md", is_today: true }, Visit { path: "next/a.md", is_today: false }]]
+}
+
+test "pages behind a loop are reached, however often their links go round it" {
+  site = site_of([
+    "index.md: [](docs/a.md)",
+    "a.md: [](docs/b.md)",
+    "b.md: [](docs/c.md)",
+    "c.md: [](docs/)",
+    "docs -> .",
+  ])
+  found = survey(site, ".")
+  expect found.distances == [1, 2, 3, 0] and found.is_clean(site)
+}
+
+test "a front page that's behind two laps of a loop is refused" {
+  expect survey(site_of(["index.md", "a.md", "l -> ."]), "l/l") fails NoFrontPage { .. }
+}
