@@ -59,6 +59,8 @@ fn propose(web: Web, stranded: [Size]) -> List<Size> {
   for page in stranded {
     if is_reached[page] { continue }
     proposed.push(page)
+
+    // allow(slow-guard): it checks only this page's landings, each of which is used once.
     for node in written.mark_reached(edit is_marked, landings[page], (_, _) => true) {
       is_reached[web.nodes[Int(node)].page] = true
     }

@@ -23,6 +23,8 @@ type Line { number: Size, text: Text, at: Size = 0, start: Size = 0 }
 type Splitter {
   blocks: List<Block> = [],
   containers: List<Container> = [],
+  // which of those are quotes, so a blank line needn't visit them all
+  quote_depths: List<Size> = [],
   leaf: Leaf = :nothing,
   is_item_empty: Bool = false,  // the previous line opened an item and put nothing in it
 }
@@ -53,6 +55,7 @@ fn Splitter.read(edit self, take line: Line) {
 
   while @start_container(edit line, depth) is some(container) {
     @close(depth)
+    if container is :quote { @quote_depths.push(depth) }
     @containers.push(container)
     @is_item_empty = line.is_blank() and container is :item(_)
     depth += 1
@@ -63,11 +66,18 @@ fn Splitter.read(edit self, take line: Line) {
 
 // Reads the markers of the open containers, and returns how many of them the line continues.
 fn Splitter.continue_containers(self, edit line: Line) -> Size {
+  var quotes_read = 0
   for depth, container in @containers {
+    // A blank line continues every item up to the next quote, except for one that's still empty.
+    if line.is_blank() {
+      if @quote_depths.get(quotes_read) is some(quote) { return quote }
+      return if @is_item_empty { @containers.size - 1 } else { @containers.size }
+    }
+
     match container {
-      :quote => if not line.read_quote_marker() { return depth }
-      :item(_) if line.is_blank() => {
-        if @is_item_empty and depth == @containers.size - 1 { return depth }
+      :quote => {
+        if not line.read_quote_marker() { return depth }
+        quotes_read += 1
       }
       :item(width) if line.indent() >= width => line.advance(width)
       :item(_) => return depth
@@ -162,6 +172,7 @@ fn Splitter.is_in_paragraph(self, depth: Size) -> Bool {
 // Ends the open leaf, and the containers after the first `depth`.
 fn Splitter.close(edit self, depth: Size) {
   @containers.truncate(depth)
+  @quote_depths.truncate(@quote_depths.partition_point(quote => quote < depth))
   @leaf = :nothing
 }
 

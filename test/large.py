@@ -1,0 +1,89 @@
+#!/usr/bin/env python3
+"""Runs the built program on large and awkward trees, each of which should take seconds at most."""
+import os
+import subprocess
+import sys
+import time
+
+
+def write(path, text=""):
+    os.makedirs(os.path.dirname(path), exist_ok=True)
+    with open(path, "w") as file:
+        file.write(text)
+
+
+def survey(top):
+    start = time.monotonic()
+    run = subprocess.run([os.environ["PROGRAM"], top], capture_output=True, text=True, timeout=120)
+    print(f"{top}: {time.monotonic() - start:.1f} s")
+    assert run.returncode in (0, 1) and not run.stderr, run.stderr
+    return run.stdout
+
+
+def many_pages(folders):
+    """Every other folder is reachable. The rest each hold ten stranded rings of ten pages."""
+    write("many/index.md", "".join(f"[x](v1/{n}/0.md) [y](latest/{n}/0.md)\n" for n in range(0, folders, 2)))
+    os.symlink("v1", "many/latest")
+    for folder in range(folders):
+        for page in range(100):
+            following = page // 10 * 10 + (page + 1) % 10 if folder % 2 else (page + 1) % 100
+            text = f"Some text, with `code`.\n\n- [next]({following}.md) [top](../../index.md)\n\n"
+            write(f"many/v1/{folder}/{page}.md", text * 5)
+
+    report = survey("many")
+    assert report.startswith(f"{folders * 100 + 1:,} pages, {folders * 50:,} stranded")
+    assert report.count("link to") == folders * 5 and "100  v1/0/99.md" in report
+
+
+def unclosed_markup():
+    pieces = ["[", "[a](", "[a](<", '[a](b "', "[a]", "![", "a <!--", "<a b='", "<a b ", "- ", "> ", "[^"]
+    pages = [piece * 200_000 + "x" for piece in pieces]
+    pages.append("".join("`" * size + " " for size in range(1, 2000)))
+    pages.append("[" * 200_000 + "]" * 200_000)
+    pages.append("- " * 100_000 + "x" + "\n" * 100_000)
+    pages.append("> " + "- " * 100_000 + "x" + "\n>" * 100_000)
+    pages.append("[a](" + "&" * 500_000 + ")")
+    for number, text in enumerate(pages):
+        write(f"markup/{number}.md", f"[d]: index.md\n\n{text}\n\n[next]({number + 1}.md)")
+    write(f"markup/{len(pages)}.md")
+    write("markup/index.md", "[first](0.md)")
+    assert " 0 stranded" in survey("markup")
+
+
+def deep_folders():
+    """The deepest path is longer than Linux accepts in one call."""
+    name = "folder-with-a-long-name"
+    start = os.getcwd()
+    write("deep/index.md", f"[down]({name}/)")
+    os.chdir("deep")
+    for _ in range(300):
+        write(f"{name}/index.md", f"[down]({name}/)")
+        os.chdir(name)
+    write("./index.md")
+    os.chdir(start)
+    assert survey("deep").startswith("301 pages, 0 stranded")
+
+
+def many_loops(count):
+    write("loops/index.md", "".join(f"[x]({n}/) [y]({n}/a.md)\n" for n in range(count)))
+    write("loops/a.md", "[up](../index.md)")
+    for n in range(count):
+        os.symlink(".", f"loops/{n}")
+    assert survey("loops").startswith("2 pages, 0 stranded")
+
+
+def mutual_links(count):
+    """Each folder has a symbolic link to each, so the addresses grow as the factorial of count."""
+    write("mutual/index.md", "[x](0/)")
+    for folder in range(count):
+        write(f"mutual/{folder}/index.md", "".join(f"[x]({n}/)\n" for n in range(count)))
+        for n in range(count):
+            os.symlink(f"../{n}", f"mutual/{folder}/{n}")
+    assert survey("mutual").startswith(f"{count + 1} pages, 0 stranded")
+
+
+many_pages(int(sys.argv[1]) if len(sys.argv) > 1 else 200)
+many_loops(200)
+mutual_links(6)
+deep_folders()
+unclosed_markup()
