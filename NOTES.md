@@ -9,7 +9,8 @@
   link through it is listed as broken. If docs/index.md points to ../README.md, survey the folder
   above, with `--front docs/index.md`.
 - **Should there be a limit on addresses?** The spec gives none, so there is none. Folders that all
-  hold symbolic links to each other can have exponentially many, and each one is judged.
+  hold symbolic links to each other can have exponentially many, and each one is judged. If their
+  pages use all of those links, eight such folders take 4 seconds, and nine take 40 and 2.5 GB.
 
 ## Rules that must always hold
 1. A page's distance is the fewest clicks that take me to it from the front page, and it's called
@@ -21,3 +22,36 @@
 5. A link inside a code example neither reaches a page nor is called broken.
 6. The survey changes nothing, and reads nothing outside the folder.
 7. If something can't be read, I'm told.
+
+## Other rules
+### Pages
+- A page is a file whose name ends in .md, .markdown, .html or .htm, in any case, or that a symbolic
+  link with such a name points to. Hidden folders are surveyed too. Hard links are separate pages.
+- A folder's index is the first of index.html, index.htm, index.md, index.markdown, README.md and
+  readme.md that it has. A link to a folder needs no slash, and is broken if there's no index.
+- A symbolic link may be absolute, or pass through the folders above, if it spells the documentation
+  folder's real path to come back in.
+- "Not read" lists the pages and folders that can't be read, and the symbolic links that lead nowhere
+  or outside. They get no distance and no suggestion, and a link to one is broken.
+- In the report, a byte of a name that isn't UTF-8 or isn't safe to print is written as `\xNN`.
+
+### Links
+- Markdown is read as CommonMark, with footnotes, and without its front matter. Inline links,
+  references that are used, and the `href` of `<a>` and `<area>` count. Images and comments don't.
+- Code examples are fenced and indented blocks, code spans, `<pre>`, `<code>` and `<samp>`. So text
+  that's indented under a site generator's own marker, such as `!!! note`, may count as code.
+- A link that has a scheme or begins with `/` is ignored, and so is `<base>`. A query or a fragment
+  is dropped unchecked. Names match exactly, so `a.html` doesn't find a.md.
+- A link to another kind of file only needs that file to exist. One that climbs out of the
+  documentation folder is broken, even if it comes back in.
+- A broken reference is reported at the line of its definition.
+- A stranded page's links are judged at the addresses that it gets from the suggested links.
+
+### Suggestions
+- An entry is a page that the rest of its cluster can be reached from. Among pages that all lead to
+  each other, an index page is preferred, then the one nearest the top, then the first by name.
+- A page that several entries lead to is in the cluster that has the shortest way to it.
+- The link goes on the nearest reachable index page in or above the entry's folder, unless a symbolic
+  link also puts that page in another folder. Failing that it goes on the front page, and the report
+  says if it won't work at one of that page's other addresses.
+- No suggestion can be dropped, but where pages have several addresses, a smaller set may exist.
