@@ -24,8 +24,9 @@ pub fn Edge.exists(self, added: Set<Size>) -> Bool {
 }
 
 pub spec fn is_link(web: Web, added: Set<Size>, from: Int, to: Int) -> Bool {
-  0 <= from < web.nodes.size
-    and any edge in web.nodes[from].edges { edge.to == to and edge.exists(added) }
+  0 <= from < web.nodes.size and any edge in web.nodes[from].edges {
+    edge.to == to and (if edge.suggestion is some(suggestion) { added.has(suggestion) })
+  }
 }
 
 // Whether some series of exactly that many clicks leads from the front page to the node.
