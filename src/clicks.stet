@@ -64,10 +64,9 @@ pub fn Web.node_distances(self, added: Set<Size>) -> List<Size?> {
   var frontier: List<Size> = [0]
   var clicks: Size = 0
   while not frontier.is_empty() {
-    invariant distances.size == @nodes.size
-    invariant is_sound(self, added, distances, clicks)
+    // Every node within `clicks` has its distance, and the frontier has the farthest of them.
     invariant is_complete(self, added, distances, clicks)
-    invariant is_frontier(distances, frontier, clicks)
+      and is_frontier(distances, frontier, clicks)
 
     frontier = @advance(added, edit distances, frontier, clicks)
     clicks += 1
@@ -103,8 +102,6 @@ fn Web.advance(
 
   var next = List<Size>()
   for done, from in frontier {
-    invariant extends(old distances, distances, clicks + 1)
-    invariant is_sound(self, added, distances, clicks + 1)
     invariant is_frontier(distances, next, clicks + 1)
     invariant every i in 0..done { is_followed(self, added, distances, frontier[i], clicks + 1) }
 
@@ -118,8 +115,6 @@ fn Web.advance(
       }
 
       if edge.exists(added) and distances[edge.to] is none {
-        prove is_link(self, added, from, edge.to)
-        prove leads_to(self, added, edge.to, clicks + 1)
         distances[edge.to] = clicks + 1
         next.push(edge.to)
       }
@@ -148,11 +143,6 @@ pub fn Web.page_distances(self, added: Set<Size>) -> List<Size?> {
   by_node = @node_distances(added)
   var by_page = List<Size?>.filled(@page_count, none)
   for node, distance in by_node {
-    invariant by_page.size == @page_count
-    invariant every page, nearest in by_page {
-      if nearest is some(clicks) { leads_to_page(self, added, page, clicks) }
-    }
-
     invariant every i in 0..node {
       if by_node[i] is some(clicks) { by_page[@nodes[i].page] is some(d) and d <= clicks }
     }

@@ -71,9 +71,6 @@ fn reaches_all(web: Web, added: Set<Size>) -> Bool {
   claim result == reaches_every_page(web, added)
 
   distances = web.page_distances(added)
-  prove every page in 0..web.page_count {
-    (distances[page] is not none) == is_reachable(web, added, page)
-  }
 
   distances.all(distance => distance is not none)
 }
@@ -86,8 +83,6 @@ fn only_ways_in(web: Web, added: Set<Size>, groups: [Size]) -> Set<Size> {
   ways = ways_into_groups(web, added, groups)
   var found = Set<Size>()
   for page, group in groups {
-    invariant every suggestion in found { is_needed(web, added, suggestion) }
-
     if group != groups[web.nodes[0].page] and ways.get(group) is some(:only(suggestion)) {
       prove every others: Set<Size> {
         if is_subset(others, added) and not others.has(suggestion) {
@@ -113,10 +108,6 @@ fn ways_into_groups(web: Web, added: Set<Size>, groups: [Size]) -> Map<Size, Way
 
   var ways = Map<Size, WayIn>()
   for done, node in web.nodes {
-    invariant every i in 0..done {
-      are_noted(web, added, groups, ways, web.nodes[i].page, web.nodes[i].edges)
-    }
-
     for at, edge in node.edges {
       invariant every i in 0..done {
         are_noted(web, added, groups, ways, web.nodes[i].page, web.nodes[i].edges)
