@@ -1,9 +1,11 @@
 #!/usr/bin/env python3
 """Compares the built program with a slow reader, on random trees of real files.
 
-The reader joins each link to its address as text, and asks Linux what is there. It never cuts off
-a loop, so on a tree that has one, it only checks that what the report says is true.
+The reader joins each link to its address as text, and asks Linux what is there. It cuts loops off
+as NOTES.md says, so every tree is compared exactly. In case that rule is itself wrong, the report
+is also compared with a reader who never cuts a loop off, and with one who never enters one.
 """
+import collections
 import os
 import posixpath
 import random
@@ -77,27 +79,51 @@ def is_looped(top, address):
     return len(set(folders)) < len(folders)
 
 
-def browse(top, pages, max_clicks=None):
-    """Returns the distances, the broken links, and whether a loop was met.
+def after_cut(top, address):
+    """Returns the real folder where the address was last cut off, if any, and the folders since."""
+    start, names, passed, laps = None, [], ["."], 0
+    for name in address.split("/")[:-1]:
+        path = f"{passed[-1]}/{name}"
+        folder = page_at(top, path)
+        is_lap = os.path.islink(f"{top}/{path}") and folder in passed
+        laps += is_lap
+        if is_lap and laps > 1:
+            start, names, passed = folder, [], [folder]
+        else:
+            names.append(name)
+            passed.append(folder)
+    return start, tuple(names)
 
-    With no limit on the clicks, it stays away from addresses that have a loop.
+
+def climbs_into_cut(top, address, link):
+    start, names = after_cut(top, address)
+    return start is not None and posixpath.normpath(link).split("/").count("..") > len(names)
+
+
+def browse(top, pages, loops="cut", max_clicks=None):
+    """Returns the distances, the broken links, and the addresses that were reached.
+
+    The reader may "cut" loops off, "avoid" them, or "follow" them for up to max_clicks.
     """
-    seen, distances, broken, met_loop = {"index.md": 0}, {}, set(), False
-    queue = ["index.md"]
-    for address in queue:
-        page = page_at(top, address)
-        distances.setdefault(page, seen[address])
-        for line, link in enumerate(pages[page] if seen[address] != max_clicks else [], 1):
+    seen, distances, broken = set(), {}, set()
+    queue = [("index.md", 0)]
+    for address, clicks in queue:
+        page, folder = page_at(top, address), after_cut(top, address)
+        key = (folder, page) if loops == "cut" else address
+        if key in seen:
+            continue
+        seen.add(key)
+        distances.setdefault(page, clicks)
+        for line, link in enumerate(pages[page] if clicks != max_clicks else [], 1):
+            if loops == "cut" and climbs_into_cut(top, address, link):
+                continue
             target = click(top, address, link)
             if target is None:
-                broken.add((page, line, posixpath.dirname(address)))
-            elif max_clicks is None and is_looped(top, target):
-                met_loop = True
-            elif target not in seen:
-                seen[target] = seen[address] + 1
-                queue.append(target)
+                broken.add((page, line, folder))
+            elif loops != "avoid" or not is_looped(top, target):
+                queue.append((target, clicks + 1))
 
-    return distances, broken, met_loop
+    return distances, broken, [address for address, _ in queue]
 
 
 def survey(top, pages):
@@ -110,7 +136,7 @@ def survey(top, pages):
     broken = set()
     for page, line, rest in re.findall(r"^  (\S+):(\d+): .*\n((?:    when .*\n)*)", report, re.M):
         for address in re.findall(r"read at ([^,\n]+)", rest) or [page]:
-            broken.add((page, int(line), posixpath.dirname(address)))
+            broken.add((page, int(line), address))
 
     stranded = sorted(set(pages) - set(distances))
     assert re.findall(r"^   -  (\S+)$", report, re.M) == stranded
@@ -126,51 +152,60 @@ def with_links(pages, suggestions):
 
 
 def check(top, pages):
-    """Returns whether the tree could be compared exactly."""
+    """Returns what the tree had to try."""
     distances, broken, suggestions = survey(top, pages)
     mended = with_links(pages, suggestions)
     without_each = [with_links(pages, set(suggestions) - {one}) for one in suggestions]
+    broken_at = {(page, line, after_cut(top, address)) for page, line, address in broken}
+
+    def written(links):
+        return {link for link in links if link[1] <= len(pages[link[0]])}
+
+    assert distances == browse(top, pages)[0]
+    mended_distances, mended_broken, addresses = browse(top, mended)
+    assert len(mended_distances) == len(pages) and broken_at == written(mended_broken)
+    assert all(len(browse(top, fewer)[0]) < len(pages) for fewer in without_each)
 
     # Writing the links into the files has the effect that the report promises.
     distances_after, _, suggestions_after = survey(top, mended)
-    assert len(distances_after) == len(pages) and not suggestions_after
+    assert distances_after == mended_distances and not suggestions_after
     for fewer in without_each:
         assert len(survey(top, fewer)[0]) < len(pages)
 
     # Loops or none, a real reader gets there in time, and what's called broken is broken.
     for version, reported in [(pages, distances), (mended, distances_after)]:
-        real = browse(top, version, max(reported.values()))[0]
+        real = browse(top, version, "follow", max(reported.values()))[0]
         assert all(real[page] <= clicks for page, clicks in reported.items())
-    for page, line, folder in broken:
-        assert click(top, posixpath.join(folder, "page"), pages[page][line - 1]) is None
+    for page, line, address in broken:
+        assert click(top, address, pages[page][line - 1]) is None
 
     # Nothing is missed that can be found without going round a loop.
-    expected = browse(top, pages)[0]
-    assert all(distances[page] <= clicks for page, clicks in expected.items())
-    _, all_broken, met_loop = browse(top, mended)
-    expected_broken = {link for link in all_broken if link[1] <= len(pages[link[0]])}
-    assert expected_broken <= broken
-    if met_loop:
-        return False
+    assert all(distances[page] <= clicks for page, clicks in browse(top, pages, "avoid")[0].items())
+    assert written(browse(top, mended, "avoid")[1]) <= broken_at
 
-    assert distances == expected and broken == expected_broken
-    assert all(len(browse(top, fewer)[0]) < len(pages) for fewer in without_each)
-    return True
+    features = {"a loop" if any(is_looped(top, address) for address in addresses) else "no loop"}
+    for address in addresses:
+        if after_cut(top, address)[0] is not None:
+            features.add("a cut")
+        if any(climbs_into_cut(top, address, link) for link in pages[page_at(top, address)]):
+            features.add("a climb into a cut")
+    return features
 
 
 def main():
     trees = int(sys.argv[1]) if len(sys.argv) > 1 else 200
-    exact = 0
+    tried = collections.Counter()
     for seed in range(trees):
         top = f"{os.getcwd()}/tree-{seed}"
         try:
-            exact += check(top, make_tree(random.Random(seed), top))
+            tried.update(check(top, make_tree(random.Random(seed), top)))
         except Exception:
             print(f"tree {seed} failed")
             raise
 
-    print(f"{exact} trees without loops, and {trees - exact} with")
-    assert trees / 10 < exact < trees * 9 / 10, "both kinds of tree should be common"
+    print(dict(tried))
+    for feature in ["no loop", "a loop", "a cut", "a climb into a cut"]:
+        assert tried[feature] > trees / 10, f"too few trees have {feature}"
 
 
 main()
