@@ -1,211 +1,197 @@
 #!/usr/bin/env python3
 """Compares the built program with a slow reader, on random trees of real files.
 
-The reader joins each link to its address as text, and asks Linux what is there. It cuts loops off
-as NOTES.md says, so every tree is compared exactly. In case that rule is itself wrong, the report
-is also compared with a reader who never cuts a loop off, and with one who never enters one.
+The reader cuts loops off as NOTES.md says, so every tree is compared exactly. In case that rule is
+itself wrong, the report is also compared with a reader who never cuts a loop off, and with one who
+never enters one.
 """
 import collections
 import os
-import posixpath
 import random
 import re
 import subprocess
 import sys
+import urllib.parse
+from typing import NamedTuple
 
-FOLDERS = ["", "a", "b", "a/a", "a/b", "b/a"]
-PAGE_NAMES = ["index.md", "p.md", "q.md"]
-FOLDER_NAMES = ["a", "b", "s", "t"]
+import trees
+from reader import Link, browse
 
+NAME = r"[^\n]+?"
+CLUSTER = (
+    rf"  In ({NAME}), link to (\S+)\n    entry  ({NAME})\n((?:    then   .*\n)*)"
+    r"((?:    The link won't work when read at .*\n)*)"
+)
+BROKEN_LINK = rf"  ({NAME}):(\d+): (\S+): (.*)\n((?:    when read at .*\n)*)"
+ADDRESS = rf"    when read at ({NAME})(, once the links above are added)?\n"
 
-def make_tree(rng, top):
-    """Returns each page's links, by its real path."""
-    pages = {}
-    for folder in FOLDERS:
-        os.makedirs(f"{top}/{folder}", exist_ok=True)
-        for name in PAGE_NAMES:
-            path = posixpath.join(folder, name)
-            if path == "index.md" or rng.random() < 0.6:
-                pages[path] = []
-
-    write_pages(top, pages)
-    for _ in range(rng.randint(0, 8)):
-        is_page = rng.random() < 0.5
-        folder = rng.choice(FOLDERS)
-        at = f"{top}/{folder}/{rng.choice(PAGE_NAMES if is_page else FOLDER_NAMES)}"
-        target = f"{top}/{rng.choice(list(pages) if is_page else FOLDERS + ['s', 'a/t'])}"
-        if os.path.relpath(at, top) not in pages and not os.path.lexists(at):
-            os.symlink(rng.choice([target, os.path.relpath(target, f"{top}/{folder}")]), at)
-
-    for path, links in pages.items():
-        links.extend(random_link(rng, top, path) for _ in range(rng.randint(0, 3)))
-    return pages
+# check() names eight kinds of tree, and there are eight reasons for a link to be broken.
+FEATURE_COUNT = 16
 
 
-def random_link(rng, top, page):
-    """Returns a link that usually works from the page's own address."""
-    for _ in range(12):
-        climbs = [".."] * rng.choice([0, 0, 0, 1, 1, 2])
-        folders = rng.choices(FOLDER_NAMES, k=rng.choice([0, 1, 1, 2, 3]))
-        link = "/".join(climbs + folders + [rng.choice(PAGE_NAMES + ["."])])
-        if click(top, page, link):
-            break
-    return link
+class Cluster(NamedTuple):
+    source: str
+    url: str
+    entry: str
+    pages: list
+    broken_at: list
 
 
-def write_pages(top, pages):
-    for path, links in pages.items():
-        with open(f"{top}/{path}", "w") as file:
-            file.write("".join(f"[link]({link}) `[code](p.md)`\n" for link in links))
+class Report(NamedTuple):
+    front: str
+    distances: dict
+    clusters: list
+    broken: list  # of (page, line, url, fault, address, whether that's reached today)
+    unread: dict
 
 
-def click(top, address, link):
-    """Returns the address that a link leads to, or None if it's broken."""
-    target = posixpath.normpath(posixpath.join(posixpath.dirname(address), link))
-    if target.startswith(".."):
-        return None
-    if os.path.isdir(f"{top}/{target}"):
-        target = posixpath.normpath(f"{target}/index.md")
-    return target if os.path.isfile(f"{top}/{target}") else None
+def run_program(site, front):
+    options = [] if front == "." else ["--front", front]
+    return subprocess.run([os.environ["PROGRAM"], site.top, *options], capture_output=True)
 
 
-def page_at(top, address):
-    return os.path.relpath(os.path.realpath(f"{top}/{address}"), top)
+def items(pattern, text):
+    """Returns the groups of each match, and checks that the text has nothing else."""
+    assert not re.sub(pattern, "", text), text
+    return re.findall(pattern, text)
 
 
-def is_looped(top, address):
-    names = address.split("/")
-    folders = [page_at(top, "/".join(names[:size])) for size in range(len(names))]
-    return len(set(folders)) < len(folders)
+def name(shown):
+    raw = re.sub(rb"\\x(..)", lambda escape: bytes.fromhex(escape[1].decode()), shown.encode())
+    return os.fsdecode(raw)
 
 
-def after_cut(top, address):
-    """Returns the real folder where the address was last cut off, if any, and the folders since."""
-    start, names, passed, laps = None, [], ["."], 0
-    for name in address.split("/")[:-1]:
-        path = f"{passed[-1]}/{name}"
-        folder = page_at(top, path)
-        is_lap = os.path.islink(f"{top}/{path}") and folder in passed
-        laps += is_lap
-        if is_lap and laps > 1:
-            start, names, passed = folder, [], [folder]
-        else:
-            names.append(name)
-            passed.append(folder)
-    return start, tuple(names)
+def survey(site, front, suggestions=()):
+    """Runs the program with those links added, and checks that its report agrees with itself."""
+    trees.write_pages(site, suggestions)
+    run = run_program(site, front)
+    assert not run.stderr, run.stderr
+    heading, *parts = (run.stdout.decode() + "\n").split("\n\n")[:-1]
+    sections = collections.defaultdict(str, ((part + "\n").split("\n", 1) for part in parts))
+
+    rows = items(r"  ([ \d-]{2,}?)  (.+)\n", sections["Clicks from the front page"])
+    distances = {name(page): int(clicks) for clicks, page in rows if clicks != " -"}
+    stranded = [name(page) for clicks, page in rows if clicks == " -"]
+    assert sorted(list(distances) + stranded) == list(site.links) and len(rows) == len(site.links)
+    counts, front_address = heading.split(". The front page is ")
+    assert re.fullmatch(rf"{len(rows)} pages?, {len(stranded)} stranded", counts)
+
+    clusters = []
+    for source, url, entry, pages, addresses in items(CLUSTER, sections["Links to add"]):
+        pages = [name(page) for page in items(r"    then   (.+)\n", pages)]
+        addresses = [name(address) for address in items(r".* when read at (.+)\n", addresses)]
+        clusters.append(Cluster(name(source), url, name(entry), pages, addresses))
+    assert sorted(page for one in clusters for page in [one.entry] + one.pages) == sorted(stranded)
+
+    broken = []
+    for page, line, url, fault, addresses in items(BROKEN_LINK, sections["Broken links"]):
+        for address, is_later in items(ADDRESS, addresses) or [(page, name(page) in stranded)]:
+            broken.append((name(page), int(line), url, fault, name(address), not is_later))
+
+    unread = {name(path): why for path, why in items(rf"  ({NAME}): (.*)\n", sections["Not read"])}
+    assert run.returncode == (1 if clusters or broken or unread else 0)
+    return Report(name(front_address), distances, clusters, broken, unread)
 
 
-def climbs_into_cut(top, address, link):
-    start, names = after_cut(top, address)
-    return start is not None and posixpath.normpath(link).split("/").count("..") > len(names)
+def suggested_link(url):
+    return Link(os.fsdecode(urllib.parse.unquote_to_bytes(url)), url, None)
 
 
-def browse(top, pages, loops="cut", max_clicks=None):
-    """Returns the distances, the broken links, and the addresses that were reached.
-
-    The reader may "cut" loops off, "avoid" them, or "follow" them for up to max_clicks.
-    """
-    seen, distances, broken = set(), {}, set()
-    queue = [("index.md", 0)]
-    for address, clicks in queue:
-        page, folder = page_at(top, address), after_cut(top, address)
-        key = (folder, page) if loops == "cut" else address
-        if key in seen:
-            continue
-        seen.add(key)
-        distances.setdefault(page, clicks)
-        for line, link in enumerate(pages[page] if clicks != max_clicks else [], 1):
-            if loops == "cut" and climbs_into_cut(top, address, link):
-                continue
-            target = click(top, address, link)
-            if target is None:
-                broken.add((page, line, folder))
-            elif loops != "avoid" or not is_looped(top, target):
-                queue.append((target, clicks + 1))
-
-    return distances, broken, [address for address, _ in queue]
-
-
-def survey(top, pages):
-    """Returns the distances, the broken links and the suggestions that the program reports."""
-    write_pages(top, pages)
-    run = subprocess.run([os.environ["PROGRAM"], top], capture_output=True, text=True)
-    assert run.returncode in (0, 1) and not run.stderr, run.stderr
-    report = run.stdout
-    distances = {page: int(n) for n, page in re.findall(r"^ +(\d+)  (\S+)$", report, re.M)}
-    broken = set()
-    for page, line, rest in re.findall(r"^  (\S+):(\d+): .*\n((?:    when .*\n)*)", report, re.M):
-        for address in re.findall(r"read at ([^,\n]+)", rest) or [page]:
-            broken.add((page, int(line), address))
-
-    stranded = sorted(set(pages) - set(distances))
-    assert re.findall(r"^   -  (\S+)$", report, re.M) == stranded
-    assert sorted(re.findall(r"^    (?:entry|then) +(\S+)$", report, re.M)) == stranded
-    return distances, broken, re.findall(r"^  In (\S+), link to (\S+)$", report, re.M)
-
-
-def with_links(pages, suggestions):
+def with_links(site, suggestions):
     return {
-        path: links + [link for source, link in suggestions if source == path]
-        for path, links in pages.items()
+        page: links + [suggested_link(url) for source, url in suggestions if source == page]
+        for page, links in site.links.items()
     }
 
 
-def check(top, pages):
+def check_distances(site, links, start, distances):
+    assert distances == browse(site, links, [start]).distances
+
+    # Loops or none, a real reader gets there in time, and one who avoids loops is no quicker.
+    real = browse(site, links, [start], "follow", max(distances.values())).distances
+    assert all(real[page] <= clicks for page, clicks in distances.items())
+    unlooped = browse(site, links, [start], "avoid").distances
+    assert all(distances[page] <= clicks for page, clicks in unlooped.items())
+
+
+def check_suggestions(site, front, start, suggestions):
+    """Both the reader and the program find that the links are enough, and that each is needed."""
+    mended = survey(site, front, suggestions)
+    assert len(mended.distances) == len(site.links) and not mended.clusters
+    check_distances(site, with_links(site, suggestions), start, mended.distances)
+    for at in range(len(suggestions)):
+        fewer = suggestions[:at] + suggestions[at + 1 :]
+        assert len(browse(site, with_links(site, fewer), [start]).distances) < len(site.links)
+        assert len(survey(site, front, fewer).distances) < len(site.links)
+
+
+def check_broken_links(site, mended, start, report):
+    today = {(v.page, site.after_cut(v.address)) for v in browse(site, site.links, [start]).visits}
+
+    def expected(loops):
+        return {
+            (page, link.line, link.url, fault, folder, link.line and (page, folder) in today)
+            for page, link, fault, folder in browse(site, mended, [start], loops).broken
+        }
+
+    reported = [(*link, site.after_cut(address), now) for *link, address, now in report.broken]
+    assert sorted(reported, key=str) == sorted((x for x in expected("cut") if x[1]), key=str)
+    assert {x for x in expected("avoid") if x[1]} <= set(reported)
+    for page, line, _, fault, address, _ in report.broken:
+        [link] = [link for link in site.links[page] if link.line == line]
+        assert site.open(address, must_be_folder=False).page == page
+        assert site.click(address, link.path).fault == fault
+
+    warned = {
+        (cluster.source, cluster.url, site.after_cut(address))
+        for cluster in report.clusters
+        for address in cluster.broken_at
+    }
+    assert warned == {(page, url, at) for page, line, url, _, at, _ in expected("cut") if not line}
+
+
+def check(site, front):
     """Returns what the tree had to try."""
-    distances, broken, suggestions = survey(top, pages)
-    mended = with_links(pages, suggestions)
-    without_each = [with_links(pages, set(suggestions) - {one}) for one in suggestions]
-    broken_at = {(page, line, after_cut(top, address)) for page, line, address in broken}
+    start = site.click("page", front)
+    if not start.page or site.after_cut(start.address)[0] is not None:
+        run = run_program(site, front)
+        assert run.returncode == 2 and not run.stdout and b"no front page" in run.stderr
+        return {"no front page"}
 
-    def written(links):
-        return {link for link in links if link[1] <= len(pages[link[0]])}
+    report = survey(site, front)
+    suggestions = [(cluster.source, cluster.url) for cluster in report.clusters]
+    mended = with_links(site, suggestions)
+    assert report.front == start.address and report.unread == site.unread
+    check_distances(site, site.links, start, report.distances)
+    check_suggestions(site, front, start, suggestions)
+    check_broken_links(site, mended, start, report)
 
-    assert distances == browse(top, pages)[0]
-    mended_distances, mended_broken, addresses = browse(top, mended)
-    assert len(mended_distances) == len(pages) and broken_at == written(mended_broken)
-    assert all(len(browse(top, fewer)[0]) < len(pages) for fewer in without_each)
-
-    # Writing the links into the files has the effect that the report promises.
-    distances_after, _, suggestions_after = survey(top, mended)
-    assert distances_after == mended_distances and not suggestions_after
-    for fewer in without_each:
-        assert len(survey(top, fewer)[0]) < len(pages)
-
-    # Loops or none, a real reader gets there in time, and what's called broken is broken.
-    for version, reported in [(pages, distances), (mended, distances_after)]:
-        real = browse(top, version, "follow", max(reported.values()))[0]
-        assert all(real[page] <= clicks for page, clicks in reported.items())
-    for page, line, address in broken:
-        assert click(top, address, pages[page][line - 1]) is None
-
-    # Nothing is missed that can be found without going round a loop.
-    assert all(distances[page] <= clicks for page, clicks in browse(top, pages, "avoid")[0].items())
-    assert written(browse(top, mended, "avoid")[1]) <= broken_at
-
-    features = {"a loop" if any(is_looped(top, address) for address in addresses) else "no loop"}
-    for address in addresses:
-        if after_cut(top, address)[0] is not None:
-            features.add("a cut")
-        if any(climbs_into_cut(top, address, link) for link in pages[page_at(top, address)]):
-            features.add("a climb into a cut")
-    return features
+    visits = browse(site, mended, [start]).visits
+    clicks = [(visit.address, link) for visit in visits for link in mended[visit.page]]
+    features = {
+        "no loop": not any(site.is_looped(visit.address) for visit in visits),
+        "a loop": any(site.is_looped(visit.address) for visit in visits),
+        "a cut": any(site.after_cut(visit.address)[0] for visit in visits),
+        "a climb into a cut": any(site.climbs_into_cut(*click) for click in clicks),
+        "a front page below the top": "/" in start.address,
+        "an escaped suggestion": any("%" in url for _, url in suggestions),
+        "a suggestion that fails somewhere": any(one.broken_at for one in report.clusters),
+    }
+    return {feature for feature in features if features[feature]} | {x[3] for x in report.broken}
 
 
 def main():
-    trees = int(sys.argv[1]) if len(sys.argv) > 1 else 200
+    count = int(sys.argv[1]) if len(sys.argv) > 1 else 400
     tried = collections.Counter()
-    for seed in range(trees):
-        top = f"{os.getcwd()}/tree-{seed}"
+    for seed in range(count):
         try:
-            tried.update(check(top, make_tree(random.Random(seed), top)))
+            tried.update(check(*trees.draw(random.Random(seed), f"{os.getcwd()}/tree-{seed}")))
         except Exception:
             print(f"tree {seed} failed")
             raise
 
     print(dict(tried))
-    for feature in ["no loop", "a loop", "a cut", "a climb into a cut"]:
-        assert tried[feature] > trees / 10, f"too few trees have {feature}"
+    assert len(tried) == FEATURE_COUNT and min(tried.values()) >= count / 100, "a case is too rare"
 
 
 main()

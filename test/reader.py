@@ -1,0 +1,179 @@
+"""A slow reader for model.py, written from SPEC.md and NOTES.md.
+
+It joins each link to its address as text, and asks Linux what is there.
+"""
+import errno
+import functools
+import os
+import posixpath
+import stat
+from typing import NamedTuple
+
+INDEX_NAMES = ["index.html", "index.htm", "index.md", "index.markdown", "README.md", "readme.md"]
+
+MISSING = "there's no such file or folder"
+ABOVE_TOP = "it climbs out of the documentation folder"
+NOT_FOLDER = "a file is used as a folder"
+SYMLINK_FAULTS = {
+    errno.ENOENT: "a symbolic link points to nothing",
+    errno.ENOTDIR: NOT_FOLDER,
+    errno.ELOOP: "symbolic links point to each other without end",
+}
+
+
+class Link(NamedTuple):
+    path: str  # what it means, with no escapes
+    url: str
+    line: int | None  # None for a suggested link
+
+
+class Click(NamedTuple):
+    """Where a link leads. A file that isn't a page has neither a page nor a fault."""
+
+    address: str | None = None
+    page: str | None = None
+    fault: str | None = None
+
+
+class Broken(Exception):
+    pass
+
+
+def is_page_name(name):
+    return name.lower().endswith((".md", ".markdown", ".html", ".htm"))
+
+
+class Site:
+    """Finds a tree's pages. Their texts and links are filled in by whoever writes them."""
+
+    def __init__(self, top):
+        self.top, self.pages, self.unread = top, {}, {}
+        paths = [
+            os.path.relpath(f"{folder}/{name}", top)
+            for folder, folders, files in os.walk(top)
+            for name in folders + files
+        ]
+
+        # A page goes by its real path, unless only a symbolic link gives it a page's name.
+        for path in sorted(paths, key=lambda path: os.path.islink(f"{top}/{path}")):
+            try:
+                real, mode = self.look_up(path)
+            except Broken as fault:
+                self.unread[path] = str(fault)
+                continue
+            if is_page_name(path) and stat.S_ISFIFO(mode):
+                self.unread[real] = "it's a pipe, a socket or a device that can't be used here"
+            elif is_page_name(path) and stat.S_ISREG(mode):
+                self.pages.setdefault(real, path)
+
+        self.links = {page: [] for page in sorted(self.pages.values())}
+        self.texts = {page: "" for page in self.links}
+
+    @functools.cache
+    def look_up(self, path):
+        """Returns the real path and the mode of a name in a real folder."""
+        full = f"{self.top}/{path}"
+        if not os.path.lexists(full):
+            raise Broken(MISSING)
+        real = os.path.relpath(os.path.realpath(full), self.top)
+        if real.split("/")[0] == "..":
+            raise Broken("a symbolic link leads out of the documentation folder")
+        try:
+            return real, os.stat(full).st_mode
+        except OSError as error:
+            raise Broken(SYMLINK_FAULTS[error.errno])
+
+    @functools.cache
+    def click(self, address, path):
+        target = posixpath.normpath(posixpath.join(posixpath.dirname(address), path))
+        try:
+            return self.open(target, must_be_folder=path.split("/")[-1] in ("", ".", ".."))
+        except Broken as fault:
+            return Click(fault=str(fault))
+
+    def open(self, target, must_be_folder):
+        if target.split("/")[0] == "..":
+            raise Broken(ABOVE_TOP)
+        real, mode = ".", stat.S_IFDIR
+        for name in target.split("/"):
+            if not stat.S_ISDIR(mode):
+                raise Broken(NOT_FOLDER)
+            real, mode = self.look_up(f"{real}/{name}")
+
+        if stat.S_ISDIR(mode):
+            name, real = self.index_of(real)
+            target = posixpath.normpath(f"{target}/{name}")
+        elif must_be_folder:
+            raise Broken(NOT_FOLDER)
+        if real in self.unread:
+            raise Broken("it leads to a page or a folder that can't be read")
+        return Click(target, self.pages.get(real))
+
+    def index_of(self, folder):
+        faults = []
+        for name in INDEX_NAMES:
+            try:
+                real, mode = self.look_up(f"{folder}/{name}")
+                if not stat.S_ISDIR(mode):
+                    return name, real
+            except Broken as fault:
+                faults += [] if str(fault) == MISSING else [fault]
+        raise faults[0] if faults else Broken("the folder has no index page")
+
+    @functools.cache
+    def after_cut(self, address):
+        """Returns the real folder where an address was last cut off, if any, and the names since."""
+        start, names, passed, laps = None, [], ["."], 0
+        for name in address.split("/")[:-1]:
+            path = f"{passed[-1]}/{name}"
+            folder = self.look_up(path)[0]
+            is_lap = os.path.islink(f"{self.top}/{path}") and folder in passed
+            laps += is_lap
+            if is_lap and laps > 1:
+                start, names, passed = folder, [], [folder]
+            else:
+                names.append(name)
+                passed.append(folder)
+        return start, tuple(names)
+
+    def climbs_into_cut(self, address, link):
+        start, names = self.after_cut(address)
+        climbs = posixpath.normpath(link.path).split("/").count("..")
+        return start is not None and climbs > len(names)
+
+    @functools.cache
+    def is_looped(self, address):
+        names = address.split("/")
+        prefixes = ["/".join(names[:size]) for size in range(len(names))]
+        folders = [os.path.realpath(f"{self.top}/{prefix}") for prefix in prefixes]
+        return len(set(folders)) < len(folders)
+
+
+class Tour(NamedTuple):
+    distances: dict  # by page
+    visits: list  # of Clicks
+    broken: set  # of (page, link, fault, the address's after_cut)
+
+
+def browse(site, links, starts, loops="cut", max_clicks=None):
+    """Clicks every link. The reader may "cut" loops off, "avoid" them or "follow" them."""
+    tour, seen = Tour({}, [], set()), set()
+    queue = [(start, 0) for start in starts]
+    for visit, clicks in queue:
+        address, page = visit.address, visit.page
+        key = (site.after_cut(address), page) if loops == "cut" else address
+        if key in seen:
+            continue
+        seen.add(key)
+        tour.visits.append(visit)
+        tour.distances.setdefault(page, clicks)
+        for link in links[page] if clicks != max_clicks else []:
+            if loops == "cut" and site.climbs_into_cut(address, link):
+                continue
+            target = site.click(address, link.path)
+            if target.fault:
+                tour.broken.add((page, link, target.fault, site.after_cut(address)))
+            elif target.page and not (loops == "avoid" and site.is_looped(target.address)):
+                queue.append((target, clicks + 1))
+
+    return tour

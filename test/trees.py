@@ -1,0 +1,156 @@
+"""Draws random trees of real files for model.py, and writes their links in many spellings."""
+import html
+import os
+import posixpath
+import re
+import urllib.parse
+
+from reader import ABOVE_TOP, INDEX_NAMES, MISSING, Link, Site
+
+# "\udce9" is the byte e9, which isn't UTF-8.
+ODD_NAMES = ["a b", "é", "50%", "%41", "c#d?", "x:y", "(p)&amp;", "`<q>`", "\udce9", "l\nf\\", ".h"]
+EXTENSIONS = [".md", ".md", ".markdown", ".html", ".htm", ".HTML", ".Md"]
+NOT_RELATIVE = ["https://host/p.md", "//host/p.md", "/p.md", "mailto:a@b", "#top", "?page=2"]
+
+# In each of these, URL stands on the line that the link is reported at.
+HTML_LINKS = ['<a href="URL">x</a>', "<p><A class=x HREF='URL'><code>x</code></A>", '<area href="URL">']
+MARKDOWN_LINKS = [
+    "[x](URL)",
+    'Some\ntext ` [x](<URL> "title")',
+    "> - [![x](logo.png)](URL)",
+    "1. x\n\n    [`x`](URL)",
+    "[x][LABEL]\n\n[LABEL]: URL",
+    "[LABEL]: <URL> 'title'\n\n# [LABEL]",
+]
+
+# And in these, it isn't a link.
+HTML_DECOYS = [
+    '<pre>\n\n<a href="URL">x</a></pre>',
+    '<code><a href="URL">x</a></code>',
+    '<samp><a href="URL">x</a></samp>',
+    '<!-- <a href="URL">x</a> -->',
+    '<img src="URL">',
+    """<script>'<a href="URL">'</script>""",
+    "<p>[x](URL)</p>",
+]
+MARKDOWN_DECOYS = [
+    "`[x](URL)`",
+    "``a`\n[x](URL)``",
+    "```\n\n[x](URL)\n```",
+    "- ~~~\n  [x](URL)\n  ~~~",
+    "# x\n    [x](URL)",
+    "![x](URL)",
+    "[LABEL]: URL",
+]
+
+
+def draw(rng, base):
+    """Makes a tree in base/docs, and returns it with the link that leads to its front page."""
+    is_odd = rng.random() < 0.5
+    a, b, s, t, p, q = rng.sample(ODD_NAMES, 6) if is_odd else "abstpq"
+    folders = ["", a, b, f"{a}/{a}", f"{a}/{b}", f"{b}/{a}"]
+    index, other_index = rng.sample(INDEX_NAMES, 2)
+    file_names = [index, p + rng.choice(EXTENSIONS), q + rng.choice(EXTENSIONS)]
+    rare_names = [other_index, "notes.txt"]
+    top = f"{base}/docs"
+
+    files = []
+    for folder in folders:
+        os.makedirs(f"{top}/{folder}", exist_ok=True)
+        for name in file_names + rare_names:
+            path = posixpath.join(folder, name)
+            if path == index or rng.random() < (0.6 if name in file_names else 0.2):
+                files.append(path)
+                open(f"{top}/{path}", "w").close()
+
+    os.mkdir(f"{base}/outside")
+    with open(f"{base}/outside/index.md", "w") as file:
+        file.write("[x](private.md)")
+    if rng.random() < 0.2:
+        os.mkfifo(f"{top}/{a}/pipe.md")  # Even root can't read this as a page.
+        rare_names.append("pipe.md")
+
+    targets = [path for path in files if not path.endswith(".txt")] + [index] * 4
+    for _ in range(rng.randint(0, 10)):
+        folder = rng.choice(folders)
+        if rng.random() < 0.5:
+            name = rng.choice(file_names)
+            target = rng.choice(targets + ["../outside/index.md", f"{s}/{index}"])
+        else:
+            name = rng.choice([a, b, s, t])
+            target = rng.choice(folders * 2 + [s, f"{a}/{t}", "..", "../outside"])
+        at = f"{top}/{folder}/{name}"
+        spellings = [f"{top}/{target}", os.path.relpath(f"{top}/{target}", f"{top}/{folder}")]
+        spellings.append(os.path.relpath(base, f"{top}/{folder}") + f"/docs/{target}")
+        if not os.path.lexists(at):
+            os.symlink(rng.choice(spellings), at)
+
+    if rng.random() < 0.2:
+        open(f"{top}/{b}/README", "w").close()
+        os.symlink(f"../{b}/README", f"{top}/{a}/about.md")
+        rare_names += ["README", "about.md"]
+
+    site = Site(top)
+
+    def random_path(address):
+        """Returns a path that usually leads somewhere from the address."""
+        for _ in range(12):
+            climbs = [".."] * rng.choice([0, 0, 0, 1, 1, 2])
+            names = rng.choices([a, b, s, t], k=rng.choice([0, 1, 1, 2, 3]))
+            last = rng.choice(file_names * 2 + rare_names + [".", "./", "x/..", f"{index}/", None])
+            path = "/".join(climbs + names + ([last] if last else [])) or "."
+            fault = site.click(address, path).fault
+            if fault is None or fault not in (MISSING, ABOVE_TOP) and rng.random() < 0.5:
+                break
+        return path
+
+    for page in site.links:
+        for _ in range(rng.randint(0, 3)):
+            add_decoy(rng, site, page, random_path(page))
+            add_link(rng, site, page, random_path(page))
+
+    return site, "." if rng.random() < 0.6 else random_path(index)
+
+
+def is_markdown(page):
+    return not page.lower().endswith((".html", ".htm"))
+
+
+def add_text(site, page, template, url):
+    """Returns the line that the URL is on."""
+    text = site.texts[page]
+    text += template.replace("LABEL", f"label {len(text)}") + "\n\n"
+    site.texts[page] = text.replace("URL", url)
+    return text[: text.index("URL")].count("\n") + 1
+
+
+def add_link(rng, site, page, path):
+    url = encode(path, safe=rng.choice(["/", "/()&;é"])) + rng.choice(["", "", "#a/b", "?a=/&b#c"])
+    if is_markdown(page) and rng.random() < 0.8:
+        template = rng.choice(MARKDOWN_LINKS)
+        escaped = re.sub(r"[()&]", rng.choice([r"\\\g<0>", lambda c: f"&#{ord(c[0])};"]), url)
+    else:
+        template, escaped = rng.choice(HTML_LINKS), html.escape(url)
+    site.links[page].append(Link(path, url, add_text(site, page, template, escaped)))
+
+
+def add_decoy(rng, site, page, path):
+    if rng.random() < 0.2:
+        add_text(site, page, HTML_LINKS[0], rng.choice(NOT_RELATIVE))
+    else:
+        templates = HTML_DECOYS + (MARKDOWN_DECOYS if is_markdown(page) else [])
+        add_text(site, page, rng.choice(templates), encode(rng.choice([path, "gone.md"])))
+
+
+def encode(path, safe="/"):
+    return "".join(c if c in safe else urllib.parse.quote(os.fsencode(c)) for c in path)
+
+
+def write_pages(site, suggestions):
+    """Writes the files, with each suggested link just as the report spells it."""
+    for page, text in site.texts.items():
+        for source, url in suggestions:
+            if source == page:
+                text += f"[x]({url})\n" if is_markdown(page) else f'<a href="{url}">x</a>\n'
+        with open(f"{site.top}/{page}", "w", encoding="utf-8") as file:
+            file.write(text)
