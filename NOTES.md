@@ -8,6 +8,9 @@
 - **May a symbolic link lead out of the folder?** Here it may not: nothing outside is read, and a
   link through it is listed as broken. If docs/index.md points to ../README.md, survey the folder
   above, with `--front docs/index.md`.
+- **Which cluster has a page that needs no link, but that no entry leads to?** If the front page has
+  two addresses, the link to `a.md` may lead to x/a.md from the other one. A link of its own would be
+  redundant, so that page is listed under the same link as "also", apart from the entry's pages.
 - **Should there be a limit on addresses?** The spec gives none, so there is none. Folders that all
   hold symbolic links to each other can have exponentially many, and each one is judged. If their
   pages use all of those links, eight such folders take 4 seconds, and nine take 40 and 2.5 GB.
@@ -22,6 +25,7 @@
 5. A link inside a code example neither reaches a page nor is called broken.
 6. The survey changes nothing, and reads nothing outside the folder.
 7. If something can't be read, I'm told.
+8. From a cluster's entry, I can reach each page that's listed after it as "then".
 
 ## Other rules
 ### Pages
@@ -48,9 +52,9 @@
 - A stranded page's links are judged at the addresses that it gets from the suggested links.
 
 ### Suggestions
-- An entry is a page that the rest of its cluster can be reached from. Among pages that all lead to
-  each other, an index page is preferred, then the one nearest the top, then the first by name.
-- A page that several entries lead to is in the cluster that has the shortest way to it.
+- Among pages that all lead to each other, the entry is an index page if there is one, then the one
+  nearest the top, then the first by name.
+- A page that several suggested links lead to goes under the one that has the shortest way to it.
 - The link goes on the nearest reachable index page in or above the entry's folder, unless a symbolic
   link also puts that page in another folder. Failing that it goes on the front page, and the report
   says if it won't work at one of that page's other addresses.

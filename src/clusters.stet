@@ -69,38 +69,63 @@ fn propose(web: Web, stranded: [Size]) -> List<Size> {
   proposed
 }
 
-// Returns the other pages of each entry's cluster. A stranded page that several entries lead to
-// belongs to the one on its shortest way from the front page.
-pub fn members(web: Web, entries: Set<Size>) -> Map<Size, List<Size>> {
-  var owners = List<Size?>.filled(web.page_count, none)
-  for (node, entry) in nodes_by_distance(web, entries) {
-    page = web.nodes[node].page
-    if owners[page] is none { owners[page] = entry }
+// The stranded pages that one suggested link reconnects, apart from its entry.
+pub data Members {
+  after_entry: List<Size> = [],
+  // If the link's page has several addresses, the link may lead to another page from one of them.
+  // These are reached that way, and the entry needn't lead to them.
+  bypassing_entry: List<Size> = [],
+}
+
+pub fn Members.count(self) -> Int { @after_entry.size + @bypassing_entry.size }
+
+// The last suggested link on the way to a node, and whether it led to its own entry.
+type Owner { entry: Size, is_through_entry: Bool }
+
+type Arrival { node: Size, owner: Owner? }
+
+// Returns the members for each entry. A stranded page that several links lead to belongs to the one
+// on its shortest way from the front page.
+pub fn members(web: Web, entries: Set<Size>) -> Map<Size, Members> {
+  var owners = List<Owner?>.filled(web.page_count, none)
+  for arrival in nearest_first(web, entries) {
+    page = web.nodes[arrival.node].page
+    if owners[page] is none { owners[page] = arrival.owner }
   }
 
-  var clusters = Map<Size, List<Size>>()
-  for entry in entries { clusters[entry] = [] }
+  var clusters = Map<Size, Members>()
+  for entry in entries { clusters[entry] = Members {} }
   for page, distance in web.page_distances(Set()) {
     if distance is not none or entries.has(page) { continue }
     owner = owners[page] else panic("the entries reach every page")
-    clusters.get_or_insert(owner, []).push(page)
+    edit found = clusters[owner.entry]
+    if owner.is_through_entry {
+      found.after_entry.push(page)
+    } else {
+      found.bypassing_entry.push(page)
+    }
   }
 
   clusters
 }
 
-// Returns the reachable nodes, nearest first, each with the last suggested link on the way to it.
-fn nodes_by_distance(web: Web, entries: Set<Size>) -> List<(Size, Size?)> {
-  var queue: List<(Size, Size?)> = [(0, none)]
+// Returns the nodes that can be reached once the entries' links are added.
+fn nearest_first(web: Web, entries: Set<Size>) -> List<Arrival> {
+  var queue: List<Arrival> = [Arrival { node: 0, owner: none }]
   var is_queued = List.filled(web.nodes.size, false), at = 0
   is_queued[0] = true
   while at < queue.size {
-    (node, entry) = queue[at]
+    from = queue[at]
     at += 1
-    for edge in web.nodes[node].edges {
+    for edge in web.nodes[from.node].edges {
       if is_queued[edge.to] or not edge.exists(entries) { continue }
       is_queued[edge.to] = true
-      queue.push((edge.to, edge.suggestion else entry))
+      owner: Owner? = match edge.suggestion {
+        some(entry) => Owner { entry, is_through_entry: web.nodes[edge.to].page == entry }
+        none => from.owner
+      }
+
+      queue.push(Arrival { node: edge.to, owner })
     }
   }
 

@@ -58,6 +58,25 @@ test "findings are listed, with exit code 1" with scenarios {
   })
 }
 
+test "a page that the link reaches without its entry is set apart" with scenarios {
+  expected = """
+    Links to add
+      In index.md, link to a.md
+        entry  a.md
+        then   b.md
+        also   x/a.md, when the link is read at another address
+
+    """
+  with_docs(() => {
+    write_file("docs/index.md", "[Guide](guide/) [Mirror](x/)")
+    write_file("docs/a.md", "[Next](b.md)")
+    write_file("docs/b.md", "")
+    write_file("docs/x/a.md", "")
+    file_details.make_symlink("../index.md", "docs/x/index.md")
+    expect run_command("docs").stdout.contains(expected)
+  })
+}
+
 test "--front chooses where readers start" with scenarios {
   with_docs(() => {
     expect run_command("docs --front guide").stdout

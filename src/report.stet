@@ -27,7 +27,11 @@ fn cluster_lines(site: Site, survey: Survey) -> List<Text> {
     suggestion = cluster.suggestion
     lines.push("In {show(site.pages[suggestion.source].path)}, link to {suggestion.target}")
     lines.push("  entry  {show(site.pages[suggestion.entry].path)}")
-    for page in cluster.other_pages { lines.push("  then   {show(site.pages[page].path)}") }
+    for page in cluster.members.after_entry { lines.push("  then   {show(site.pages[page].path)}") }
+    for page in cluster.members.bypassing_entry {
+      lines.push("  also   {show(site.pages[page].path)}, when the link is read at another address")
+    }
+
     for address in cluster.broken_at {
       lines.push("  The link won't work when read at {show(address)}")
     }

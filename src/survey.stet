@@ -1,6 +1,6 @@
 // Puts the findings about a site together.
 import ./addresses { Address, Places, top_place }
-import ./clusters
+import ./clusters { Members }
 import ./crawl { Crawl, crawl }
 import ./route { Route }
 import ./site { Site }
@@ -15,7 +15,7 @@ pub data Visit { path: Text, is_today: Bool }
 
 pub data Cluster {
   suggestion: Suggestion,
-  other_pages: List<Size>,
+  members: Members,
   broken_at: List<Text> = [],  // the addresses of the link's page from which it would lead nowhere
 }
 
@@ -41,12 +41,12 @@ pub fn survey(site: Site, front_path: Str) -> Survey fails NoFrontPage {
   (broken_links, broken_suggestions) = group_dead_ends(site, places, found, entries)
 
   var all_clusters = List<Cluster>()
-  for entry, other_pages in clusters.members(found.web, entries) {
+  for entry, members in clusters.members(found.web, entries) {
     broken_at = broken_suggestions.get(entry)?.sorted() else []
-    all_clusters.push(Cluster { suggestion: offered[entry], other_pages, broken_at })
+    all_clusters.push(Cluster { suggestion: offered[entry], members, broken_at })
   }
 
-  all_clusters.sort_by(cluster => (-cluster.other_pages.size, cluster.suggestion.entry))
+  all_clusters.sort_by(cluster => (-cluster.members.count(), cluster.suggestion.entry))
   Survey { front: front_address, distances, clusters: all_clusters, broken_links }
 }
 

@@ -4,7 +4,7 @@ import ./samples { site_of }
 fn clusters_of(entries: [Str]) -> List<Text> {
   site = site_of(entries)
   survey(site, ".").clusters.map(cluster => {
-    pages = [cluster.suggestion.entry] + cluster.other_pages
+    pages = [cluster.suggestion.entry] + cluster.members.after_entry
     pages.map(page => site.pages[page].path).join(" ")
   })
 }
@@ -37,8 +37,9 @@ test "a page reached only where its links fail doesn't reconnect what they name"
 }
 
 test "one link on a front page with two addresses may reconnect two pages" {
-  expect clusters_of(["index.md: [](x/)", "x/index.md -> ../index.md", "a.md", "x/a.md"])
-    == ["a.md x/a.md"]
+  entries = ["index.md: [](x/)", "x/index.md -> ../index.md", "a.md", "x/a.md"]
+  expect clusters_of(entries) == ["a.md"]  // It doesn't lead to x/a.md, which is page 2.
+  expect survey(site_of(entries), ".").clusters[0].members == Members { bypassing_entry: [2] }
 }
 
 test "a suggested link that would be broken at another address says so" {

@@ -20,13 +20,13 @@ from reader import Link, browse
 NAME = r"[^\n]+?"
 CLUSTER = (
     rf"  In ({NAME}), link to (\S+)\n    entry  ({NAME})\n((?:    then   .*\n)*)"
-    r"((?:    The link won't work when read at .*\n)*)"
+    r"((?:    also   .*\n)*)((?:    The link won't work when read at .*\n)*)"
 )
 BROKEN_LINK = rf"  ({NAME}):(\d+): (\S+): (.*)\n((?:    when read at .*\n)*)"
 ADDRESS = rf"    when read at ({NAME})(, once the links above are added)?\n"
 
-# check() names eight kinds of tree, and there are eight reasons for a link to be broken.
-FEATURE_COUNT = 16
+# check() names nine kinds of tree, and there are eight reasons for a link to be broken.
+FEATURE_COUNT = 17
 
 
 class Cluster(NamedTuple):
@@ -34,6 +34,7 @@ class Cluster(NamedTuple):
     url: str
     entry: str
     pages: list
+    bypassing: list
     broken_at: list
 
 
@@ -77,11 +78,13 @@ def survey(site, front, suggestions=()):
     assert re.fullmatch(rf"{len(rows)} pages?, {len(stranded)} stranded", counts)
 
     clusters = []
-    for source, url, entry, pages, addresses in items(CLUSTER, sections["Links to add"]):
+    for source, url, entry, pages, also, addresses in items(CLUSTER, sections["Links to add"]):
         pages = [name(page) for page in items(r"    then   (.+)\n", pages)]
+        also = [name(page) for page in items(r"    also   (.+), when the link is read .*\n", also)]
         addresses = [name(address) for address in items(r".* when read at (.+)\n", addresses)]
-        clusters.append(Cluster(name(source), url, name(entry), pages, addresses))
-    assert sorted(page for one in clusters for page in [one.entry] + one.pages) == sorted(stranded)
+        clusters.append(Cluster(name(source), url, name(entry), pages, also, addresses))
+    listed = [page for one in clusters for page in [one.entry] + one.pages + one.bypassing]
+    assert sorted(listed) == sorted(stranded)
 
     broken = []
     for page, line, url, fault, addresses in items(BROKEN_LINK, sections["Broken links"]):
@@ -125,6 +128,22 @@ def check_suggestions(site, front, start, suggestions):
         assert len(survey(site, front, fewer).distances) < len(site.links)
 
 
+def check_clusters(site, mended, start, clusters):
+    """A reader who clicks a cluster's link, and arrives at its entry, can go on to its pages."""
+    visits = browse(site, mended, [start]).visits
+    for cluster in clusters:
+        link = suggested_link(cluster.url)
+        landings = [
+            site.click(visit.address, link.path)
+            for visit in visits
+            if visit.page == cluster.source and not site.climbs_into_cut(visit.address, link)
+        ]
+        at_entry = [landing for landing in landings if landing.page == cluster.entry]
+        assert {cluster.entry, *cluster.pages} <= set(browse(site, site.links, at_entry).distances)
+        elsewhere = [landing for landing in landings if landing.page not in (cluster.entry, None)]
+        assert set(cluster.bypassing) <= set(browse(site, site.links, elsewhere).distances)
+
+
 def check_broken_links(site, mended, start, report):
     today = {(v.page, site.after_cut(v.address)) for v in browse(site, site.links, [start]).visits}
 
@@ -164,6 +183,7 @@ def check(site, front):
     assert report.front == start.address and report.unread == site.unread
     check_distances(site, site.links, start, report.distances)
     check_suggestions(site, front, start, suggestions)
+    check_clusters(site, mended, start, report.clusters)
     check_broken_links(site, mended, start, report)
 
     visits = browse(site, mended, [start]).visits
@@ -175,6 +195,7 @@ def check(site, front):
         "a climb into a cut": any(site.climbs_into_cut(*click) for click in clicks),
         "a front page below the top": "/" in start.address,
         "an escaped suggestion": any("%" in url for _, url in suggestions),
+        "a page that bypasses its entry": any(one.bypassing for one in report.clusters),
         "a suggestion that fails somewhere": any(one.broken_at for one in report.clusters),
     }
     return {feature for feature in features if features[feature]} | {x[3] for x in report.broken}
