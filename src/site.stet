@@ -33,6 +33,9 @@ pub type Site {
   pub readonly unread: List<Unread>,
   contents: List<Contents>,  // for each of the tree's files
 }
+  claim every item in @contents {
+    if item is :page(page) { page < @pages.size }
+  }
 
 // `unread` is what went wrong while the tree was listed.
 pub fn Site.load(

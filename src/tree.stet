@@ -33,6 +33,13 @@ pub type Tree {
   folders_by_path: Map<Text, Size>,
   location: List<Text>,  // the names that lead from / to the top folder
 }
+  claim @folders.size > 0
+  // A folder comes after the one that it's in, so only a symbolic link can make a loop.
+  claim every number, folder in @folders {
+    (if folder.parent is some(parent) { parent < number }) and every _, item in folder.items {
+      if item is :real(:folder(inner)) { number < inner < @folders.size }
+    }
+  }
 
 // `location` is the top folder's absolute path, with no symbolic links in it.
 pub fn Tree.new(location: Str) -> Tree {
@@ -84,6 +91,12 @@ pub fn Tree.is_symlink(self, folder: Size, name: Str) -> Bool {
 
 // Returns what a name in a folder stands for.
 pub fn Tree.look_up(self, folder: Size, name: Str) -> Target fails Fault {
+  claim terminates
+  claim if succeeds { folder < @folders.size and @folders[folder].items.has(name) }
+  claim if succeeds and result is :folder(found) {
+    found < @folders.size and (found > folder or @is_symlink(folder, name))
+  }
+
   match @item(folder, name) {
     :real(target) => target
     :unreadable => fail Fault.unreadable
@@ -102,9 +115,15 @@ fn Tree.item(self, folder: Size, name: Str) -> read Item fails Fault {
 type Position = inside(Target) | above(depth: Size)
 
 fn Tree.follow(self, folder: Size, path: Str) -> Target fails Fault {
+  proved require folder < @folders.size
+  claim terminates
+  claim if succeeds and result is :folder(found) { found < @folders.size }
+
   var position = Position.inside(:folder(folder)), pending = List<Text>(), symlinks = 1
   @enter_path(path, edit position, edit pending)
   while pending.pop() is some(name) {
+    decreases (max_symlinks - symlinks, pending.size)
+
     match position {
       :inside(:file(_)) => fail Fault.not_folder
       _ if name is "" | "." => {}
