@@ -1,8 +1,11 @@
 // Follows a link from one address to the next, as a browser and a web server would: `..` undoes the
 // address's last name, and doesn't lead to the real parent of a folder behind a symbolic link.
+part proofs/addresses
+
+import ./reader { Trail }
 import ./route { Route }
 import ./site { Site }
-import ./tree { Fault, top_folder }
+import ./tree { Fault, Tree, top_folder }
 
 pub const top_place = 0
 
@@ -29,17 +32,61 @@ type Place {
 //
 // An address may go round a loop once. When it goes round again, it forgets how it got there, and
 // shares one place with all the others that did so at that folder. So there are only finitely many.
-pub type Places { list: List<Place>, after_loops: Map<Size, Size> = Map() }
+pub type Places {
+  list: List<Place>,
+  after_loops: Map<Size, Size> = Map(),
+  pub readonly trails: ProofOnly<List<Trail>>,  // what each place stands for
+}
+  claim @trails.size == @list.size and @trails.get(top_place) is some(:top)
+  claim every number in 0..@list.size { is_filed(@list, @after_loops, @trails, number) }
+  claim remembers_rightly(@list, @after_loops, @trails)
+  // No two places stand for the same trail.
+  claim every a in 0..@trails.size {
+    every b in 0..a { @trails[a] != @trails[b] }
+  }
+
+// Whether the places were all made in this tree.
+pub spec fn Places.fits(self, tree: Tree) -> Bool {
+  every number, trail in @trails {
+    trail.is_possible(tree) and @list[number].has_looped == trail.has_looped(tree)
+  }
+}
+
+// Whether the address is this visit.
+pub spec fn Places.stands_for(self, address: Address, visit: reader.Visit) -> Bool {
+  @trails.get(address.place) == some(visit.trail) and address.page == visit.page
+}
 
 pub fn Places.new() -> Places {
-  Places { list: [Place { folder: top_folder, parent: :outside, prefix: "", has_looped: false }] }
+  claim every tree: Tree { result.fits(tree) }
+
+  top = Place { folder: top_folder, parent: :outside, prefix: "", has_looped: false }
+  Places { list: [top], trails: proof_only([:top]) }
 }
 
 pub fn Places.path_of(self, address: Address) -> Text { @list[address.place].prefix + address.name }
 
 pub fn Places.follow(edit self, site: Site, from: Size, route: Route) -> Destination fails Fault {
+  proved require @fits(site.tree) and from < @trails.size
+  spec outcome = reader.follow(site, (old @trails)[from], route)
+  claim terminates
+  claim @fits(site.tree) and (old @trails).is_prefix_of(@trails)
+
+  // The link leads just where it would take a reader.
+  claim if fails Fault(fault) { outcome == :broken(fault) }
+  claim if succeeds {
+    match result {
+      :page(address) =>
+        outcome is :page(visit) and @stands_for(address, visit) and address.page < site.pages.size
+      :other_file | :cut_off => outcome is :ignored
+    }
+  }
+
   var place = from
-  for _ in 0..route.climbs {
+  for done in 0..route.climbs {
+    invariant place < @trails.size
+    invariant reader.climb(site, @trails[place], route, route.climbs - done) == outcome
+
     match @list[place].parent {
       :place(parent) => place = parent
       :outside => fail Fault.above_top
@@ -48,6 +95,9 @@ pub fn Places.follow(edit self, site: Site, from: Size, route: Route) -> Destina
   }
 
   for at, name in route.names {
+    invariant @fits(site.tree) and (old @trails).is_prefix_of(@trails) and place < @trails.size
+    invariant reader.descend(site, @trails[place], route, at) == outcome
+
     match site.tree.look_up(@list[place].folder, name) {
       :folder(folder) => place = @enter(site, place, name, folder)
       :file(_) if route.must_be_folder or at < route.names.size - 1 => fail Fault.not_folder
@@ -64,6 +114,13 @@ pub fn Places.follow(edit self, site: Site, from: Size, route: Route) -> Destina
 
 // Returns the place that a name leads to, given that it stands for this folder.
 fn Places.enter(edit self, site: Site, from: Size, name: Str, folder: Size) -> Size {
+  proved require @fits(site.tree) and from < @trails.size
+  proved require reader.target_of(site.tree, @trails[from].folder(), name)
+    == some(:found(:folder(folder)))
+  claim terminates
+  claim @fits(site.tree) and (old @trails).is_prefix_of(@trails)
+  claim @trails.get(result) == some(@trails[from].enter(site.tree, name, folder))
+
   if @list[from].children.get(name) is some(known) { return known }
 
   here = @list[from]
@@ -80,13 +137,22 @@ fn Places.enter(edit self, site: Site, from: Size, name: Str, folder: Size) -> S
 
   number = @list.size
   @list.push(place)
+  @trails = proof_only(@trails + [@trails[from].enter(site.tree, name, folder)])
   if is_cut_off { @after_loops[folder] = number } else { @list[from].children[name] = number }
   number
 }
 
 fn Places.passes_through(self, last: Size, folder: Size) -> Bool {
+  proved require last < @trails.size
+  claim terminates
+  claim result == @trails[last].passes_through(folder)
+
   var place = last
   while @list[place].folder != folder {
+    invariant place < @trails.size
+      and @trails[place].passes_through(folder) == @trails[last].passes_through(folder)
+    decreases place
+
     :place(parent) = @list[place].parent else return false
     place = parent
   }

@@ -32,16 +32,26 @@ pub fn crawl(
   front: Address,
   suggestions: Map<Size, Suggestion>,
 ) -> Crawl {
+  proved require places.fits(site.tree) and front.place < places.trails.size
+  claim places.fits(site.tree) and (old places).trails.is_prefix_of(places.trails)
+
   var suggested_on = List.filled(site.pages.size, List<Size>())
   for entry, suggestion in suggestions { suggested_on[suggestion.source].push(entry) }
 
   var reached = Reached {}, nodes = List<Node>(), dead_ends = List<DeadEnd>()
   _ = reached.node_at(front)
   while nodes.size < reached.addresses.size {
+    invariant places.fits(site.tree) and (old places).trails.is_prefix_of(places.trails)
+    invariant every address in reached.addresses { address.place < places.trails.size }
+
     place = reached.addresses[nodes.size].place
     page = reached.addresses[nodes.size].page
     var edges = List<Edge>()
     each_link(site.pages[page], suggested_on[page], suggestions, (link, route) => {
+      invariant places.fits(site.tree) and (old places).trails.is_prefix_of(places.trails)
+      invariant place < places.trails.size
+      invariant every address in reached.addresses { address.place < places.trails.size }
+
       destination = places.follow(site, place, route) catch fault {
         dead_ends.push(DeadEnd { node: nodes.size, link, fault })
         return

@@ -51,6 +51,9 @@ pub fn survey(site: Site, front_path: Str) -> Survey fails NoFrontPage {
 }
 
 fn find_front(site: Site, edit places: Places, path: Str) -> Address fails NoFrontPage {
+  proved require places.fits(site.tree)
+  claim if succeeds { places.fits(site.tree) and result.place < places.trails.size }
+
   way = Route.parse(route.link_between("", path))
     else fail NoFrontPage { reason: "it has to be a path inside the documentation folder" }
   destination = places.follow(site, top_place, way) catch fault {

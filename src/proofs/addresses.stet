@@ -1,0 +1,36 @@
+// How the numbered places stand for a reader's trails.
+part of addresses
+
+// Whether the place agrees with its trail, and can be found again from its parent.
+spec fn is_filed(
+  list: [Place],
+  after_loops: Map<Size, Size>,
+  trails: [Trail],
+  number: Int,
+) -> Bool {
+  place = list.get(number) else return false
+  trail = trails.get(number) else return false
+  place.folder == trail.folder() and match place.parent {
+    :outside => trail is :top
+    :cut_off => trail is :after_cut(folder) and after_loops.get(folder) is some(n) and n == number
+    :place(parent) => parent < number
+      and trail is :inside(above, name, _)
+      and above == trails[parent]
+      and list[parent].children.get(name) is some(n)
+      and n == number
+  }
+}
+
+// Whether each place that's remembered is the one that would be worked out again.
+spec fn remembers_rightly(list: [Place], after_loops: Map<Size, Size>, trails: [Trail]) -> Bool {
+  (every number, place in list {
+    every name, child in place.children {
+      trails.get(child) is some(:inside(above, last, _))
+        and trails.get(number) == some(above)
+        and last == name
+    }
+  })
+    and every folder, number in after_loops {
+      trails.get(number) is some(:after_cut(start)) and start == folder
+    }
+}
