@@ -52,6 +52,10 @@ pub spec fn Places.fits(self, tree: Tree) -> Bool {
   }
 }
 
+pub spec fn Places.visit(self, address: Address) -> reader.Visit {
+  reader.Visit { trail: @trails.get(address.place) else :top, page: address.page }
+}
+
 // Whether the address is this visit.
 pub spec fn Places.stands_for(self, address: Address, visit: reader.Visit) -> Bool {
   @trails.get(address.place) == some(visit.trail) and address.page == visit.page
