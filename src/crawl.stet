@@ -86,18 +86,28 @@ pub fn crawl(
   offered: Map<Size, Suggestion>,
 ) -> Crawl {
   proved require places.fits(site.tree) and front.place < places.trails.size
+  proved require front.page < site.pages.size
   claim places.fits(site.tree) and (old places).trails.is_prefix_of(places.trails)
   claim result.is_faithful(site, offered) and result.visits[0] == (old places).visit(front)
+
+  // No loop of symbolic links keeps it going. Any loop that fills a list would end, by running out
+  // of memory, so the limit is claimed too.
+  claim terminates
+  claim result.web.nodes.size <= reader.all_visits(site).size
 
   suggested_on = entries_by_source(site, offered)
   var reached = Reached {}, nodes = List<Node>(), dead_ends = List<DeadEnd>()
   _ = reached.node_at(front, proof_only(places.visit(front)))
   while nodes.size < reached.addresses.size {
     invariant places.fits(site.tree) and (old places).trails.is_prefix_of(places.trails)
-    invariant reached.fits(places) and reached.visits.get(0) == some((old places).visit(front))
+    invariant reached.fits(site, places)
+      and reached.visits.get(0) == some((old places).visit(front))
     invariant are_explored(site, offered, reached.visits, nodes, dead_ends)
     invariant are_broken(site, offered, reached.visits, dead_ends)
+    invariant nodes.size <= reader.all_visits(site).size
+    decreases reader.all_visits(site).size - nodes.size
 
+    proof has_few_visits(site, places, reached)
     page = reached.addresses[nodes.size].page
     links = links_on(site.pages[page], suggested_on[page])
     spec visits_before = reached.visits
@@ -160,14 +170,14 @@ fn Reached.explore(
   edit places: Places,
   edit dead_ends: List<DeadEnd>,
 ) -> List<Edge> {
-  proved require places.fits(site.tree) and @fits(places) and node < @visits.size
+  proved require places.fits(site.tree) and @fits(site, places) and node < @visits.size
   proved require are_broken(site, offered, @visits, dead_ends)
   proved require every link in links {
     if link is :suggested(entry) { offered.get(entry)?.source == @visits[node].page }
   }
 
   claim places.fits(site.tree) and (old places).trails.is_prefix_of(places.trails)
-  claim @fits(places) and (old @visits).is_prefix_of(@visits)
+  claim @fits(site, places) and (old @visits).is_prefix_of(@visits)
   claim are_broken(site, offered, @visits, dead_ends) and (old dead_ends).is_prefix_of(dead_ends)
   claim every link in links {
     is_recorded(site, offered, @visits, node, link, result, dead_ends)
@@ -180,7 +190,7 @@ fn Reached.explore(
   var edges = List<Edge>()
   for done, link in links {
     invariant places.fits(site.tree) and (old places).trails.is_prefix_of(places.trails)
-    invariant @fits(places) and (old @visits).is_prefix_of(@visits)
+    invariant @fits(site, places) and (old @visits).is_prefix_of(@visits)
     invariant are_broken(site, offered, @visits, dead_ends)
       and (old dead_ends).is_prefix_of(dead_ends)
     invariant every i in 0..done {

@@ -1,5 +1,7 @@
 // What a reader gets by clicking a link. The survey's claims are stated in these terms, and none of
 // this is built into the program.
+part proofs/finite
+
 import ./route { Route }
 import ./site { Site }
 import ./tree { Fault, Target, Tree, top_folder }
@@ -59,6 +61,23 @@ pub spec fn Trail.is_possible(self, tree: Tree) -> Bool {
       and target_of(tree, parent.folder(), name) == some(:found(:folder(folder)))
       and parent.enter(tree, name, folder) == self
   }
+}
+
+// A list that has every page at every address, and some that can't occur.
+pub spec fn all_visits(site: Site) -> [Visit] {
+  opaque
+
+  trails_within(site.tree, max_depth_in(site.tree)).flat_map(trail => {
+    numbers_below(site.pages.size).map(page => Visit { trail, page })
+  })
+}
+
+pub proof fn is_among_all_visits(site: Site, visit: Visit) {
+  require visit.trail.is_possible(site.tree), visit.page < site.pages.size
+  claim all_visits(site).has(visit)
+
+  depth_is_bounded(site.tree, visit.trail)
+  is_within(site.tree, visit.trail, max_depth_in(site.tree))
 }
 
 // Where a link leads from an address.

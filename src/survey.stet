@@ -53,6 +53,7 @@ pub fn survey(site: Site, front_path: Str) -> Survey fails NoFrontPage {
 fn find_front(site: Site, edit places: Places, path: Str) -> Address fails NoFrontPage {
   proved require places.fits(site.tree)
   claim if succeeds { places.fits(site.tree) and result.place < places.trails.size }
+  claim if succeeds { result.page < site.pages.size }
 
   way = Route.parse(route.link_between("", path))
     else fail NoFrontPage { reason: "it has to be a path inside the documentation folder" }

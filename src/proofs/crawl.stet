@@ -1,8 +1,10 @@
 // What the crawl keeps true as it goes.
 part of crawl
 
-spec fn Reached.fits(self, places: Places) -> Bool {
-  every node, address in @addresses { places.stands_for(address, @visits[node]) }
+spec fn Reached.fits(self, site: Site, places: Places) -> Bool {
+  every node, address in @addresses {
+    places.stands_for(address, @visits[node]) and address.page < site.pages.size
+  }
 }
 
 // Whether the link has the edge or the dead end that it should, as judged from the node's address.
@@ -80,4 +82,16 @@ proof fn stay_explored(
   require visits.is_prefix_of(more_visits), dead_ends.is_prefix_of(more_dead_ends)
   require are_explored(site, offered, visits, nodes, dead_ends)
   claim are_explored(site, offered, more_visits, nodes, more_dead_ends)
+}
+
+// No visit is reached twice, and each is one of finitely many.
+proof fn has_few_visits(site: Site, places: Places, reached: Reached) {
+  require places.fits(site.tree), reached.fits(site, places)
+  claim reached.visits.size <= reader.all_visits(site).size
+
+  prove every visit in reached.visits { reader.all_visits(site).has(visit) } by {
+    reader.is_among_all_visits(site, visit)
+  }
+
+  pigeonhole(reached.visits, visit => visit, reader.all_visits(site))
 }
