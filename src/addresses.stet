@@ -166,7 +166,15 @@ fn Places.passes_through(self, last: Size, folder: Size) -> Bool {
 
 // Whether the start of the place's address has been forgotten.
 pub fn Places.is_cut_off(self, last: Size) -> Bool {
+  proved require last < @trails.size
+  claim result == @trails[last].is_cut_off()
+
   var place = last
-  while @list[place].parent is :place(parent) { place = parent }
+  while @list[place].parent is :place(parent) {
+    invariant place < @trails.size and @trails[place].is_cut_off() == @trails[last].is_cut_off()
+
+    place = parent
+  }
+
   @list[place].parent is :cut_off
 }

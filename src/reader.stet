@@ -30,6 +30,10 @@ pub spec fn Trail.passes_through(self, folder: Int) -> Bool {
   @folder() == folder or (self is :inside(parent, _, _) and parent.passes_through(folder))
 }
 
+pub spec fn Trail.is_cut_off(self) -> Bool {
+  if self is :inside(parent, _, _) { parent.is_cut_off() } else { self is :after_cut(_) }
+}
+
 // Whether the name is a symbolic link back to a folder that the address is already in.
 pub spec fn Trail.is_lap(self, tree: Tree, name: Str, folder: Size) -> Bool {
   @passes_through(folder)

@@ -1,10 +1,16 @@
 // Puts the findings about a site together.
+part proofs/survey
+
 import ./addresses { Address, Places, top_place }
+import ./clicks { is_link, leads_to, leads_to_page }
 import ./clusters { Members }
-import ./crawl { Crawl, crawl }
+import ./crawl { Crawl, click, crawl }
+import ./pruning
+import ./reader
 import ./route { Route }
 import ./site { Site }
 import ./suggestions { Suggestion }
+import ./tours { Tour }
 import ./tree { Fault }
 
 // A link that fails in the same way at each of these addresses of its page.
@@ -30,10 +36,15 @@ pub data NoFrontPage { reason: Text }
 
 // `front_path` is the address of a page or a folder, relative to the top folder.
 pub fn survey(site: Site, front_path: Str) -> Survey fails NoFrontPage {
+  claim succeeds == (front_visit(site, front_path) is not none)
+  claim if succeeds and front_visit(site, front_path) is some(start) {
+    tours.are_distances(site, start, result.distances)
+  }
+
   var places = Places.new()
   front = find_front(site, edit places, front_path)
   front_address = places.path_of(front)
-  distances = crawl(site, edit places, front, Map()).web.page_distances(Set())
+  distances = distances_today(site, edit places, front)
 
   offered = suggestions.for_stranded_pages(site, distances, front.page, front_address)
   found = crawl(site, edit places, front, offered)
@@ -50,12 +61,37 @@ pub fn survey(site: Site, front_path: Str) -> Survey fails NoFrontPage {
   Survey { front: front_address, distances, clusters: all_clusters, broken_links }
 }
 
+// Where readers start, unless the path leads to no page, or goes round a loop twice.
+pub spec fn front_visit(site: Site, path: Str) -> reader.Visit? {
+  if path.size > Size.max_items() { return none }
+  :page(visit) = reader.follow(site, :top, try route_to(path)) else return none
+  if visit.trail.is_cut_off() { none } else { visit }
+}
+
+fn route_to(path: Str) -> Route? { Route.parse(route.link_between("", path)) }
+
+fn distances_today(site: Site, edit places: Places, front: Address) -> List<Size?> {
+  proved require places.fits(site.tree) and front.place < places.trails.size
+  proved require front.page < site.pages.size
+  claim places.fits(site.tree) and (old places).trails.is_prefix_of(places.trails)
+  claim tours.are_distances(site, (old places).visit(front), result)
+
+  found = crawl(site, edit places, front, Map())
+  proof same_pages(site, Map(), found, Set(), [])
+  found.web.page_distances(Set())
+}
+
 fn find_front(site: Site, edit places: Places, path: Str) -> Address fails NoFrontPage {
   proved require places.fits(site.tree)
   claim if succeeds { places.fits(site.tree) and result.place < places.trails.size }
   claim if succeeds { result.page < site.pages.size }
+  claim if succeeds {
+    front_visit(site, path) == some(places.visit(result))
+  } else {
+    front_visit(site, path) is none
+  }
 
-  way = Route.parse(route.link_between("", path))
+  way = route_to(path)
     else fail NoFrontPage { reason: "it has to be a path inside the documentation folder" }
   destination = places.follow(site, top_place, way) catch fault {
     fail NoFrontPage { reason: fault.message }

@@ -1,0 +1,68 @@
+// Where a reader can get by clicking one link after another. Like reader.stet, this is only for
+// claims. It knows nothing of the web that the program builds.
+import ./reader { Trail, Visit, follow }
+import ./site { Site }
+import ./suggestions { Suggestion }
+
+// Whether some link leads from one visit to the other, once the links in `added` are written in.
+pub spec fn can_click(site: Site, added: [Suggestion], from: Visit, to: Visit) -> Bool {
+  page = site.pages.get(from.page) else return false
+  (any link in page.links { follow(site, from.trail, link.route) == :page(to) })
+    or any link in added {
+      link.source == from.page and follow(site, from.trail, link.route) == :page(to)
+    }
+}
+
+// The visits that a reader makes, one after another.
+pub spec type Tour = start(Visit) | then(before: Tour, next: Visit)
+
+pub spec fn Tour.end(self) -> Visit {
+  match self {
+    :start(visit) | :then(_, visit) => visit
+  }
+}
+
+// Whether a reader can make the tour from the front page, in exactly that many clicks.
+pub spec fn Tour.takes(self, site: Site, added: [Suggestion], front: Visit, clicks: Int) -> Bool {
+  match self {
+    :start(visit) => visit == front and clicks == 0
+    :then(before, next) => clicks > 0
+      and before.takes(site, added, front, clicks - 1)
+      and can_click(site, added, before.end(), next)
+  }
+}
+
+pub spec fn reaches(site: Site, added: [Suggestion], front: Visit, to: Visit, clicks: Int) -> Bool {
+  any tour: Tour { tour.end() == to and tour.takes(site, added, front, clicks) }
+}
+
+// The same, for any of a page's addresses.
+pub spec fn reaches_page(
+  site: Site,
+  added: [Suggestion],
+  front: Visit,
+  page: Int,
+  clicks: Int,
+) -> Bool {
+  any visit: Visit {
+    visit.page == page and reaches(site, added, front, visit, clicks)
+  }
+}
+
+pub spec fn reaches_every_page(site: Site, added: [Suggestion], front: Visit) -> Bool {
+  every page in 0..site.pages.size {
+    any clicks: Size { reaches_page(site, added, front, page, clicks) }
+  }
+}
+
+// Whether each page has the fewest clicks that reach it today, or none if no clicks do.
+pub spec fn are_distances(site: Site, front: Visit, distances: [Size?]) -> Bool {
+  distances.size == site.pages.size and every page, distance in distances {
+    (if distance is some(fewest) { reaches_page(site, [], front, page, fewest) })
+      and every clicks: Size {
+        if reaches_page(site, [], front, page, clicks) {
+          distance is some(fewest) and fewest <= clicks
+        }
+      }
+  }
+}
