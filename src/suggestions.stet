@@ -3,7 +3,14 @@ import ./route { Route }
 import ./site { Site }
 
 // A link to write on the page `source`. A suggestion goes by the number of its `entry` page.
-pub data Suggestion { source: Size, entry: Size, target: Text, route: Route }
+pub type Suggestion {
+  pub readonly source: Size,
+  pub readonly entry: Size,
+  pub readonly target: Text,
+  pub readonly route: Route,
+}
+  // The link that's tried is the one that's printed.
+  claim Route.parse(@target) == some(@route)
 
 // `distances` says which pages can be reached today.
 pub fn for_stranded_pages(
@@ -12,14 +19,16 @@ pub fn for_stranded_pages(
   front_page: Size,
   front_path: Str,
 ) -> Map<Size, Suggestion> {
+  claim every entry, suggestion in result {
+    suggestion.entry == entry and entry < distances.size and distances[entry] is none
+  }
+
   var suggestions = Map<Size, Suggestion>()
   for entry, page in site.pages {
     if distances[entry] is not none { continue }
     index = nearest_index(site, distances, page.home.folder)
     from = if index is some(source) { site.pages[source].path[..] } else { front_path }
     target = route.link_between(from, page.path)
-
-    // The text is parsed as any other link's is, so the survey tries just what would be written.
     way = Route.parse(target) else panic("a suggested link is relative")
     suggestions[entry] = Suggestion { source: index else front_page, entry, target, route: way }
   }

@@ -3,7 +3,7 @@ part proofs/survey
 
 import ./addresses { Address, Places, top_place }
 import ./clicks { is_link, leads_to, leads_to_page }
-import ./clusters { Members }
+import ./clusters { Members, follows_entry, leads_through }
 import ./crawl { Crawl, click, crawl }
 import ./pruning
 import ./reader
@@ -25,6 +25,21 @@ pub data Cluster {
   broken_at: List<Text> = [],  // the addresses of the link's page from which it would lead nowhere
 }
 
+pub spec fn Cluster.count_of(self, page: Size) -> Int {
+  Int(@suggestion.entry == page) + @members.count_of(page)
+}
+
+pub spec fn links_of(list: [Cluster]) -> [Suggestion] { list.map(cluster => cluster.suggestion) }
+
+// Whether each entry leads to the pages that are listed after it.
+pub spec fn entries_lead_on(site: Site, list: [Cluster], front: reader.Visit) -> Bool {
+  every cluster in list {
+    every page in cluster.members.after_entry {
+      tours.leads_on_to(site, links_of(list), front, cluster.suggestion.entry, page)
+    }
+  }
+}
+
 pub data Survey {
   front: Text,
   distances: List<Size?>,   // for each page, or none if it's stranded
@@ -39,6 +54,15 @@ pub fn survey(site: Site, front_path: Str) -> Survey fails NoFrontPage {
   claim succeeds == (front_visit(site, front_path) is not none)
   claim if succeeds and front_visit(site, front_path) is some(start) {
     tours.are_distances(site, start, result.distances)
+      and tours.are_just_enough(site, links_of(result.clusters), start)
+      and entries_lead_on(site, result.clusters, start)
+  }
+
+  // Each stranded page is listed once, and no other page is.
+  claim if succeeds {
+    every page, distance in result.distances {
+      result.clusters.sum(cluster => cluster.count_of(page)) == Int(distance is none)
+    }
   }
 
   var places = Places.new()
@@ -51,14 +75,44 @@ pub fn survey(site: Site, front_path: Str) -> Survey fails NoFrontPage {
   entries = clusters.choose_entries(site, found.web)
   (broken_links, broken_suggestions) = group_dead_ends(site, places, found, entries)
 
-  var all_clusters = List<Cluster>()
-  for entry, members in clusters.members(found.web, entries) {
+  members = clusters.members(found.web, entries)
+  all_clusters = list_clusters(members, offered, broken_suggestions)
+
+  proof clusters_hold_for_reader(site, offered, found, entries, members, all_clusters)
+  proof same_stranded_pages(site, offered, found, distances)
+  Survey { front: front_address, distances, clusters: all_clusters, broken_links }
+}
+
+// Returns a cluster for each entry in `members`, the largest first.
+fn list_clusters(
+  members: Map<Size, Members>,
+  offered: Map<Size, Suggestion>,
+  broken_suggestions: Map<Size, List<Text>>,
+) -> List<Cluster> {
+  proved require every entry, suggestion in offered { suggestion.entry == entry }
+  claim are_listed(result, members, offered)
+
+  var list = members.map((entry, found) => {
     broken_at = broken_suggestions.get(entry)?.sorted() else []
-    all_clusters.push(Cluster { suggestion: offered[entry], members, broken_at })
+    Cluster { suggestion: offered[entry], members: found, broken_at }
+  })
+
+  spec items = members.entry_list()
+  prove list.size == items.size
+  prove every i in 0..list.size {
+    list[i].suggestion.entry == items[i].key and list[i].members == items[i].value
   }
 
-  all_clusters.sort_by(cluster => (-cluster.members.count(), cluster.suggestion.entry))
-  Survey { front: front_address, distances, clusters: all_clusters, broken_links }
+  prove list.all_distinct(cluster => cluster.suggestion.entry)
+  prove every page: Size {
+    list.sum(cluster => cluster.count_of(page))
+      == Int(members.has(page)) + members.values().sum(found => found.count_of(page))
+  } by {
+    counts_add_up(list, members.keys(), members.values(), page)
+  }
+
+  list.sort_by(cluster => (-cluster.members.count(), cluster.suggestion.entry))
+  list
 }
 
 // Where readers start, unless the path leads to no page, or goes round a loop twice.

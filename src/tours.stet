@@ -66,3 +66,44 @@ pub spec fn are_distances(site: Site, front: Visit, distances: [Size?]) -> Bool 
       }
   }
 }
+
+// Whether the tour comes to the entry page, and from there on uses only links that are there today.
+pub spec fn Tour.goes_on_from(self, site: Site, entry: Int) -> Bool {
+  @end().page == entry
+    or (self is :then(before, next)
+      and can_click(site, [], before.end(), next)
+      and before.goes_on_from(site, entry))
+}
+
+pub spec fn reaches_through(
+  site: Site,
+  added: [Suggestion],
+  front: Visit,
+  entry: Int,
+  to: Visit,
+  clicks: Int,
+) -> Bool {
+  any tour: Tour {
+    tour.end() == to and tour.takes(site, added, front, clicks) and tour.goes_on_from(site, entry)
+  }
+}
+
+// Whether a reader can get to the entry, and then go on to the page.
+pub spec fn leads_on_to(
+  site: Site,
+  added: [Suggestion],
+  front: Visit,
+  entry: Int,
+  page: Int,
+) -> Bool {
+  any visit: Visit {
+    visit.page == page
+      and any clicks: Size { reaches_through(site, added, front, entry, visit, clicks) }
+  }
+}
+
+// Whether the links reach every page, and wouldn't without any one of them.
+pub spec fn are_just_enough(site: Site, added: [Suggestion], front: Visit) -> Bool {
+  reaches_every_page(site, added, front)
+    and every at in 0..added.size { not reaches_every_page(site, added.without(at), front) }
+}
