@@ -43,19 +43,20 @@ fn cluster_lines(site: Site, survey: Survey) -> List<Text> {
 fn broken_lines(site: Site, survey: Survey) -> List<Text> {
   var lines = List<Text>()
   for link in survey.broken_links {
-    path = site.pages[link.page].path
-    lines.push("{show(path)}:{link.line}: {show(link.target)}: {link.fault.message}")
+    failure = link.failure
+    path = site.pages[failure.page].path
+    lines.push("{show(path)}:{failure.line}: {show(failure.target)}: {failure.fault.message}")
 
     // The address goes without saying if it's the page's own, and is reached as soon as the page
     // is.
-    is_stranded = survey.distances[link.page] is none
+    is_stranded = survey.distances[failure.page] is none
     if link.addresses is [only] and only.path == path and (only.is_today or is_stranded) {
       continue
     }
 
-    for visit in link.addresses {
-      condition = if visit.is_today { "" } else { ", once the links above are added" }
-      lines.push("  when read at {show(visit.path)}{condition}")
+    for address in link.addresses {
+      condition = if address.is_today { "" } else { ", once the links above are added" }
+      lines.push("  when read at {show(address.path)}{condition}")
     }
   }
 

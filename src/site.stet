@@ -14,6 +14,9 @@ type Format = markdown | html
 
 pub data RelativeLink { line: Size, target: Text, route: Route }
 
+// A link on a page, and why it leads nowhere.
+pub data Failure { page: Size, line: Size, target: Text, fault: Fault }
+
 pub data Page {
   home: File,  // where the page really is, whatever other addresses it has
   path: Text,

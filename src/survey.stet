@@ -4,20 +4,23 @@ part proofs/survey
 import ./addresses { Address, Places, top_place }
 import ./clicks { is_link, leads_to, leads_to_page }
 import ./clusters { Members, follows_entry, leads_through }
-import ./crawl { Crawl, click, crawl }
+import ./crawl { Crawl, DeadEnd, click, crawl }
 import ./pruning
-import ./reader
+import ./reader { Visit }
 import ./route { Route }
-import ./site { Site }
+import ./site { Failure, Site }
 import ./suggestions { Suggestion }
 import ./tours { Tour }
-import ./tree { Fault }
 
 // A link that fails in the same way at each of these addresses of its page.
-pub data BrokenLink { page: Size, line: Size, target: Text, fault: Fault, addresses: List<Visit> }
+pub data BrokenLink { failure: Failure, addresses: List<ShownAddress> }
+
+pub spec fn is_listed(list: [BrokenLink], failure: Failure) -> Bool {
+  any link in list { link.failure == failure }
+}
 
 // An address that's reached today, or else once the suggested links are added.
-pub data Visit { path: Text, is_today: Bool }
+pub data ShownAddress { path: Text, is_today: Bool }
 
 pub data Cluster {
   suggestion: Suggestion,
@@ -32,7 +35,7 @@ pub spec fn Cluster.count_of(self, page: Size) -> Int {
 pub spec fn links_of(list: [Cluster]) -> [Suggestion] { list.map(cluster => cluster.suggestion) }
 
 // Whether each entry leads to the pages that are listed after it.
-pub spec fn entries_lead_on(site: Site, list: [Cluster], front: reader.Visit) -> Bool {
+pub spec fn entries_lead_on(site: Site, list: [Cluster], front: Visit) -> Bool {
   every cluster in list {
     every page in cluster.members.after_entry {
       tours.leads_on_to(site, links_of(list), front, cluster.suggestion.entry, page)
@@ -56,6 +59,10 @@ pub fn survey(site: Site, front_path: Str) -> Survey fails NoFrontPage {
     tours.are_distances(site, start, result.distances)
       and tours.are_just_enough(site, links_of(result.clusters), start)
       and entries_lead_on(site, result.clusters, start)
+      and every failure: Failure {
+        is_listed(result.broken_links, failure)
+          == tours.is_broken(site, links_of(result.clusters), start, failure)
+      }
   }
 
   // Each stranded page is listed once, and no other page is.
@@ -79,6 +86,8 @@ pub fn survey(site: Site, front_path: Str) -> Survey fails NoFrontPage {
   all_clusters = list_clusters(members, offered, broken_suggestions)
 
   proof clusters_hold_for_reader(site, offered, found, entries, members, all_clusters)
+  proof links_are_listed(all_clusters, members, offered, entries)
+  proof same_failures(site, offered, found, entries, links_of(all_clusters))
   proof same_stranded_pages(site, offered, found, distances)
   Survey { front: front_address, distances, clusters: all_clusters, broken_links }
 }
@@ -116,7 +125,7 @@ fn list_clusters(
 }
 
 // Where readers start, unless the path leads to no page, or goes round a loop twice.
-pub spec fn front_visit(site: Site, path: Str) -> reader.Visit? {
+pub spec fn front_visit(site: Site, path: Str) -> Visit? {
   if path.size > Size.max_items() { return none }
   :page(visit) = reader.follow(site, :top, try route_to(path)) else return none
   if visit.trail.is_cut_off() { none } else { visit }
@@ -164,33 +173,53 @@ fn group_dead_ends(
   found: Crawl,
   entries: Set<Size>,
 ) -> (List<BrokenLink>, Map<Size, List<Text>>) {
+  claim every failure: Failure {
+    is_listed(result.0, failure)
+      == has_dead_end(site, found, entries, found.dead_ends.size, failure)
+  }
+
   today = found.web.node_distances(Set())
   later = found.web.node_distances(entries)
-  var written = Map<(Size, Size, Text, Fault), Set<Visit>>(), suggested = Map<Size, List<Text>>()
-  for dead_end in found.dead_ends {
+  var written = Map<Failure, Set<ShownAddress>>(), suggested = Map<Size, List<Text>>()
+  for done, dead_end in found.dead_ends {
+    invariant every failure: Failure {
+      written.has(failure) == has_dead_end(site, found, entries, done, failure)
+    }
+
     if later[dead_end.node] is none { continue }
-    address = found.addresses[dead_end.node]
+    path = places.path_of(found.addresses[dead_end.node])
     match dead_end.link {
       :written(position) => {
-        link = site.pages[address.page].links[position]
-        visit = Visit { path: places.path_of(address), is_today: today[dead_end.node] is not none }
-        written.get_or_insert((address.page, link.line, copy link.target, dead_end.fault), Set())
-          .add(visit)
+        page = found.web.nodes[dead_end.node].page
+        link = site.pages[page].links[position]
+        failure = Failure { page, line: link.line, target: link.target, fault: dead_end.fault }
+        written.get_or_insert(failure, Set())
+          .add(ShownAddress { path, is_today: today[dead_end.node] is not none })
       }
-      :suggested(entry) => if entries.has(entry) {
-        suggested.get_or_insert(entry, []).push(places.path_of(address))
-      }
+      :suggested(entry) => if entries.has(entry) { suggested.get_or_insert(entry, []).push(path) }
     }
   }
 
+  (list_broken_links(written), suggested)
+}
+
+fn list_broken_links(written: Map<Failure, Set<ShownAddress>>) -> List<BrokenLink> {
+  claim every failure: Failure { is_listed(result, failure) == written.has(failure) }
+
   var broken = List<BrokenLink>()
-  for (page, line, target, fault), visits in written {
-    addresses = visits.keys().sorted_by(visit => visit.path[..])
-    broken.push(BrokenLink { page, line, target, fault, addresses })
+  for failure, shown in written {
+    invariant every other: Failure {
+      is_listed(broken, other) == (written.has(other) and not _rest.has(other))
+    }
+
+    broken.push(BrokenLink {
+      failure,
+      addresses: shown.keys().sorted_by(address => address.path[..]),
+    })
   }
 
-  broken.sort_by(link => (link.page, link.line))
-  (broken, suggested)
+  broken.sort_by(link => (link.failure.page, link.failure.line))
+  broken
 }
 
 // Whether there's nothing for anyone to mend.

@@ -57,8 +57,12 @@ test "a link is broken only at the addresses that are reached" {
     "next -> v/2",
     "unused -> v/2",
   ])
-  expect survey(site, ".").broken_links.map(link => link.addresses)
-    == [[Visit { path: "new/a.md", is_today: true }, Visit { path: "next/a.md", is_today: false }]]
+  expect survey(site, ".").broken_links.map(link => link.addresses) == [
+    [
+      ShownAddress { path: "new/a.md", is_today: true },
+      ShownAddress { path: "next/a.md", is_today: false },
+    ],
+  ]
 }
 
 test "pages behind a loop are reached, however often their links go round it" {

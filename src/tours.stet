@@ -1,7 +1,7 @@
 // Where a reader can get by clicking one link after another. Like reader.stet, this is only for
 // claims. It knows nothing of the web that the program builds.
 import ./reader { Trail, Visit, follow }
-import ./site { Site }
+import ./site { Failure, Site }
 import ./suggestions { Suggestion }
 
 // Whether some link leads from one visit to the other, once the links in `added` are written in.
@@ -106,4 +106,22 @@ pub spec fn leads_on_to(
 pub spec fn are_just_enough(site: Site, added: [Suggestion], front: Visit) -> Bool {
   reaches_every_page(site, added, front)
     and every at in 0..added.size { not reaches_every_page(site, added.without(at), front) }
+}
+
+// Whether a reader can come to an address of the page at which this link on it fails in this way.
+pub spec fn is_broken(site: Site, added: [Suggestion], front: Visit, failure: Failure) -> Bool {
+  any visit: Visit {
+    fails_at(site, visit, failure)
+      and any clicks: Size { reaches(site, added, front, visit, clicks) }
+  }
+}
+
+pub spec fn fails_at(site: Site, visit: Visit, failure: Failure) -> Bool {
+  visit.page == failure.page
+    and site.pages.get(visit.page) is some(page)
+    and any link in page.links {
+      link.line == failure.line
+        and link.target == failure.target
+        and follow(site, visit.trail, link.route) == :broken(failure.fault)
+    }
 }

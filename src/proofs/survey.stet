@@ -47,7 +47,7 @@ proof fn click_is_an_edge(
   entries: Set<Size>,
   added: [Suggestion],
   from: Int,
-  visit: reader.Visit,
+  visit: Visit,
 ) {
   require mirrors(site, offered, found, entries, added), 0 <= from < found.visits.size
   require tours.can_click(site, added, found.visits[from], visit)
@@ -71,9 +71,9 @@ proof fn click_is_an_edge(
 proof fn one_more_click(
   site: Site,
   added: [Suggestion],
-  front: reader.Visit,
-  from: reader.Visit,
-  to: reader.Visit,
+  front: Visit,
+  from: Visit,
+  to: Visit,
   clicks: Int,
 ) {
   require clicks >= 0,
@@ -127,7 +127,7 @@ proof fn path_is_a_tour(
   }
 }
 
-spec fn has_path(found: Crawl, entries: Set<Size>, visit: reader.Visit, clicks: Int) -> Bool {
+spec fn has_path(found: Crawl, entries: Set<Size>, visit: Visit, clicks: Int) -> Bool {
   any node in 0..found.visits.size {
     found.visits[node] == visit and leads_to(found.web, entries, node, clicks)
   }
@@ -271,10 +271,10 @@ proof fn path_goes_through(
 proof fn one_more_written_click(
   site: Site,
   added: [Suggestion],
-  front: reader.Visit,
+  front: Visit,
   entry: Int,
-  from: reader.Visit,
-  to: reader.Visit,
+  from: Visit,
+  to: Visit,
   clicks: Int,
 ) {
   require clicks >= 0,
@@ -416,4 +416,127 @@ proof fn same_stranded_pages(
   }
 
   same_pages(site, offered, found, Set(), [])
+}
+
+// Whether the dead end can be reached, and is that failure.
+spec fn is_failure(
+  site: Site,
+  found: Crawl,
+  entries: Set<Size>,
+  end: DeadEnd,
+  failure: Failure,
+) -> Bool {
+  :written(position) = end.link else return false
+  node = found.web.nodes.get(end.node) else return false
+  page = site.pages.get(node.page) else return false
+  link = page.links.get(position) else return false
+  node.page == failure.page
+    and link.line == failure.line
+    and link.target == failure.target
+    and end.fault == failure.fault
+    and any clicks: Size { leads_to(found.web, entries, end.node, clicks) }
+}
+
+// The same, for any of the first `count` dead ends.
+spec fn has_dead_end(
+  site: Site,
+  found: Crawl,
+  entries: Set<Size>,
+  count: Int,
+  failure: Failure,
+) -> Bool {
+  any at, end in found.dead_ends {
+    at < count and is_failure(site, found, entries, end, failure)
+  }
+}
+
+proof fn dead_end_is_broken(
+  site: Site,
+  offered: Map<Size, Suggestion>,
+  found: Crawl,
+  entries: Set<Size>,
+  added: [Suggestion],
+  end: DeadEnd,
+  failure: Failure,
+) {
+  require mirrors(site, offered, found, entries, added),
+    found.dead_ends.has(end),
+    is_failure(site, found, entries, end, failure)
+  claim tours.is_broken(site, added, found.visits[0], failure)
+
+  prove tours.fails_at(site, found.visits[end.node], failure)
+  prove every clicks: Size {
+    if leads_to(found.web, entries, end.node, clicks) {
+      tours.reaches(site, added, found.visits[0], found.visits[end.node], clicks)
+    }
+  } by {
+    path_is_a_tour(site, offered, found, entries, added, end.node, clicks)
+  }
+}
+
+proof fn failure_is_a_dead_end(
+  site: Site,
+  offered: Map<Size, Suggestion>,
+  found: Crawl,
+  entries: Set<Size>,
+  node: Int,
+  clicks: Size,
+  failure: Failure,
+) {
+  require found.is_faithful(site, offered), 0 <= node < found.visits.size
+  require leads_to(found.web, entries, node, clicks),
+    tours.fails_at(site, found.visits[node], failure)
+  claim has_dead_end(site, found, entries, found.dead_ends.size, failure)
+
+  spec visit = found.visits[node]
+  prove every position, link in site.pages[visit.page].links {
+    click(site, offered, visit, :written(position)) == reader.follow(site, visit.trail, link.route)
+  }
+}
+
+proof fn same_failures(
+  site: Site,
+  offered: Map<Size, Suggestion>,
+  found: Crawl,
+  entries: Set<Size>,
+  added: [Suggestion],
+) {
+  require mirrors(site, offered, found, entries, added)
+  claim every failure: Failure {
+    has_dead_end(site, found, entries, found.dead_ends.size, failure)
+      == tours.is_broken(site, added, found.visits[0], failure)
+  }
+
+  prove every end in found.dead_ends {
+    every failure: Failure {
+      if is_failure(site, found, entries, end, failure) {
+        tours.is_broken(site, added, found.visits[0], failure)
+      }
+    }
+  } by {
+    dead_end_is_broken(site, offered, found, entries, added, end, failure)
+  }
+
+  prove every tour: Tour {
+    every clicks: Size {
+      if tour.takes(site, added, found.visits[0], clicks) {
+        has_path(found, entries, tour.end(), clicks)
+      }
+    }
+  } by {
+    tour_is_a_path(site, offered, found, entries, added, tour, clicks)
+  }
+
+  prove every node in 0..found.visits.size {
+    every clicks: Size {
+      every failure: Failure {
+        if leads_to(found.web, entries, node, clicks)
+            and tours.fails_at(site, found.visits[node], failure) {
+          has_dead_end(site, found, entries, found.dead_ends.size, failure)
+        }
+      }
+    }
+  } by {
+    failure_is_a_dead_end(site, offered, found, entries, node, clicks, failure)
+  }
 }
