@@ -1,43 +1,85 @@
 // Writes a survey as text.
 import system
 import ./site { Site }
-import ./survey { Survey }
+import ./suggestions { Suggestion }
+import ./survey { Cluster, Survey }
 
 pub fn render(site: Site, survey: Survey) -> Text {
+  claim any at: Size {
+    appears_at(result, section("Links to add", cluster_lines(site, survey)), at)
+  }
+
   stranded = survey.distances.count(clicks => clicks is none)
   pages = site.pages.size.with_noun("page", "pages")
   var report =
     "{pages}, {stranded.with_commas()} stranded. The front page is {show(survey.front)}\n"
+  spec start = report.size
   add_section(edit report, "Links to add", cluster_lines(site, survey))
   add_section(edit report, "Broken links", broken_lines(site, survey))
   add_section(edit report, "Not read", site.unread.map(item => "{show(item.path)}: {item.reason}"))
   add_section(edit report, "Clicks from the front page", distance_lines(site, survey))
+  prove appears_at(report, section("Links to add", cluster_lines(site, survey)), start)
   report
 }
 
+spec fn section(title: Str, lines: [Text]) -> [u8] {
+  if lines.size == 0 { return [] }
+  "\n{title}\n".bytes + lines.flat_map(line => "  {line}\n".bytes)
+}
+
 fn add_section(edit report: Text, title: Str, lines: [Text]) {
+  claim report.bytes == (old report).bytes + section(title, lines)
+
   if lines.is_empty() { return }
   report.add("\n{title}\n")
   for line in lines { report.add("  {line}\n") }
 }
 
 fn cluster_lines(site: Site, survey: Survey) -> List<Text> {
+  // The lines that aren't indented are the survey's links: each of them, in order, and no other.
+  claim headings(result).size == survey.clusters.size
+  claim every at, cluster in survey.clusters {
+    headings(result)[at] == link_line(site, cluster.suggestion)
+  }
+
   var lines = List<Text>()
-  for cluster in survey.clusters {
-    suggestion = cluster.suggestion
-    lines.push("In {show(site.pages[suggestion.source].path)}, link to {suggestion.target}")
-    lines.push("  entry  {show(site.pages[suggestion.entry].path)}")
-    for page in cluster.members.after_entry { lines.push("  then   {show(site.pages[page].path)}") }
-    for page in cluster.members.bypassing_entry {
-      lines.push("  also   {show(site.pages[page].path)}, when the link is read at another address")
+  for done, cluster in survey.clusters {
+    invariant headings(lines).size == done
+    invariant every at in 0..done {
+      headings(lines)[at] == link_line(site, survey.clusters[at].suggestion)
     }
 
-    for address in cluster.broken_at {
-      lines.push("  The link won't work when read at {show(address)}")
-    }
+    spec before = headings(lines)
+    lines.push(link_line(site, cluster.suggestion))
+    prove headings(lines) == before + [lines[lines.size - 1]]
+    spec with_link = headings(lines)
+    lines.append(detail_lines(site, cluster))
+    prove headings(lines) == with_link
   }
 
   lines
+}
+
+fn detail_lines(site: Site, cluster: Cluster) -> List<Text> {
+  claim every line in result { line.starts_with(" ") }
+
+  var lines: List<Text> = ["  entry  {show(site.pages[cluster.suggestion.entry].path)}"]
+  for page in cluster.members.after_entry { lines.push("  then   {show(site.pages[page].path)}") }
+  for page in cluster.members.bypassing_entry {
+    lines.push("  also   {show(site.pages[page].path)}, when the link is read at another address")
+  }
+
+  for address in cluster.broken_at {
+    lines.push("  The link won't work when read at {show(address)}")
+  }
+
+  lines
+}
+
+spec fn headings(lines: [Text]) -> [Text] { lines.filter(line => not line.starts_with(" ")) }
+
+fn link_line(site: Site, link: Suggestion) -> Text {
+  "In {show(site.pages[link.source].path)}, link to {link.target}"
 }
 
 fn broken_lines(site: Site, survey: Survey) -> List<Text> {
