@@ -1,6 +1,6 @@
 // These tests run the real main on a simulated machine.
 import file_details
-import server/scenarios { CommandResult, run_command, start_command, write_file }
+import server/scenarios { CommandResult, main_host, run_command, start_command, write_file }
 
 fn with_docs(scene: fn()) {
   files: [(Str, [u8])] = [
@@ -74,6 +74,20 @@ test "a page that the link reaches without its entry is set apart" with scenario
     write_file("docs/x/a.md", "")
     file_details.make_symlink("../index.md", "docs/x/index.md")
     expect run_command("docs").stdout.contains(expected)
+  })
+}
+
+test "what can't be read is reported, even if nothing else is wrong" with scenarios {
+  with_docs(() => {
+    write_file("docs/locked/a.md", "")
+    main_host().edit_disk(disk => disk.denied = ["docs/locked"])
+    result = run_command("docs")
+    expect result.exit_code == 1
+    expect result.stdout.contains("index.md\n\nNot read\n  locked: access is denied\n\nClicks")
+
+    write_file("docs/index.md", "[Guide](guide/) [Locked](locked/a.md)")
+    expect run_command("docs").stdout
+      .contains("index.md:1: locked/a.md: it leads to a page or a folder that can't be read\n")
   })
 }
 

@@ -42,10 +42,14 @@ test "a block of HTML runs to its own kind of end" {
   expect kept("<pre>\n\n```\n</PRE>\na") == "<pre>\n\n```\n</PRE>|a"
   expect kept("<!--\n\n-->\na") == "<!--\n\n-->|a"
   expect kept("<details>\n\n    x\n\na") == "<details>\n|a"
+  expect kept("<?x\n\n?>\n    x\n<!A\n\n>\n    x") == "<?x\n\n?>|<!A\n\n>"
+  expect kept("<![CDATA[>\n\n]]>\na") == "<![CDATA[>\n\n]]>|a"
+  expect kept("<br/>\n    a\n\n    x") == "<br/>\na\n"
   expect kept("a\n<b>\nc") == "a\n<b>\nc"
 }
 
 test "front matter is dropped, but a rule at the top isn't taken for it" {
   expect kept("---\ntitle: x\n---\na") == "a"
+  expect kept("---\nnote: a") == "note: a"
   expect kept("---\na\n\n---\nb") == "a|b"
 }

@@ -24,3 +24,9 @@ expect definition("[a]: a.md\n'so' he said", 0)
 test "a sentence isn't a definition" {
   expect definition(each("[a]: see this", "[a]:", "[]: a.md", "[a] a.md"), 0) is none
 }
+
+test "a label may have 999 characters, and a destination 32 open parentheses" {
+  expect label("[{"é".repeat(999)}]", 0) is not none and label("[{"a".repeat(1000)}]", 0) is none
+  expect target_of("(".repeat(33) + ")".repeat(33)) is not none
+  expect target_of("(".repeat(34) + ")".repeat(34)) is none
+}

@@ -80,3 +80,41 @@ test "pages behind a loop are reached, however often their links go round it" {
 test "a front page that's behind two laps of a loop is refused" {
   expect survey(site_of(["index.md", "a.md", "l -> ."]), "l/l") fails NoFrontPage { .. }
 }
+
+// Whether the suggested links reach every page is only checked as the program runs, by a panic.
+type Name = u8 where it < 5
+
+type Entry =
+  | page(folder: Name, name: Name, links: [(Name, Name); 2])
+  | symlink(folder: Name, name: Name, to: (Name, Name))
+
+const folders: List<Text> = ["", "a/", "a/b/", "b c/", "b c/a/"]
+const ways: List<Text> = ["./", "../", "s/", "s/a/", "../../"]
+const names: List<Text> = ["index.md", "README.md", "50%.md", "s", "."]
+
+test "any tree that has a front page can be reconnected" (
+  entries: List<Entry>,
+  is_denied: [Bool; 5],
+) {
+  var lines: List<Text> = ["index.md: [](s/) [](a/)"], paths = Set.of<Text>(["index.md"])
+  for entry in entries {
+    (path, rest) = match entry {
+      :page(folder, name, links) => {
+        text = links.map(((way, last)) => "[]({ways[way]}{names[last]})").join(" ")
+        (
+          folders[folder] + names[name % 3],
+          if is_denied[folder] and name == 1 { ": denied" } else { ": {text}" },
+        )
+      }
+      :symlink(folder, name, (to, last)) =>
+        (folders[folder] + names[name % 4], " -> /docs/{folders[to]}{names[last]}")
+    }
+
+    if not paths.has(path) { lines.push(path + rest) }
+    paths.add(path)
+  }
+
+  found = survey(site_of(lines.map(line => line[..])), ".")
+  expect found.clusters.sum(cluster => 1 + cluster.members.count())
+    == found.distances.count(clicks => clicks is none)
+}
