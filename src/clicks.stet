@@ -67,6 +67,7 @@ pub fn Web.node_distances(self, added: Set<Size>) -> List<Size?> {
     // Every node within `clicks` has its distance, and the frontier has the farthest of them.
     invariant is_complete(self, added, distances, clicks)
       and is_frontier(distances, frontier, clicks)
+    decreases unmarked(distances) + frontier.size
 
     frontier = @advance(added, edit distances, frontier, clicks)
     clicks += 1
@@ -99,10 +100,12 @@ fn Web.advance(
   claim is_sound(self, added, distances, clicks + 1)
   claim is_complete(self, added, distances, clicks + 1)
   claim is_frontier(distances, result, clicks + 1)
+  claim unmarked(distances) + result.size == unmarked(old distances)
 
   var next = List<Size>()
   for done, from in frontier {
     invariant is_frontier(distances, next, clicks + 1)
+    invariant unmarked(distances) + next.size == unmarked(old distances)
     invariant every i in 0..done { is_followed(self, added, distances, frontier[i], clicks + 1) }
 
     spec before = distances
@@ -110,6 +113,7 @@ fn Web.advance(
       invariant extends(before, distances, clicks + 1)
       invariant is_sound(self, added, distances, clicks + 1)
       invariant is_frontier(distances, next, clicks + 1)
+      invariant unmarked(distances) + next.size == unmarked(old distances)
       invariant every j in 0..at {
         if @nodes[from].edges[j].exists(added) { distances[@nodes[from].edges[j].to] is not none }
       }

@@ -54,6 +54,7 @@ pub data NoFrontPage { reason: Text }
 
 // `front_path` is the address of a page or a folder, relative to the top folder.
 pub fn survey(site: Site, front_path: Str) -> Survey fails NoFrontPage {
+  claim terminates
   claim succeeds == (front_visit(site, front_path) is not none)
   claim if succeeds and front_visit(site, front_path) is some(start) {
     tours.are_distances(site, start, result.distances)

@@ -10,3 +10,8 @@ spec fn is_real(web: Web, added: Set<Size>, arrival: Arrival) -> Bool {
       leads_through(web, added, owner.entry, arrival.node, arrival.clicks)
     }
 }
+
+// The most that the queue can grow to.
+spec fn queue_limit(queue: [Arrival], is_queued: [Bool]) -> Int {
+  queue.size + is_queued.count(is_in => not is_in)
+}
