@@ -91,6 +91,22 @@ test "what can't be read is reported, even if nothing else is wrong" with scenar
   })
 }
 
+test "a page's own address is named if only a suggestion leads there" with scenarios {
+  expected = """
+    Broken links
+      x/a.md:1: logo.png: there's no such file or folder
+        when read at x/a.md, once the links above are added
+
+    """
+  with_docs(() => {
+    write_file("docs/index.md", "[Guide](guide/) [Alias](a.md)")
+    write_file("docs/x/a.md", "[Logo](logo.png)")
+    write_file("docs/notes.md", "[Original](x/a.md)")
+    file_details.make_symlink("x/a.md", "docs/a.md")
+    expect run_command("docs").stdout.contains(expected)
+  })
+}
+
 test "--front chooses where readers start" with scenarios {
   with_docs(() => {
     expect run_command("docs --front guide").stdout
