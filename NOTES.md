@@ -2,9 +2,10 @@
 
 ## Open questions about the spec
 - **Where is a loop cut off?** Stopping at the first lap would strand pages behind the common
-  `docs -> .`, so an address may go round once and is judged exactly. When it goes round again, all
-  that came before is cut off. Links are still followed from there, but one that climbs back into
-  the part that was cut off is neither followed nor called broken.
+  `docs -> .`, so an address may go round once and is judged exactly. A lap is a symbolic link back to
+  a folder that the address is in. At each later lap, all that came before is cut off. Links are
+  still followed from there, but one that climbs back into the part that was cut off is neither
+  followed nor called broken.
 - **May a symbolic link lead out of the folder?** Here it may not: nothing outside is read, and a
   link through it is listed as broken. If docs/index.md points to ../README.md, survey the folder
   above, with `--front docs/index.md`.
@@ -25,7 +26,8 @@
 5. A link inside a code example neither reaches a page nor is called broken.
 6. The survey changes nothing, and reads nothing outside the folder.
 7. If something can't be read, I'm told.
-8. From a cluster's entry, I can reach each page that's listed after it as "then".
+8. Each stranded page is listed once under "Links to add". From a cluster's entry, I can reach each
+   page that's listed after it as "then".
 
 ## Other rules
 ### Pages
@@ -49,6 +51,8 @@
 - A link to another kind of file only needs that file to exist. One that climbs out of the
   documentation folder is broken, even if it comes back in.
 - A broken reference is reported at the line of its definition.
+- Two names for a page in the same folder count as one address, and so do two addresses that differ
+  only in what was cut off. The report gives just one of them, which may not be the one that's linked.
 - A stranded page's links are judged at the addresses that it gets from the suggested links.
 
 ### Suggestions
