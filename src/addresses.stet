@@ -170,11 +170,7 @@ pub fn Places.is_cut_off(self, last: Size) -> Bool {
   claim result == @trails[last].is_cut_off()
 
   var place = last
-  while @list[place].parent is :place(parent) {
-    invariant place < @trails.size and @trails[place].is_cut_off() == @trails[last].is_cut_off()
-
-    place = parent
-  }
+  while @list[place].parent is :place(parent) { place = parent }
 
   @list[place].parent is :cut_off
 }

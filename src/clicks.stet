@@ -104,15 +104,10 @@ fn Web.advance(
 
   var next = List<Size>()
   for done, from in frontier {
-    invariant is_frontier(distances, next, clicks + 1)
-    invariant unmarked(distances) + next.size == unmarked(old distances)
     invariant every i in 0..done { is_followed(self, added, distances, frontier[i], clicks + 1) }
 
-    spec before = distances
     for at, edge in @nodes[from].edges {
-      invariant extends(before, distances, clicks + 1)
       invariant is_sound(self, added, distances, clicks + 1)
-      invariant is_frontier(distances, next, clicks + 1)
       invariant unmarked(distances) + next.size == unmarked(old distances)
       invariant every j in 0..at {
         if @nodes[from].edges[j].exists(added) { distances[@nodes[from].edges[j].to] is not none }

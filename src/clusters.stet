@@ -182,12 +182,9 @@ fn nearest_first(web: Web, entries: Set<Size>) -> List<Arrival> {
   while at < queue.size {
     decreases queue_limit(queue, is_queued) - at
 
-    spec before = queue_limit(queue, is_queued)
     from = queue[at]
     at += 1
     for edge in web.nodes[from.node].edges {
-      invariant queue_limit(queue, is_queued) == before
-
       if is_queued[edge.to] or not edge.exists(entries) { continue }
       is_queued[edge.to] = true
       owner: Owner? = match edge.suggestion {

@@ -99,12 +99,10 @@ pub fn crawl(
   var reached = Reached {}, nodes = List<Node>(), dead_ends = List<DeadEnd>()
   _ = reached.node_at(front, proof_only(places.visit(front)))
   while nodes.size < reached.addresses.size {
-    invariant places.fits(site.tree) and (old places).trails.is_prefix_of(places.trails)
     invariant reached.fits(site, places)
       and reached.visits.get(0) == some((old places).visit(front))
     invariant are_explored(site, offered, reached.visits, nodes, dead_ends)
     invariant are_broken(site, offered, reached.visits, dead_ends)
-    invariant nodes.size <= reader.all_visits(site).size
     decreases reader.all_visits(site).size - nodes.size
 
     proof has_few_visits(site, places, reached)

@@ -209,10 +209,6 @@ fn list_broken_links(written: Map<Failure, Set<ShownAddress>>) -> List<BrokenLin
 
   var broken = List<BrokenLink>()
   for failure, shown in written {
-    invariant every other: Failure {
-      is_listed(broken, other) == (written.has(other) and not _rest.has(other))
-    }
-
     broken.push(BrokenLink {
       failure,
       addresses: shown.keys().sorted_by(address => address.path[..]),

@@ -36,12 +36,6 @@ spec fn is_frontier(distances: [Size?], frontier: [Size], clicks: Int) -> Bool {
 
 spec fn unmarked(distances: [Size?]) -> Int { distances.count(distance => distance is none) }
 
-spec fn extends(before: [Size?], after: [Size?], clicks: Int) -> Bool {
-  before.size == after.size and every node in 0..before.size {
-    after[node] == before[node] or (before[node] is none and after[node] is some(d) and d == clicks)
-  }
-}
-
 proof fn no_shortcut(
   web: Web,
   added: Set<Size>,

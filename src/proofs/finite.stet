@@ -39,6 +39,8 @@ proof fn depth_is_bounded(tree: Tree, trail: Trail) {
   if trail is :inside(parent, name, folder) {
     depth_is_bounded(tree, parent)
     visits_more(parent, name, folder, tree.folders.size)
+
+    // The depth grows by one, and this makes up for it.
     prove trail.room(tree) < parent.room(tree)
   }
 }

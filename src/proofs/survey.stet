@@ -26,20 +26,6 @@ spec fn are_same_links(
     }
 }
 
-proof fn edge_is_a_click(
-  site: Site,
-  offered: Map<Size, Suggestion>,
-  found: Crawl,
-  entries: Set<Size>,
-  added: [Suggestion],
-  from: Int,
-  to: Int,
-) {
-  require mirrors(site, offered, found, entries, added), is_link(found.web, entries, from, to)
-  claim 0 <= to < found.visits.size
-    and tours.can_click(site, added, found.visits[from], found.visits[to])
-}
-
 proof fn click_is_an_edge(
   site: Site,
   offered: Map<Size, Suggestion>,
@@ -114,7 +100,6 @@ proof fn path_is_a_tour(
       }
     } by {
       path_is_a_tour(site, offered, found, entries, added, from, clicks - 1)
-      edge_is_a_click(site, offered, found, entries, added, from, node)
       one_more_click(
         site,
         added,
@@ -254,7 +239,6 @@ proof fn path_goes_through(
       }
     } by {
       path_goes_through(site, offered, found, entries, added, entry, from, clicks - 1)
-      edge_is_a_click(site, offered, found, Set(), [], from, node)
       one_more_written_click(
         site,
         added,
@@ -386,7 +370,6 @@ proof fn clusters_hold_for_reader(
   claim entries_lead_on(site, list, found.visits[0])
 
   spec links = links_of(list)
-  links_are_listed(list, members, offered, entries)
   same_pages(site, offered, found, entries, links)
   prove every at in 0..links.size {
     not tours.reaches_every_page(site, links.without(at), found.visits[0])
@@ -464,7 +447,6 @@ proof fn dead_end_is_broken(
     is_failure(site, found, entries, end, failure)
   claim tours.is_broken(site, added, found.visits[0], failure)
 
-  prove tours.fails_at(site, found.visits[end.node], failure)
   prove every clicks: Size {
     if leads_to(found.web, entries, end.node, clicks) {
       tours.reaches(site, added, found.visits[0], found.visits[end.node], clicks)
