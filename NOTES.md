@@ -1,17 +1,17 @@
 # Notes
 
 ## Open questions about the spec
-- **Where is a loop cut off?** Stopping at the first lap would strand pages behind the common
-  `docs -> .`, so an address may go round once and is judged exactly. A lap is a symbolic link back to
-  a folder that the address is in. At each later lap, all that came before is cut off. Links are
-  still followed from there, but one that climbs back into the part that was cut off is neither
-  followed nor called broken.
+- **Where is a loop cut off?** Stopping at the first lap would strand pages behind the common `docs
+  -> .`, so an address may go round once and is judged exactly. A lap is a symbolic link back to a
+  folder that the address is in. At each later lap, all that came before is cut off. Links are still
+  followed from there, but one that climbs back into the part that was cut off is neither followed
+  nor called broken.
 - **May a symbolic link lead out of the folder?** Here it may not: nothing outside is read, and a
   link through it is listed as broken. If docs/index.md points to ../README.md, survey the folder
   above, with `--front docs/index.md`.
 - **Which cluster has a page that needs no link, but that no entry leads to?** If the front page has
-  two addresses, the link to `a.md` may lead to x/a.md from the other one. A link of its own would be
-  redundant, so that page is listed under the same link as "also", apart from the entry's pages.
+  two addresses, the link to `a.md` may lead to x/a.md from the other one. A link of its own would
+  be redundant, so that page is listed under the same link as "also", apart from the entry's pages.
 - **Should there be a limit on addresses?** The spec gives none, so there is none. Folders that all
   hold symbolic links to each other can have exponentially many, and each one is judged. If their
   pages use all of those links, eight such folders take 4 seconds, and nine take 40 and 2.5 GB.
@@ -37,8 +37,8 @@
   readme.md that it has. A link to a folder needs no slash, and is broken if there's no index.
 - A symbolic link may be absolute, or pass through the folders above, if it spells the documentation
   folder's real path to come back in.
-- "Not read" lists the pages and folders that can't be read, and the symbolic links that lead nowhere
-  or outside. They get no distance and no suggestion, and a link to one is broken.
+- "Not read" lists the pages and folders that can't be read, and the symbolic links that lead
+  nowhere or outside. They get no distance and no suggestion, and a link to one is broken.
 - In the report, a byte of a name that isn't UTF-8 or isn't safe to print is written as `\xNN`.
 
 ### Links
@@ -52,14 +52,15 @@
   documentation folder is broken, even if it comes back in.
 - A broken reference is reported at the line of its definition.
 - Two names for a page in the same folder count as one address, and so do two addresses that differ
-  only in what was cut off. The report gives just one of them, which may not be the one that's linked.
+  only in what was cut off. The report gives just one of them, which may not be the one that's
+  linked.
 - A stranded page's links are judged at the addresses that it gets from the suggested links.
 
 ### Suggestions
 - Among pages that all lead to each other, the entry is an index page if there is one, then the one
   nearest the top, then the first by name.
 - A page that several suggested links lead to goes under the one that has the shortest way to it.
-- The link goes on the nearest reachable index page in or above the entry's folder, unless a symbolic
-  link also puts that page in another folder. Failing that it goes on the front page, and the report
-  says if it won't work at one of that page's other addresses.
+- The link goes on the nearest reachable index page in or above the entry's folder, unless a
+  symbolic link also puts that page in another folder. Failing that it goes on the front page, and
+  the report says if it won't work at one of that page's other addresses.
 - No suggestion can be dropped, but where pages have several addresses, a smaller set may exist.

@@ -38,19 +38,20 @@ prints
        -  v2/summer/profiling.md
        -  v2/tips.md
 
-Each cluster is a link to add, its entry page, and the other pages that the entry leads to. A page is
-marked `also` if the link leads to it from another address, without passing the entry.
-The exit code is 0 if there's nothing to mend, 1 if there is, 2 if the folder or its front page can't
-be read or an option is wrong, and 3 if the report couldn't be written.
+Each cluster is a link to add, its entry page, and the other pages that the entry leads to. A page
+is marked `also` if the link leads to it from another address, without passing the entry. The exit
+code is 0 if there's nothing to mend, 1 if there is, 2 if the folder or its front page can't be read
+or an option is wrong, and 3 if the report couldn't be written.
 
 Symbolic links give a page several addresses, and its links are judged from each one that's reached,
 as a browser would: at latest/index.md, `..` undoes `latest`. NOTES.md says how loops are cut off,
 and has the other details. A tree of 100,000 pages takes about 4 seconds and 400 MB.
 
 ## What's proved, and what's tested
-The proofs begin once the folder has been read, with its names, its pages and the links found on each.
-They're about a reader who clicks those links from address to address, and cuts loops off as NOTES.md
-says. src/reader.stet and src/tours.stet define that reader. For any tree, it's **proved** that:
+The proofs begin once the folder has been read, with its names, its pages and the links found on
+each. They're about a reader who clicks those links from address to address, and cuts loops off as
+NOTES.md says. src/reader.stet and src/tours.stet define that reader. For any tree, it's **proved**
+that:
 - A page's distance is the fewest clicks that take the reader to it, and it has none only if no
   clicks do.
 - Leaving out any one of the suggested links leaves some page stranded.
@@ -58,22 +59,23 @@ says. src/reader.stet and src/tours.stet define that reader. For any tree, it's 
   from an entry to each page that's marked `then`, by links that are there today.
 - A link is listed as broken, with a reason, just when it fails for that reason at an address that
   the reader can reach once the suggested links are added.
-- The survey ends, whatever loops the symbolic links make. It judges each page at most once at each
-  of finitely many addresses, though those can still be too many to fit in memory.
-- The report has a line for each suggested link, with the same text that the survey tried, and
-  "Links to add" has no other links.
+- The survey ends, whatever loops the symbolic links make, since they give only finitely many
+  addresses. There can still be too many to fit in memory.
+- The report has a line for each suggested link, which ends with the very text that the survey
+  tried.
 
 That the suggested links reach every readable page is **checked on every run**, by a check that's
 proved right for that reader. The program would stop rather than print links that don't. That it
-never has to stop is only tested. The compiler checks that it only reads files, and the runtime keeps
-it inside FOLDER.
+never has to stop is only tested. The compiler checks that it only reads files, and the runtime
+keeps it inside FOLDER.
 
 The rest is **only tested**:
 - What the proofs begin with: listing the folder, telling which files are pages and which can't be
   read, finding links, skipping code examples, and undoing a link's escapes.
 - Where a symbolic link leads, and which page is a folder's index. The reader in the proofs takes
   those from the program, so a mistake there would be in both.
-- Which page is chosen as an entry, which page gets the link, and which link an `also` page is under.
+- Which page is chosen as an entry, which page gets the link, and which link an `also` page is
+  under.
 - The addresses that are printed under a broken or a suggested link, the rest of the report's text
   and order, and the exit code.
 

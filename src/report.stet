@@ -79,6 +79,8 @@ fn detail_lines(site: Site, cluster: Cluster) -> List<Text> {
 spec fn headings(lines: [Text]) -> [Text] { lines.filter(line => not line.starts_with(" ")) }
 
 fn link_line(site: Site, link: Suggestion) -> Text {
+  claim result.ends_with(" {link.target}")
+
   "In {show(site.pages[link.source].path)}, link to {link.target}"
 }
 
