@@ -1,11 +1,11 @@
 # Notes
 
 ## Open questions about the spec
-- **Where is a loop cut off?** Stopping at the first lap would strand pages behind the common `docs
-  -> .`, so an address may go round once and is judged exactly. A lap is a symbolic link back to a
-  folder that the address is in. At each later lap, all that came before is cut off. Links are still
-  followed from there, but one that climbs back into the part that was cut off is neither followed
-  nor called broken.
+- **Where is a loop cut off?** Stopping at the first lap would strand pages behind the common
+  `docs -> .`, so an address may go round once and is judged exactly. A lap is a symbolic link back
+  to a folder that the address is in. At each later lap, all that came before is cut off. Links are
+  still followed from there, but one that climbs back into the part that was cut off is neither
+  followed nor called broken.
 - **May a symbolic link lead out of the folder?** Here it may not: nothing outside is read, and a
   link through it is listed as broken. If docs/index.md points to ../README.md, survey the folder
   above, with `--front docs/index.md`.
