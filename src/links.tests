@@ -17,3 +17,7 @@ test "links in code examples don't count" {
 test "unbalanced code tags don't hide the rest of the page" {
   expect targets(`</code></pre><a href="a"></a><code/><pre><code></pre><a href="b">`) == "a b"
 }
+
+test "a code tag that's left open in a cell doesn't hide the rest of the page" {
+  expect targets(`<table><tr><td><code>make</td></tr></table><a href="a">Next</a>`) == "a"
+}

@@ -37,6 +37,12 @@ test "links in HTML code examples and comments don't count" {
   expect targets("The <code> tag\n\n[a](x)") == "x"
 }
 
+test "a link's text may mention a code tag" { expect targets("[The <code> element](x)") == "x" }
+
+test "a code example that begins in a paragraph may have a blank line" {
+  expect targets("<code>setup()\n\nhandlers[0](event)</code>") == ""
+}
+
 table Example | text: Str {
   fence       | "```\n[x](code)\n\n<a href=code>\n```"
   long_fence  | "~~~~\n~~~\n[x](code)\n~~~~"
