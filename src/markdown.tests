@@ -78,3 +78,36 @@ test "no page makes the reader panic" (choices: List<u8>) {
   source = choices.map(choice => pieces[Int(choice) % pieces.size]).join("")
   expect links_in(source).all(link => 1 <= link.line <= source.count("\n") + 1)
 }
+
+type CodeTag = pre | code | samp
+
+table Wrapper | start: Str    | end: Str {
+  nothing     | ""            | ""
+  sentence    | "Run "        | " now."
+  paragraph   | "<p>"         | "</p>"
+  item        | "<ul><li>"    | "</ul>"
+  cell        | "<table><td>" | "</td></table>"
+}
+
+type Part = link | example(CodeTag, has_blank_line: Bool) | unclosed(CodeTag)
+
+test "a link counts unless it's between a code tag and that tag's own end" (
+  parts: List<(Wrapper, Part)>,
+) {
+  var source = "", expected = List<Text>()
+  for number, (wrapper, part) in parts {
+    link = "<a href={number}>x</a>"
+    body = match part {
+      :link => link
+      :example(tag, has_blank_line) =>
+        "<{tag.name}>{link}{if has_blank_line { "\n\n" } else { "" }}{link}</{tag.name}>"
+      :unclosed(tag) => "<{tag.name}>x"
+    }
+
+    source.add("{wrapper.start}{body}{wrapper.end}\n\n")
+    if part is :link { expected.push("{number}") }
+  }
+
+  expect links.in_html(source).map(link => link.target) == expected
+  expect links_in(source).map(link => link.target) == expected
+}
