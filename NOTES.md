@@ -46,6 +46,7 @@
   references that are used, and the `href` of `<a>` and `<area>` count. Images and comments don't.
 - Code examples are fenced and indented blocks, code spans, `<pre>`, `<code>` and `<samp>`. So text
   that's indented under a site generator's own marker, such as `!!! note`, may count as code.
+- One of those tags hides just what comes before its end tag, and nothing if it has none.
 - A link that has a scheme or begins with `/` is ignored, and so is `<base>`. A query or a fragment
   is dropped unchecked. Names match exactly, so `a.html` doesn't find a.md.
 - A link to another kind of file only needs that file to exist. One that climbs out of the

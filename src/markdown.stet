@@ -17,9 +17,7 @@ pub fn links_in(source: Str) -> List<Link> {
   for block in blocks {
     match block.kind {
       :html => collector.read_html(block.text, block.line)
-      :paragraph | :heading => {
-        collector.within_paragraph(found => read_prose(block, definitions, edit found))
-      }
+      :paragraph | :heading => read_prose(block, definitions, edit collector)
     }
   }
 
@@ -146,7 +144,7 @@ fn Prose.close_bracket(
   if open.is_image {
     collector.links.truncate(open.links_before)  // An image's description can't be clicked.
   } else {
-    collector.add(link)
+    collector.links.push(link)
     @last_link_start = open.at
   }
 
