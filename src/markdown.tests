@@ -43,6 +43,15 @@ test "a code example that begins in a paragraph may have a blank line" {
   expect targets("<code>setup()\n\nhandlers[0](event)</code>") == ""
 }
 
+test "a comment in a block of HTML may have a blank line" {
+  expect targets("<table>\n<!-- <tr>\n\n<tr><td><a href=old> -->\n</table>\n\n[a](x)") == "x"
+}
+
+test "what's in an autolink or in PHP's brackets isn't Markdown" {
+  expect targets("<https://host/?q=`> [a](x) `b`") == "x"
+  expect targets("Hello <?= $names[0](user) ?>") == ""
+}
+
 table Example | text: Str {
   fence       | "```\n[x](code)\n\n<a href=code>\n```"
   long_fence  | "~~~~\n~~~\n[x](code)\n~~~~"
