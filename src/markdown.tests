@@ -68,14 +68,18 @@ table Nesting | first: Str | later: Str {
   number      | "12.  "    | "     "
 }
 
+fn nested(body: Str, nestings: [Nesting]) -> Text {
+  first = nestings.map(nesting => nesting.first).join("")
+  later = nestings.map(nesting => nesting.later).join("")
+  first + body.replace("\n", "\n{later}")
+}
+
 test "code is skipped and the links around it are found, however it's nested" (
   example: Example,
   nestings: List<Nesting>,
 ) {
-  first = nestings.map(nesting => nesting.first).join("")
-  later = nestings.map(nesting => nesting.later).join("")
   body = "[a](before)\n\n{example.text}\n\n[b](after)"
-  expect targets(first + body.replace("\n", "\n{later}")) == "before after"
+  expect targets(nested(body, nestings)) == "before after"
 }
 
 const pieces: List<Text> = [
@@ -119,4 +123,62 @@ test "a link counts unless it's between a code tag and that tag's own end" (
 
   expect links.in_html(source).map(link => link.target) == expected
   expect links_in(source).map(link => link.target) == expected
+}
+
+// Markup whose contents a reader never sees as Markdown.
+table Markup  | start: Str       | end: Str {
+  comment     | "<!-- "          | " -->"
+  instruction | "<?php "         | " ?>"
+  cdata       | "<![CDATA["      | "]]>"
+  declaration | "<!DOCTYPE "     | ">"
+  autolink    | "<https://host/" | ">"
+  attribute   | "<b title='"     | "'>"
+}
+
+const contents: List<Text> = ["[x](hidden)", "`", "``", "[", "](hidden)", "\\", "a"]
+
+test "nothing in markup makes a link, or hides the ones around it" (
+  pieces_of_markup: List<(Markup, List<u8>)>,
+) {
+  var source = "[`a`](before)"
+  for (markup, choices) in pieces_of_markup {
+    inside = choices.map(choice => contents[Int(choice) % contents.size]).join("")
+    source.add(" {markup.start}{inside}{markup.end}")
+  }
+
+  expect targets("{source} [``b``](after) `c`") == "before after"
+}
+
+table Opening | text: Str {
+  nothing     | ""
+  block       | "<table>\n"
+  same_line   | "<p align=center>"
+  comment     | "<!-- a --> "
+  quoted      | "<div title='<!--'>\n"
+}
+
+const commented_lines: List<Text> = [
+  "",
+  "[x](hidden)",
+  "<a href=hidden>x</a>",
+  "<tr>",
+  "    code",
+  "```",
+  "- item",
+  "<!--",
+  "<pre>",
+]
+
+test "a comment in a block of HTML hides its own lines, and no others" (
+  comments: List<(Opening, List<u8>)>,
+  nestings: List<Nesting>,
+) {
+  var body = "", expected = List<Text>()
+  for number, (opening, choices) in comments {
+    lines = choices.map(choice => commented_lines[Int(choice) % commented_lines.size]).join("\n")
+    body.add("{opening.text}<!--\n{lines}\n<br> --> <a href=a{number}>\n\n[b](b{number})\n\n")
+    expected.append(["a{number}", "b{number}"])
+  }
+
+  expect targets(nested(body, nestings)) == expected.join(" ")
 }
