@@ -47,18 +47,12 @@ type Prose {
   last_link_start: Size = 0,
   // These say where it's no use to search, so that unclosed code and comments are quick to read.
   last_backticks: Map<Size, Size>,
-  last_comment_end: Size?,
+  last_markers: Map<Text, Size?> = Map(),
 }
 
 fn read_prose(block: Block, definitions: Map<Text, Link>, edit collector: Collector) {
   text = block.text[..]
-  var prose = Prose {
-    text,
-    line: block.line,
-    last_backticks: last_backtick_runs(text),
-    last_comment_end: text.bytes.find_last_bytes("-->"),
-  }
-
+  var prose = Prose { text, line: block.line, last_backticks: last_backtick_runs(text) }
   while text.bytes[prose.at..].find_in(special_chars) is some(offset) {
     prose.move_to(prose.at + offset)
     end = prose.read_special(definitions, edit collector)
@@ -75,7 +69,7 @@ fn Prose.move_to(edit self, position: Size) {
 fn Prose.read_special(edit self, definitions: Map<Text, Link>, edit collector: Collector) -> Size {
   match @text[@at] {
     '`' => @code_span_end()
-    '<' => @read_angle_bracket(edit collector)
+    '<' => @hidden_end() else @read_angle_bracket(edit collector)
     '[' => @open_bracket(@at, collector, is_image: false)
     '!' if @text.get(@at + 1) == '[' => @open_bracket(@at + 1, collector, is_image: true)
     ']' => @close_bracket(definitions, edit collector) else (@at + 1)
@@ -114,11 +108,19 @@ fn Prose.code_span_end(self) -> Size {
   }
 }
 
+// If a comment or the like begins here, and is closed, returns where it ends.
+fn Prose.hidden_end(edit self) -> Size? {
+  text = @text
+  marker = try markdown_html.end_marker(text[@at..])
+  last = try @last_markers.get_or_insert_by(marker, () => text.bytes.find_last_bytes(marker))
+  from = @at + 2
+  if last < from { return none }
+  from + (text.bytes[from..].find_bytes(marker) else panic("it ends later")) + marker.size
+}
+
 fn Prose.read_angle_bracket(self, edit collector: Collector) -> Size {
   rest = @text[@at..]
-  if rest.starts_with("<!--") and @last_comment_end is some(last) and last > @at {
-    return @at + (rest.find_bytes("-->") else panic("a comment ends later")) + 3
-  }
+  if markdown_html.autolink_size(rest) is some(size) { return @at + size }  // It's never relative.
 
   size = markdown_html.tag_size(rest) else return @at + 1
   collector.read_html(rest[..size], @line)

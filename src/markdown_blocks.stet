@@ -27,11 +27,14 @@ type Splitter {
   quote_depths: List<Size> = [],
   leaf: Leaf = :nothing,
   is_item_empty: Bool = false,  // the previous line opened an item and put nothing in it
+  is_in_comment: Bool = false,  // the previous line was HTML, and left a comment open
+  last_comment_end: Size,       // the number of the page's last line that could end one, or 0
 }
 
 pub fn split(source: Str) -> List<Block> {
   lines = source.lines()
-  var splitter = Splitter {}
+  last_comment_end = lines.find_last_where(line => line.contains("-->")).map(at => at + 1) else 0
+  var splitter = Splitter { last_comment_end }
   for index in front_matter_size(lines)..lines.size {
     splitter.read(Line.new(index + 1, lines[index]))
   }
@@ -96,12 +99,21 @@ fn Splitter.continue_verbatim(edit self, line: Line) -> Bool {
       if is_closed { @leaf = :nothing }
     }
     :html(ending) => {
-      if ending.is_in(line.rest()) { @leaf = :nothing }
+      if @ends_html(line, copy ending) { @leaf = :nothing }
       @append(line)
     }
   }
 
   true
+}
+
+// A block of HTML doesn't end inside a comment, since a browser would hide what came next. But a
+// comment that's never closed isn't allowed to hide the rest of the page.
+fn Splitter.ends_html(edit self, line: Line, ending: Ending) -> Bool {
+  @is_in_comment = ending is not :verbatim_end_tag
+    and line.number < @last_comment_end
+    and markdown_html.ends_in_comment(line.rest(), @is_in_comment)
+  ending.is_in(line.rest()) and not @is_in_comment
 }
 
 fn Splitter.start_container(self, edit line: Line, depth: Size) -> Container? {
@@ -156,7 +168,7 @@ fn Splitter.read_leaf(edit self, line: Line, depth: Size) {
     @begin(:heading, line, depth)
   } else if markdown_html.block_ending(line.rest(), @leaf is :paragraph) is some(ending) {
     @begin(:html, line, depth)
-    if not ending.is_in(line.rest()) { @leaf = :html(ending) }
+    if not @ends_html(line, ending) { @leaf = :html(ending) }
   } else if @leaf is :paragraph {
     @append(line)  // A paragraph goes on even if its containers' markers are left out.
   } else {
@@ -174,6 +186,7 @@ fn Splitter.close(edit self, depth: Size) {
   @containers.truncate(depth)
   @quote_depths.truncate(@quote_depths.partition_point(quote => quote < depth))
   @leaf = :nothing
+  @is_in_comment = false
 }
 
 fn Splitter.begin(edit self, kind: Kind, line: Line, depth: Size) {

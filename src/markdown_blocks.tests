@@ -48,6 +48,14 @@ test "a block of HTML runs to its own kind of end" {
   expect kept("a\n<b>\nc") == "a\n<b>\nc"
 }
 
+test "only a comment that's open, and is closed later, keeps a block of HTML going" {
+  expect kept("<p><!--\n\na\n-->\n\nb") == "<p><!--\n\na\n-->\n|b"
+  expect kept("<p><!--\n\na") == "<p><!--\n|a"
+  expect kept("<p title='<!--'>\n\na -->") == "<p title='<!--'>\n|a -->"
+  expect kept("<script>\n'<!--'\n</script>\na -->") == "<script>\n'<!--'\n</script>|a -->"
+  expect kept("> <p><!--\n<p>\n\na -->") == "<p><!--|<p>\n|a -->"
+}
+
 test "front matter is dropped, but a rule at the top isn't taken for it" {
   expect kept("---\ntitle: x\n---\na") == "a"
   expect kept("---\nnote: a") == "note: a"

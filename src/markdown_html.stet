@@ -1,4 +1,6 @@
 // Recognizes the HTML that CommonMark allows in a Markdown page.
+import html
+import ./route { scheme_chars }
 
 const name_chars = ascii_set_where(c => c is 'a'..='z' | 'A'..='Z' | '0'..='9' | '-')
 
@@ -6,6 +8,7 @@ const attribute_chars =
   ascii_set_where(c => c is 'a'..='z' | 'A'..='Z' | '0'..='9' | '-' | '_' | '.' | ':')
 
 const end_of_value = ascii_set(" \n\"'=<>`")
+const end_of_url = ascii_set_where(c => c <= ' ' or c is '<' | '>')
 pub const spaces = ascii_set(" \n")
 
 const verbatim_tags: List<Text> = ["pre", "script", "style", "textarea"]
@@ -34,10 +37,7 @@ pub fn Ending.is_in(self, line: Str) -> Bool {
 // If the line begins a block of HTML, returns what ends that block.
 pub fn block_ending(line: Str, is_in_paragraph: Bool) -> Ending? {
   rest = try line.strip_prefix("<")
-  if rest.starts_with("!--") { return :marker("-->") }
-  if rest.starts_with("?") { return :marker("?>") }
-  if rest.starts_with("![CDATA[") { return :marker("]]>") }
-  if rest.starts_with("!") and rest.get(1)?.is_letter() == true { return :marker(">") }
+  if end_marker(line) is some(marker) { return :marker(marker) }
 
   tag = rest.trim_prefix("/")
   name = tag[..tag.skip(0, name_chars)].lower_ascii()
@@ -48,6 +48,31 @@ pub fn block_ending(line: Str, is_in_paragraph: Bool) -> Ending? {
 
   if is_whole_name and block_tags.has(name) { return :blank_line }
   if not is_in_paragraph and tag_size(line) == line.trim_end().size { :blank_line } else { none }
+}
+
+// If the text begins a comment, or markup that's as hidden as one, returns what ends that.
+pub fn end_marker(text: Str) -> Text? {
+  if text.starts_with("<!--") { return "-->" }
+  if text.starts_with("<?") { return "?>" }
+  if text.starts_with("<![CDATA[") { return "]]>" }
+  if text.starts_with("<!") and text.get(2)?.is_letter() == true { ">" } else { none }
+}
+
+// Whether a comment is open at the end of this line of HTML.
+pub fn ends_in_comment(line: Str, starts_in_comment: Bool) -> Bool {
+  if not starts_in_comment and not line.contains("<!--") { return false }
+
+  // The space at the end is a token of its own, unless a comment takes it in.
+  source = if starts_in_comment { "<!-- {line} " } else { "{line} " }
+  html.tokens(source).last() is some(:comment(_))
+}
+
+// If the text begins with an autolink such as <https://host/>, returns its size.
+pub fn autolink_size(text: Str) -> Size? {
+  colon = text.skip(1, scheme_chars)
+  if text.get(colon) != ':' or not (3 <= colon <= 33 and text[1].is_letter()) { return none }
+  end = colon + (try text.bytes[colon..].find_in(end_of_url))
+  if text[end] == '>' { end + 1 } else { none }
 }
 
 // If the text begins with a whole start or end tag, returns its size.
@@ -82,3 +107,5 @@ expect tag_size(`<a href="a>b" hidden id=c>d`) == 26
 expect tag_size("</code\n>") == 8
 expect tag_size("<a [b](c)>") is none
 expect tag_size("<3>") is none
+expect autolink_size("<ab:é>c") == 7
+expect autolink_size(each("<a:b>", "<ab:c d>", "<ab:c", "<1a:b>", "<")) is none

@@ -5,7 +5,9 @@ import system
 // removed by its spelling alone, whatever `a` is.
 pub data Route { climbs: Size = 0, names: List<Text> = [], must_be_folder: Bool = false }
 
-const scheme_chars = ascii_set_where(c => c is 'a'..='z' | 'A'..='Z' | '0'..='9' | '+' | '-' | '.')
+pub const scheme_chars =
+  ascii_set_where(c => c is 'a'..='z' | 'A'..='Z' | '0'..='9' | '+' | '-' | '.')
+
 const end_of_path = ascii_set("?#")
 const line_breaks_and_tabs = ascii_set("\t\r\n")
 
