@@ -107,6 +107,32 @@ test "a page's own address is named if only a suggestion leads there" with scena
   })
 }
 
+test "a page is read in UTF-16, or in the character set that it declares" with scenarios {
+  var units: List<u16> = [0xfeff]
+  units.extend_utf16("[Home](../index.md) [Menu](menu.html)")
+  little_endian = units.flat_map(unit => copy unit.le_bytes()[..])
+  big_endian = units.flat_map(unit => copy unit.be_bytes()[..])
+  cut_short = little_endian + [0x20]
+  menu = concat(["<meta charset=iso-8859-1><a href=caf", [0xe9], ".md>"])
+  with_docs(() => {
+    write_file("docs/guide/menu.html", menu)
+    write_file("docs/guide/café.md", "")
+    for page in [little_endian, big_endian, cut_short] {
+      write_file("docs/guide/setup.md", page)
+      result = run_command("docs")
+      expect result.stdout.ends_with("3  guide/menu.html\n   4  guide/café.md\n")
+      expect result.exit_code == 0
+    }
+  })
+}
+
+test "a byte in no known character set is kept as it is" with scenarios {
+  with_docs(() => {
+    write_file("docs/guide/setup.md", concat(["[Menu](caf", [0xe9], ".md)"]))
+    expect run_command("docs").stdout.contains(`guide/setup.md:1: caf\xe9.md: there's no such`)
+  })
+}
+
 test "--front chooses where readers start" with scenarios {
   with_docs(() => {
     expect run_command("docs --front guide").stdout
