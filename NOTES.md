@@ -33,6 +33,8 @@
 ### Pages
 - A page is a file whose name ends in .md, .markdown, .html or .htm, in any case, or that a symbolic
   link with such a name points to. Hidden folders are surveyed too. Hard links are separate pages.
+- A page that isn't valid UTF-8 is read by its byte order mark, or else by the character set that
+  its HTML declares. With neither, its links' bytes are matched with the bytes of names.
 - A folder's index is the first of index.html, index.htm, index.md, index.markdown, README.md and
   readme.md that it has. A link to a folder needs no slash, and is broken if there's no index.
 - A symbolic link may be absolute, or pass through the folders above, if it spells the documentation

@@ -1,5 +1,6 @@
 // The pages of a tree, and the links on each.
 import system
+import extra/mime
 import ./links
 import ./markdown
 import ./route { Route }
@@ -10,7 +11,10 @@ pub const index_names: List<Text> = [
   "index.html", "index.htm", "index.md", "index.markdown", "README.md", "readme.md",
 ]
 
-type Format = markdown | html
+table Format | content_type: Str {
+  markdown   | "text/markdown"
+  html       | "text/html"
+}
 
 pub data RelativeLink { line: Size, target: Text, route: Route }
 
@@ -100,9 +104,7 @@ fn format_of(file: File) -> Format? {
 }
 
 fn relative_links(bytes: [u8], format: Format) -> List<RelativeLink> {
-  // Bytes that aren't UTF-8 are escaped as they are in file names, so a link still matches its
-  // file.
-  text = system.decode_file_name(bytes).replace("\r\n", "\n").replace("\r", "\n")
+  text = decode(bytes, format).replace("\r\n", "\n").replace("\r", "\n")
   source = text.trim_prefix("\u{feff}")
   found = match format {
     :markdown => markdown.links_in(source)
@@ -112,6 +114,19 @@ fn relative_links(bytes: [u8], format: Format) -> List<RelativeLink> {
   found.filter_map(link => {
     RelativeLink { line: link.line, target: link.target, route: try Route.parse(link.target) }
   })
+}
+
+// If a page isn't UTF-8 and doesn't say what it is, its stray bytes are escaped as they are in file
+// names, so that a link still matches its file.
+fn decode(bytes: [u8], format: Format) -> Text {
+  if bytes.utf8() is not none { return system.decode_file_name(bytes) }
+
+  mime.decode_web_page_strict(bytes, format.content_type) catch e {
+    match e {
+      mime.DecodeError(:no_charset) => system.decode_file_name(bytes)
+      else => mime.decode_web_page_lossy(bytes, format.content_type)
+    }
+  }
 }
 
 // Returns the page that a file is, or none for another kind of file, such as a download.
