@@ -1,6 +1,7 @@
 expect Route.parse("a/b.md") == Route { names: ["a", "b.md"] }
 expect Route.parse(" ./a//b\n.md?x=1#top ") == Route { names: ["a", "b.md"] }
 expect Route.parse("../a/../../b.md") == Route { climbs: 2, names: ["b.md"] }
+expect Route.parse("a//../b.md") == Route { names: ["a", "b.md"] }
 expect Route.parse("a/") == Route { names: ["a"], must_be_folder: true }
 expect Route.parse("a/b/..") == Route { names: ["a"], must_be_folder: true }
 expect Route.parse(".") == Route { must_be_folder: true }

@@ -11,6 +11,12 @@ test "a page is read in the format that its name gives" {
     == ["a.md: a b", "b.HTM: b"]
 }
 
+test "a backslash is a slash in an href, but Markdown escapes it" {
+  site = site_of([`a.md: <a href="..\b\c.md"> <a href="\\host\d.md"> [e](e\f.md)`])
+  expect site.pages[0].links.map(link => link.route)
+    == [Route { climbs: 1, names: ["b", "c.md"] }, Route { names: [`e\f.md`] }]
+}
+
 test "a page with several addresses is one page" {
   site = site_of(["a.md", "b.md -> a.md", "c.md", "d/e.md -> ../c.md"])
   expect summary(site) == ["a.md:", "c.md:"]
