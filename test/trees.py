@@ -11,6 +11,10 @@ from reader import ABOVE_TOP, INDEX_NAMES, MISSING, Link, Site
 ODD_NAMES = ["a b", "é", "50%", "%41", "c#d?", "x:y", "(p)&amp;", "`<q>`", "\udce9", "l\nf\\", ".h"]
 EXTENSIONS = [".md", ".md", ".markdown", ".html", ".htm", ".HTML", ".Md"]
 NOT_RELATIVE = ["https://host/p.md", "//host/p.md", "/p.md", "mailto:a@b", "#top", "?page=2"]
+NOT_RELATIVE += ["\\\\host\\p.md", "\\p.md"]
+
+# Names that bring a link back to where it was.
+DETOURS = [[]] * 12 + [["."], ["%2e"], ["x", ".."], ["x", ".%2E"], ["x", "", "..", ".."], [".", "", ".."]]
 
 # In each of these, URL stands on the line that the link is reported at.
 HTML_LINKS = ['<a href="URL">x</a>', "<p><A class=x HREF='URL'><code>x</code></A>", '<area href="URL">']
@@ -124,14 +128,25 @@ def add_text(site, page, template, url):
     return text[: text.index("URL")].count("\n") + 1
 
 
+def spell(rng, path, is_href):
+    """Returns one of the URLs that mean this path, by the WHATWG's URL standard."""
+    slashes = ["/", "/", "\\"] if is_href else ["/"]
+    *folders, last = encode(path, safe=rng.choice(["/", "/()&;é"])).split("/")
+    folders = [step for name in folders for step in rng.choice(DETOURS) + [name]]
+    url = "".join(name + rng.choice(slashes) for name in folders + rng.choice(DETOURS)) + last
+    return url + rng.choice(["", "", "#a/b", "?a=/&b#c"])
+
+
 def add_link(rng, site, page, path):
-    url = encode(path, safe=rng.choice(["/", "/()&;é"])) + rng.choice(["", "", "#a/b", "?a=/&b#c"])
-    if is_markdown(page) and rng.random() < 0.8:
+    is_href = not is_markdown(page) or rng.random() < 0.2
+    url = spell(rng, path, is_href)
+    if not is_href:
         template = rng.choice(MARKDOWN_LINKS)
         escaped = re.sub(r"[()&]", rng.choice([r"\\\g<0>", lambda c: f"&#{ord(c[0])};"]), url)
     else:
         template, escaped = rng.choice(HTML_LINKS), html.escape(url)
-    site.links[page].append(Link(path, url, add_text(site, page, template, escaped)))
+    shown = url.replace("\\", "/")
+    site.links[page].append(Link(path, shown, add_text(site, page, template, escaped)))
 
 
 def add_decoy(rng, site, page, path):
