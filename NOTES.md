@@ -51,6 +51,7 @@
 - One of those tags hides just what comes before its end tag, and nothing if it has none.
 - A link that has a scheme or begins with `/` is ignored, and so is `<base>`. A query or a fragment
   is dropped unchecked. Names match exactly, so `a.html` doesn't find a.md.
+- A backslash in an `href` is a slash, as in a browser, and the report writes it as one.
 - A link to another kind of file only needs that file to exist. One that climbs out of the
   documentation folder is broken, even if it comes back in.
 - A broken reference is reported at the line of its definition.

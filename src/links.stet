@@ -31,7 +31,10 @@ pub fn Collector.read_html(edit self, source: Str, first_line: Size) {
 
 fn Collector.open(edit self, tag: html.Tag, line: Size) {
   match tag.name {
-    "a" | "area" => if tag.get("href") is some(target) { @links.push(Link { line, target }) }
+    "a" | "area" => if tag.get("href") is some(href) {
+      // A browser takes a backslash for a slash. In Markdown's own links, it's escaped first.
+      @links.push(Link { line, target: href.replace("\\", "/") })
+    }
     "pre" | "code" | "samp" if not tag.is_self_closing =>
       @open_code_tags.get_or_insert(tag.name, []).push(@links.size)
     else => {}

@@ -22,9 +22,11 @@ pub fn Route.parse(target: Str) -> Route? {
     name = decode(segment)
     route.must_be_folder = name is "" | "." | ".."
     if name == ".." and route.names.pop() is none { route.climbs += 1 }
-    if not route.must_be_folder { route.names.push(name) }
+    if name is not ("." | "..") { route.names.push(name) }
   }
 
+  // A browser lets `..` undo an empty name, and a server passes over those that are left.
+  route.names.retain(name => name != "")
   route
 }
 

@@ -82,7 +82,7 @@ def draw(rng, base):
             target = rng.choice(targets + ["../outside/index.md", f"{s}/{index}"])
         else:
             name = rng.choice([a, b, s, t])
-            target = rng.choice(folders * 2 + [s, f"{a}/{t}", "..", "../outside"])
+            target = rng.choice(folders * 2 + [s, f"{a}/{t}", f"{folder}/{name}", "..", "../outside"])
         at = f"{top}/{folder}/{name}"
         spellings = [f"{top}/{target}", os.path.relpath(f"{top}/{target}", f"{top}/{folder}")]
         spellings.append(os.path.relpath(base, f"{top}/{folder}") + f"/docs/{target}")
