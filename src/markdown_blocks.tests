@@ -61,3 +61,12 @@ test "front matter is dropped, but a rule at the top isn't taken for it" {
   expect kept("---\nnote: a") == "note: a"
   expect kept("---\na\n\n---\nb") == "a|b"
 }
+
+test "front matter may begin with a comment or a blank line, or be TOML" {
+  expect kept("---\n# Copyright\n\nexample: f[0](x)\n---\na") == "a"
+  expect kept("+++\nexample = 'f[0](x)'\n+++\na") == "a"
+}
+
+test "prose between two rules isn't front matter, even if it has a colon" {
+  expect kept("---\nUp: [a](x)\n\nSome prose.\n\n---\nb") == "Up: [a](x)|Some prose.|b"
+}
