@@ -70,3 +70,27 @@ test "front matter may begin with a comment or a blank line, or be TOML" {
 test "prose between two rules isn't front matter, even if it has a colon" {
   expect kept("---\nUp: [a](x)\n\nSome prose.\n\n---\nb") == "Up: [a](x)|Some prose.|b"
 }
+
+const yaml_lines: List<Text> = [
+  "", "# note", "title: [a](x)", "tags:", "- a", "-", "  nested: b", "\tc", "tags: [", "]", "}",
+  "url:\thttp://host",
+]
+
+const prose_lines: List<Text> = ["Some prose.", "[a](x)", "http://host/", "-1 is less", "<p>"]
+
+test "the top of a page is dropped just when it has a setting, and no prose" (
+  before: List<u8>,
+  after: List<u8>,
+  prose: u8?,
+) {
+  var lines = (before + after).map(choice => yaml_lines[Int(choice) % yaml_lines.size])
+  lines.insert(before.size, "key: value")
+  if prose is some(choice) {
+    lines.insert(after.size, prose_lines[Int(choice) % prose_lines.size])
+  }
+
+  top = "---\n{lines.join("\n")}\n---"
+
+  // Front matter has to be on the very first line.
+  expect kept("{top}\n\nbody") == if prose is none { "body" } else { kept("\n{top}\n\nbody") }
+}
