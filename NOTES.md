@@ -46,6 +46,7 @@
 ### Links
 - Markdown is read as CommonMark, with footnotes, and without its front matter. Inline links,
   references that are used, and the `href` of `<a>` and `<area>` count. Images and comments don't.
+- Front matter is between `+++` lines, or between `---` lines if it has a setting and no prose.
 - Code examples are fenced and indented blocks, code spans, `<pre>`, `<code>` and `<samp>`. So text
   that's indented under a site generator's own marker, such as `!!! note`, may count as code.
 - One of those tags hides just what comes before its end tag, and nothing if it has none.

@@ -44,11 +44,23 @@ pub fn split(source: Str) -> List<Block> {
 
 // Returns how many lines the settings for a site generator take up at the top of the page.
 fn front_matter_size(lines: [Str]) -> Size {
-  [first, second, ..] = lines else return 0
-  is_setting = second.contains(": ") or second.ends_with(":")
-  if first.trim_end() != "---" or not is_setting { return 0 }
-  last = lines[1..].find_where(line => line.trim_end() is "---" | "...") else return 0
-  last + 2
+  [first, ..] = lines else return 0
+  fence = first.trim_end()
+  if fence is not ("---" | "+++") { return 0 }
+  size = lines[1..].find_where(line => line.trim_end() == fence or line.trim_end() == "...")
+    else return 0
+  if fence == "+++" or is_yaml(lines[1..size + 1]) { size + 2 } else { 0 }
+}
+
+// `---` is also a rule, so what's after it has to have a setting, and no prose.
+fn is_yaml(lines: [Str]) -> Bool {
+  outermost = lines.filter(line => not is_comment_or_value(line))
+  not outermost.is_empty()
+    and outermost.all(line => line.contains(": ") or line.contains(":\t") or line.ends_with(":"))
+}
+
+fn is_comment_or_value(line: Str) -> Bool {
+  line is "" | "-" or line.starts_with("- ") or line[0] is '#' | ' ' | '\t' | ']' | '}'
 }
 
 fn Splitter.read(edit self, take line: Line) {
