@@ -19,6 +19,13 @@ test "in a ring, an index page is preferred, and then the one nearest the top" {
   expect clusters_of(["index.md", "z.md: [](x/a.md)", "x/a.md: [](../z.md)"]) == ["z.md x/a.md"]
 }
 
+test "the index page that's preferred is the one that the folder's address leads to" {
+  expect clusters_of(["index.md", "x/index.md: [](README.md)", "x/README.md: [](./)"])
+    == ["x/index.md x/README.md"]
+  expect clusters_of(["index.md", "x/index.md -> b.md", "x/b.md: [](a.md)", "x/a.md: [](./)"])
+    == ["x/b.md x/a.md"]
+}
+
 test "a page that two entries lead to is in the nearer one's cluster" {
   expect clusters_of(["index.md", "a.md: [](b.md)", "b.md: [](d.md)", "c.md: [](d.md)", "d.md"])
     == ["a.md b.md", "c.md d.md"]
