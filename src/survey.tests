@@ -125,3 +125,36 @@ test "any tree that has a front page can be reconnected" (
   expect found.clusters.sum(cluster => 1 + cluster.members.count())
     == found.distances.count(clicks => clicks is none)
 }
+
+const ring_folders: List<Text> = ["", "x/", "x/y/", "z/"]
+const ring_names: List<Text> = ["index.md", "README.md", "readme.md", "A.md", "p.md"]
+
+test "a ring's entry is an index page, then the nearest the top, then the first by name" (
+  first: (u8, Name),
+  others: List<(u8, Name)>,
+  aliased: u8?,
+) {
+  paths = Set.of(([first] + others).map(((folder, name)) => {
+    ring_folders[Int(folder) % ring_folders.size] + ring_names[name]
+  })).keys()
+
+  var lines: List<Text> = ["front.md"]
+  for at, path in paths {
+    lines.push("{path}: []({route.link_between(path, paths[(at + 1) % paths.size])})")
+  }
+
+  if aliased is some(choice) {
+    lines.push("x/index.html -> /docs/{paths[Int(choice) % paths.size]}")
+  }
+
+  // A page is an index page if a reader who starts at its folder is already there.
+  site = site_of(lines.map(line => line[..]))
+  best = site.pages.filter(page => page.path != "front.md").min_by(page => {
+    folder = site.tree.folders[page.home.folder].prefix
+    index = survey(site, "./{folder}").distances.find(0) catch _ { none }
+    (index.map(at => site.pages[at].path) != page.path, page.path.count("/"), copy page.path)
+  })
+
+  entries = survey(site, "front.md").clusters.map(cluster => cluster.suggestion.entry)
+  expect entries.map(entry => site.pages[entry].path) == [best?.path else panic("there's a page")]
+}
