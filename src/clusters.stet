@@ -6,7 +6,7 @@ part proofs/clusters
 import graph { Graph }
 import ./clicks { Web, is_link, leads_to, leads_to_page }
 import ./pruning
-import ./site { Site, index_names }
+import ./site { Site }
 
 // Returns the entry pages, whose links reach every page, and are all needed for that.
 pub fn choose_entries(site: Site, web: Web) -> Set<Size> {
@@ -18,10 +18,12 @@ pub fn choose_entries(site: Site, web: Web) -> Set<Size> {
   var stranded = List.filled_by(web.page_count, page => Size(page))
   stranded.retain(page => distances[page] is none)
 
+  indexes = List.filled_by(site.tree.folders.size, folder => site.index_page(folder))
+
   // A page comes before those that it leads to. In a ring, an index or a page near the top is best.
   stranded.sort_by(page => {
     found = site.pages[page]
-    (-rings[page], not index_names.has(found.home.name), found.path.count("/"))
+    (-rings[page], indexes[found.home.folder] != page, found.path.count("/"))
   })
 
   pruning.prune(web, propose(web, stranded), rings) else panic("a suggested link reaches its page")

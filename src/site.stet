@@ -7,7 +7,7 @@ import ./route { Route }
 import ./tree { Fault, File, Tree }
 
 // The first of these that a folder has is its index page.
-pub const index_names: List<Text> = [
+const index_names: List<Text> = [
   "index.html", "index.htm", "index.md", "index.markdown", "README.md", "readme.md",
 ]
 
@@ -151,4 +151,9 @@ pub fn Site.index_of(self, folder: Size) -> (Text, Size) fails Fault {
   }
 
   fail first_fault else Fault.no_index
+}
+
+// Returns the page that a reader gets at the folder's address, if there is one.
+pub fn Site.index_page(self, folder: Size) -> Size? {
+  @index_of(folder).1 catch _ { none }
 }

@@ -41,8 +41,7 @@ pub fn for_stranded_pages(
 fn nearest_index(site: Site, distances: [Size?], start: Size) -> Size? {
   var folder = start
   loop {
-    index: Size? = site.index_of(folder).1 catch _ { none }  // Any fault rules the folder out.
-    if index is some(page)
+    if site.index_page(folder) is some(page)
         and distances[page] is not none
         and not site.pages[page].has_alias_elsewhere {
       return page
