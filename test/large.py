@@ -1,6 +1,7 @@
 #!/usr/bin/env python3
 """Runs the built program on large and awkward trees, each of which should take seconds at most."""
 import os
+import resource
 import subprocess
 import sys
 import time
@@ -10,6 +11,11 @@ def write(path, text=""):
     os.makedirs(os.path.dirname(path), exist_ok=True)
     with open(path, "w") as file:
         file.write(text)
+
+
+def link(path, target):
+    os.makedirs(os.path.dirname(path), exist_ok=True)
+    os.symlink(target, path)
 
 
 def survey(top):
@@ -83,8 +89,33 @@ def mutual_links(count):
     assert survey("mutual").startswith(f"{count + 1} pages, 0 stranded")
 
 
+def grows_evenly(name, write_section):
+    """Eight times the sections should take about eight times the work, and not 64 times."""
+    seconds = []
+    for count in 1000, 8000:
+        top = f"{name}-{count}"
+        write(f"{top}/index.md", "[mirror](fr/)")
+        link(f"{top}/fr/index.md", "../index.md")
+        for section in range(count):
+            write_section(top, section)
+        before = resource.getrusage(resource.RUSAGE_CHILDREN).ru_utime
+        survey(top)
+        seconds.append(resource.getrusage(resource.RUSAGE_CHILDREN).ru_utime - before)
+    assert seconds[1] < 1 + 20 * seconds[0], seconds
+
+
+def half_translated(top, section):
+    """A page that isn't translated yet is a symbolic link to the English one."""
+    write(f"{top}/en/{section}/a.md", "[b](b.md)")
+    for language in "en", "de", "it":
+        write(f"{top}/{language}/{section}/b.md", "[a](a.md)")
+        if language != "en":
+            link(f"{top}/{language}/{section}/a.md", f"../../en/{section}/a.md")
+
+
 many_pages(int(sys.argv[1]) if len(sys.argv) > 1 else 200)
 many_loops(200)
 mutual_links(6)
 deep_folders()
 unclosed_markup()
+grows_evenly("translated", half_translated)
