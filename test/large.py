@@ -1,6 +1,7 @@
 #!/usr/bin/env python3
 """Runs the built program on large and awkward trees, each of which should take seconds at most."""
 import os
+import random
 import resource
 import subprocess
 import sys
@@ -113,9 +114,28 @@ def half_translated(top, section):
             link(f"{top}/{language}/{section}/a.md", f"../../en/{section}/a.md")
 
 
+def drawn(top, section):
+    """A few pages and symbolic links, some of which are under the front page's other address."""
+    rng = random.Random(section)
+    folders = [f"{language}{section}" for language in ("", "fr/", "de/")]
+    names = ["index.md", "a.md", "b.md"]
+    paths = rng.sample([f"{folder}/{name}" for folder in folders for name in names], 6)
+    for page in paths[:4]:
+        far = os.path.relpath(rng.choice(paths), os.path.dirname(page))
+        targets = rng.sample(names + [far, "next/", "next/a.md", "../a.md"], 2)
+        write(f"{top}/{page}", "".join(f"[x]({target})\n" for target in targets))
+    for alias in paths[4:]:
+        link(f"{top}/{alias}", os.path.abspath(f"{top}/{rng.choice(paths[:4])}"))
+    link(f"{top}/{rng.choice(folders)}/next", os.path.abspath(f"{top}/{os.path.dirname(paths[0])}"))
+    if rng.random() < 0.3:
+        with open(f"{top}/index.md", "a") as front:
+            front.write(f"[x]({rng.choice(paths)})\n")
+
+
 many_pages(int(sys.argv[1]) if len(sys.argv) > 1 else 200)
 many_loops(200)
 mutual_links(6)
 deep_folders()
 unclosed_markup()
+grows_evenly("drawn", drawn)
 grows_evenly("translated", half_translated)
