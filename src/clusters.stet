@@ -26,7 +26,8 @@ pub fn choose_entries(site: Site, web: Web) -> Set<Size> {
     (-rings[page], indexes[found.home.folder] != page, found.path.count("/"))
   })
 
-  pruning.prune(web, propose(web, stranded), rings) else panic("a suggested link reaches its page")
+  proposed = thin_out(web, propose(web, stranded))
+  pruning.prune(web, proposed) else panic("a suggested link reaches its page")
 }
 
 // Gives the same number to stranded pages that all lead to each other. Otherwise a stranded page
@@ -41,17 +42,23 @@ fn find_rings(web: Web, distances: [Size?]) -> List<Size> {
   Graph.of_lists(successors).strongly_connected_components().labels.map(label => Size(label))
 }
 
-// Proposes each page in turn, unless an earlier proposal leads to it. That may still propose too
-// many, since a page's links depend on the address that it's reached at.
-fn propose(web: Web, stranded: [Size]) -> List<Size> {
+// What a reader has reached so far. A suggestion is only followed from the addresses that had been
+// reached when this was made.
+type Reach {
+  written: Graph,
+  landings: List<List<Int>>,  // the nodes that each suggestion leads to
+  is_marked: List<Bool>,      // for each node
+  is_reached: List<Bool>,     // for each page
+}
+
+fn Reach.new(web: Web, added: Set<Size>) -> Reach {
   written = Graph.of(web.nodes, (edges, node) => {
     for edge in node.edges {
       if edge.suggestion is none { edges.add(edge.to) }
     }
   })
 
-  var is_marked = written.reached([0])
-
+  is_marked = web.node_distances(added).map(clicks => clicks is not none)
   var landings = List.filled(web.page_count, List<Int>())
   for number, node in web.nodes {
     for edge in node.edges {
@@ -59,18 +66,52 @@ fn propose(web: Web, stranded: [Size]) -> List<Size> {
     }
   }
 
-  var proposed = List<Size>(), is_reached = List.filled(web.page_count, false)
-  for page in stranded {
-    if is_reached[page] { continue }
-    proposed.push(page)
+  is_reached = web.page_distances(added).map(clicks => clicks is not none)
+  Reach { written, landings, is_marked, is_reached }
+}
 
-    // allow(slow-guard): it checks only this page's landings, each of which is used once.
-    for node in written.mark_reached(edit is_marked, landings[page], (_, _) => true) {
-      is_reached[web.nodes[Int(node)].page] = true
-    }
+// Follows the entry's link, and returns whether that reached a new page.
+fn Reach.add(edit self, web: Web, entry: Size) -> Bool {
+  var is_new = false
+
+  // allow(slow-guard): it checks only this page's landings, each of which is used once.
+  for node in @written.mark_reached(edit @is_marked, @landings[entry], (_, _) => true) {
+    page = web.nodes[Int(node)].page
+    is_new = is_new or not @is_reached[page]
+    @is_reached[page] = true
+  }
+
+  is_new
+}
+
+// Proposes each page in turn, unless an earlier proposal leads to it. That may still propose too
+// many, since a page's links depend on the address that it's reached at.
+fn propose(web: Web, stranded: [Size]) -> List<Size> {
+  var reach = Reach(web, Set()), proposed = List<Size>()
+  for page in stranded {
+    if not reach.is_reached[page] and reach.add(web, page) { proposed.push(page) }
   }
 
   proposed
+}
+
+// Drops each proposal that adds no page to the indispensable ones and those before it. A round
+// drops many at once, where pruning would search the whole web for each.
+fn thin_out(web: Web, take proposed: List<Size>) -> List<Size> {
+  loop {
+    decreases proposed.size
+
+    indispensable = pruning.only_ways_in(web, Set.of(proposed))
+    if indispensable.size == proposed.size { return proposed }
+
+    var reach = Reach(web, indispensable), kept = List<Size>()
+    for entry in proposed {
+      if indispensable.has(entry) or reach.add(web, entry) { kept.push(entry) }
+    }
+
+    if kept.size == proposed.size { return kept }
+    proposed = kept
+  }
 }
 
 // The stranded pages that one suggested link reconnects, apart from its entry.

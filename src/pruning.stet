@@ -27,10 +27,8 @@ pub spec fn is_subset(part: Set<Size>, whole: Set<Size>) -> Bool {
 // Returns some of the proposed suggestions, which reach every page and are all needed. Returns none
 // if even all of them leave a page stranded. Later proposals are the first to be dropped.
 //
-// `groups` numbers the pages in any way, and only affects the speed. It takes a search of the whole
-// web to try a suggestion, unless it's the only way into some group.
-pub fn prune(web: Web, proposed: [Size], groups: [Size]) -> Set<Size>? {
-  require groups.size == web.page_count
+// It takes a search of the whole web to try a suggestion, unless it's the only way to some page.
+pub fn prune(web: Web, proposed: [Size]) -> Set<Size>? {
   claim (result is not none) == reaches_every_page(web, Set.of(proposed))
   claim if result is some(kept) { reaches_every_page(web, kept) }
   claim if result is some(kept) {
@@ -42,7 +40,7 @@ pub fn prune(web: Web, proposed: [Size], groups: [Size]) -> Set<Size>? {
   all = Set.of(proposed)
   if not reaches_all(web, all) { return none }
 
-  indispensable = only_ways_in(web, all, groups)
+  indispensable = only_ways_in(web, all)
   var kept = copy all
   for at, suggestion in reverse proposed {
     invariant is_subset(kept, all) and reaches_every_page(web, kept)
@@ -75,52 +73,91 @@ fn reaches_all(web: Web, added: Set<Size>) -> Bool {
   distances.all(distance => distance is not none)
 }
 
-// Returns each suggestion that is the only way into some group of pages.
-fn only_ways_in(web: Web, added: Set<Size>, groups: [Size]) -> Set<Size> {
-  require groups.size == web.page_count
+// Returns each suggestion that is the last one on every way to some page.
+pub fn only_ways_in(web: Web, added: Set<Size>) -> Set<Size> {
   claim every suggestion in result { is_needed(web, added, suggestion) }
 
-  ways = ways_into_groups(web, added, groups)
-  var found = Set<Size>()
-  for page, group in groups {
-    if group != groups[web.nodes[0].page] and ways.get(group) is some(:only(suggestion)) {
-      prove every others: Set<Size> {
-        if is_subset(others, added) and not others.has(suggestion) {
-          not reaches_every_page(web, others)
-        }
-      } by {
-        group_is_cut_off(web, added, others, groups, ways, page, suggestion)
-      }
+  ways = ways_into_nodes(web, added)
+  var by_page = List<WayIn>.filled(web.page_count, :unreached)
+  for node, way in ways {
+    invariant every i in 0..node { by_page[web.nodes[i].page].covers(ways[i]) }
 
-      found.add(suggestion)
+    page = web.nodes[node].page
+    by_page[page] = by_page[page].merge(way)
+  }
+
+  var found = Set<Size>()
+  for page, way in by_page {
+    :only(suggestion) = way else continue
+    prove every others: Set<Size> {
+      if is_subset(others, added) and not others.has(suggestion) {
+        not reaches_every_page(web, others)
+      }
+    } by {
+      page_is_cut_off(web, added, others, ways, page, suggestion)
     }
+
+    found.add(suggestion)
   }
 
   found
 }
 
-type WayIn = only(suggestion: Size) | other
+// It's `only` if that suggestion is the last one on every way there.
+type WayIn = unreached | only(suggestion: Size) | other
 
-// Returns how each group is entered from outside, if it is.
-fn ways_into_groups(web: Web, added: Set<Size>, groups: [Size]) -> Map<Size, WayIn> {
-  require groups.size == web.page_count
-  claim every node in web.nodes { are_noted(web, added, groups, result, node.page, node.edges) }
+fn WayIn.covers(self, way: WayIn) -> Bool { self is :other or way is :unreached or self == way }
 
-  var ways = Map<Size, WayIn>()
-  for done, node in web.nodes {
-    for at, edge in node.edges {
-      invariant every i in 0..done {
-        are_noted(web, added, groups, ways, web.nodes[i].page, web.nodes[i].edges)
-      }
+fn WayIn.merge(self, way: WayIn) -> WayIn {
+  if @covers(way) { self } else if self is :unreached { way } else { :other }
+}
 
-      invariant are_noted(web, added, groups, ways, node.page, node.edges[..at])
+fn WayIn.along(self, edge: Edge) -> WayIn {
+  if self is not :unreached and edge.suggestion is some(suggestion) {
+    :only(suggestion)
+  } else {
+    self
+  }
+}
 
-      group = groups[web.nodes[edge.to].page]
-      if group == groups[node.page] or not edge.exists(added) { continue }
-      way: WayIn = if edge.suggestion is some(suggestion) { :only(suggestion) } else { :other }
-      ways[group] = if ways.get(group) is some(earlier) and earlier != way { :other } else { way }
-    }
+// A node's way in can change only twice, so its links are followed at most twice.
+fn ways_into_nodes(web: Web, added: Set<Size>) -> List<WayIn> {
+  claim are_settled(web, added, result, [])
+
+  var ways = List<WayIn>.filled(web.nodes.size, :unreached), pending: List<Size> = [0]
+  ways[0] = :other
+  while pending.pop() is some(from) {
+    invariant are_settled(web, added, ways, pending)
+    decreases changes_left(ways) + pending.size
+
+    pass_on(web, added, from, edit ways, edit pending)
   }
 
   ways
+}
+
+// Passes a node's way in along its links, and notes the nodes that this changes.
+fn pass_on(
+  web: Web,
+  added: Set<Size>,
+  from: Size,
+  edit ways: List<WayIn>,
+  edit pending: List<Size>,
+) {
+  proved require are_settled(web, added, ways, pending + [from])
+  claim are_settled(web, added, ways, pending)
+  claim changes_left(ways) + pending.size <= changes_left(old ways) + (old pending).size
+
+  way = ways[from]
+  for at, edge in web.nodes[from].edges {
+    invariant are_settled(web, added, ways, pending + [from])
+    invariant ways[from] == way or pending.has(from)
+    invariant is_passed_on(added, ways, way, web.nodes[from].edges[..at])
+    invariant changes_left(ways) + pending.size <= changes_left(old ways) + (old pending).size
+
+    if edge.exists(added) and not ways[edge.to].covers(way.along(edge)) {
+      ways[edge.to] = ways[edge.to].merge(way.along(edge))
+      pending.push(edge.to)
+    }
+  }
 }

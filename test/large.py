@@ -114,6 +114,16 @@ def half_translated(top, section):
             link(f"{top}/{language}/{section}/a.md", f"../../en/{section}/a.md")
 
 
+def mirrored(top, section):
+    """Each link reconnects two pages, but only once another gives the front page a new address."""
+    if section == 0:
+        link(f"{top}/de/index.md", "../index.md")
+        write(f"{top}/languages.md", "[mirror](de/)")
+    for name in "ab":
+        write(f"{top}/{name}{section}.md")
+        write(f"{top}/de/{name}{section}.md")
+
+
 def drawn(top, section):
     """A few pages and symbolic links, some of which are under the front page's other address."""
     rng = random.Random(section)
@@ -138,4 +148,5 @@ mutual_links(6)
 deep_folders()
 unclosed_markup()
 grows_evenly("drawn", drawn)
+grows_evenly("mirrored", mirrored)
 grows_evenly("translated", half_translated)

@@ -1,52 +1,50 @@
-// Why a group's only way in is needed, and why adding links strands nothing.
+// Why a page's only way in is needed, and why adding links strands nothing.
 part of pruning
 
-// Whether `ways` accounts for each of these links from a page that enters another group.
-spec fn are_noted(
-  web: Web,
-  added: Set<Size>,
-  groups: [Size],
-  ways: Map<Size, WayIn>,
-  page: Int,
-  edges: [Edge],
-) -> Bool {
+spec fn is_passed_on(added: Set<Size>, ways: [WayIn], way: WayIn, edges: [Edge]) -> Bool {
   every edge in edges {
-    if edge.exists(added) and group_at(web, groups, edge.to) != groups.get(page) {
-      group_at(web, groups, edge.to) is some(group) and match ways.get(group) {
-        some(:only(suggestion)) => edge.suggestion == some(suggestion)
-        some(:other) => true
-        none => false
-      }
+    if edge.exists(added) {
+      edge.to < ways.size and ways[edge.to].covers(way.along(edge))
     }
   }
 }
 
-spec fn group_at(web: Web, groups: [Size], node: Int) -> Size? {
-  if web.nodes.get(node) is some(found) { groups.get(found.page) } else { none }
+// Whether each node that isn't pending has passed its way in along its links.
+spec fn are_settled(web: Web, added: Set<Size>, ways: [WayIn], pending: [Size]) -> Bool {
+  ways.size == web.nodes.size
+    and ways[0] is :other
+    and (every node in pending { node < ways.size })
+    and every node, way in ways {
+      pending.has(node) or is_passed_on(added, ways, way, web.nodes[node].edges)
+    }
 }
 
-proof fn group_is_cut_off(
+spec fn changes_left(ways: [WayIn]) -> Int {
+  ways.count(way => way is :unreached) + ways.count(way => way is not :other)
+}
+
+proof fn page_is_cut_off(
   web: Web,
   added: Set<Size>,
   others: Set<Size>,
-  groups: [Size],
-  ways: Map<Size, WayIn>,
+  ways: [WayIn],
   page: Size,
   suggestion: Size,
 ) {
-  require groups.size == web.page_count, page < groups.size
-  require groups[page] != groups[web.nodes[0].page]
-  require ways.get(groups[page]) is some(:only(way)) and way == suggestion
-  require every node in web.nodes { are_noted(web, added, groups, ways, node.page, node.edges) }
+  require are_settled(web, added, ways, []), page < web.page_count
+  require every node, way in ways {
+    if web.nodes[node].page == page { WayIn.only(suggestion).covers(way) }
+  }
+
   require is_subset(others, added), not others.has(suggestion)
   claim not reaches_every_page(web, others)
 
   prove every node in 0..web.nodes.size {
     every clicks: Size {
-      if leads_to(web, others, node, clicks) { groups[web.nodes[node].page] != groups[page] }
+      if leads_to(web, others, node, clicks) { web.nodes[node].page != page }
     }
   } by {
-    stays_out(web, added, others, groups, ways, groups[page], suggestion, node, clicks)
+    stays_out(web, added, others, ways, suggestion, node, clicks)
   }
 
   prove not is_reachable(web, others, page)
@@ -56,28 +54,23 @@ proof fn stays_out(
   web: Web,
   added: Set<Size>,
   others: Set<Size>,
-  groups: [Size],
-  ways: Map<Size, WayIn>,
-  group: Size,
+  ways: [WayIn],
   suggestion: Size,
   node: Int,
   clicks: Int,
 ) {
-  require groups.size == web.page_count, 0 <= node < web.nodes.size
-  require group != groups[web.nodes[0].page]
-  require ways.get(group) is some(:only(way)) and way == suggestion
-  require every each in web.nodes { are_noted(web, added, groups, ways, each.page, each.edges) }
+  require are_settled(web, added, ways, []), 0 <= node < web.nodes.size
   require is_subset(others, added), not others.has(suggestion)
-  claim if leads_to(web, others, node, clicks) { groups[web.nodes[node].page] != group }
+  claim if leads_to(web, others, node, clicks) { not WayIn.only(suggestion).covers(ways[node]) }
   decreases max(clicks, 0)
 
   if clicks > 0 {
     prove every from in 0..web.nodes.size {
       if is_link(web, others, from, node) and leads_to(web, others, from, clicks - 1) {
-        groups[web.nodes[node].page] != group
+        not WayIn.only(suggestion).covers(ways[node])
       }
     } by {
-      stays_out(web, added, others, groups, ways, group, suggestion, from, clicks - 1)
+      stays_out(web, added, others, ways, suggestion, from, clicks - 1)
     }
   }
 }
