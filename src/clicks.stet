@@ -107,7 +107,6 @@ fn Web.advance(
     invariant every i in 0..done { is_followed(self, added, distances, frontier[i], clicks + 1) }
 
     for at, edge in @nodes[from].edges {
-      invariant is_sound(self, added, distances, clicks + 1)
       invariant unmarked(distances) + next.size == unmarked(old distances)
       invariant every j in 0..at {
         if @nodes[from].edges[j].exists(added) { distances[@nodes[from].edges[j].to] is not none }

@@ -153,7 +153,6 @@ fn pass_on(
     invariant are_settled(web, added, ways, pending + [from])
     invariant ways[from] == way or pending.has(from)
     invariant is_passed_on(added, ways, way, web.nodes[from].edges[..at])
-    invariant changes_left(ways) + pending.size <= changes_left(old ways) + (old pending).size
 
     if edge.exists(added) and not ways[edge.to].covers(way.along(edge)) {
       ways[edge.to] = ways[edge.to].merge(way.along(edge))

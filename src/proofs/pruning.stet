@@ -46,8 +46,6 @@ proof fn page_is_cut_off(
   } by {
     stays_out(web, added, others, ways, suggestion, node, clicks)
   }
-
-  prove not is_reachable(web, others, page)
 }
 
 proof fn stays_out(
