@@ -1,20 +1,36 @@
 # Notes
 
 ## Open questions about the spec
+- **Should a redirect count as a link?** Here `<meta http-equiv="refresh">` and frames don't. So a
+  front page that only redirects strands every other page, and each stub that was left for an old
+  address gets a suggested link. In Rust's documentation, 15,423 of the 15,787 suggestions are for
+  such stubs. They could be followed, and left out of the stranded pages.
+- **Which site generator are the pages for?** None is assumed, and these give a wrong answer for
+  some, with no warning. A link isn't followed if it's indented after `!!! note` and a blank line,
+  begins with `/`, is inside `<code>` as in Javadoc, or is in a table between two rows' stray
+  backticks. It's called broken if it relies on `<base>`, or says `a.html` for a.md. And it counts
+  if it's in an unused footnote, `<template>`, `$math$` or `{% highlight %}`, or in a `<script>` or
+  a `<textarea>` that's inside a paragraph or another tag of a Markdown page.
 - **Where is a loop cut off?** Stopping at the first lap would strand pages behind the common
   `docs -> .`, so an address may go round once and is judged exactly. A lap is a symbolic link back
   to a folder that the address is in. At each later lap, all that came before is cut off. Links are
   still followed from there, but one that climbs back into the part that was cut off is neither
-  followed nor called broken.
+  followed nor called broken. So with `a/l -> .`, q.md is called stranded if its only link is
+  `../../../q.md` at a/l/l/p.md, though a browser gets there.
 - **May a symbolic link lead out of the folder?** Here it may not: nothing outside is read, and a
   link through it is listed as broken. If docs/index.md points to ../README.md, survey the folder
-  above, with `--front docs/index.md`.
+  above, with `--front docs/index.md`. One that comes back in by another symbolic link is also said
+  to lead out, such as `latest -> /www/docs/v2` where /www is itself one. Following that would mean
+  looking outside.
 - **Which cluster has a page that needs no link, but that no entry leads to?** If the front page has
   two addresses, the link to `a.md` may lead to x/a.md from the other one. A link of its own would
   be redundant, so that page is listed under the same link as "also", apart from the entry's pages.
 - **Should there be a limit on addresses?** The spec gives none, so there is none. Folders that all
   hold symbolic links to each other can have exponentially many, and each one is judged. If their
   pages use all of those links, eight such folders take 4 seconds, and nine take 40 and 2.5 GB.
+  A plainer tree can be costly too: if each section links home through its own `home -> ..`, 300
+  sections of 20 pages take 3 seconds, and 1,000 take 30 and 4.5 GB. Cutting a loop off at its first
+  lap would avoid that, but would leave more links unjudged.
 
 ## Rules that must always hold
 1. A page's distance is the fewest clicks that take me to it from the front page, and it's called
@@ -46,6 +62,7 @@
 ### Links
 - Markdown is read as CommonMark, with footnotes, and without its front matter. Inline links,
   references that are used, and the `href` of `<a>` and `<area>` count. Images and comments don't.
+- A comment in a block of HTML may have blank lines, as long as the page closes it.
 - Front matter is between `+++` lines, or between `---` lines if it has a setting and no prose.
 - Code examples are fenced and indented blocks, code spans, `<pre>`, `<code>` and `<samp>`. So text
   that's indented under a site generator's own marker, such as `!!! note`, may count as code.
@@ -62,8 +79,8 @@
 - A stranded page's links are judged at the addresses that it gets from the suggested links.
 
 ### Suggestions
-- Among pages that all lead to each other, the entry is an index page if there is one, then the one
-  nearest the top, then the first by name.
+- Among pages that all lead to each other, the entry is its own folder's index if any is, then the
+  one nearest the top, then the first by name.
 - A page that several suggested links lead to goes under the one that has the shortest way to it.
 - The link goes on the nearest reachable index page in or above the entry's folder, unless a
   symbolic link also puts that page in another folder. Failing that it goes on the front page, and

@@ -50,8 +50,9 @@ and has the other details. A tree of 100,000 pages takes about 4 seconds and 400
 ## What's proved, and what's tested
 The proofs begin once the folder has been read, with its names, its pages and the links found on
 each. They're about a reader who clicks those links from address to address, and cuts loops off as
-NOTES.md says. src/reader.stet and src/tours.stet define that reader. For any tree, it's **proved**
-that:
+NOTES.md says. After two laps of a loop, that reader skips a link that climbs back out of it, which
+a browser would follow. src/reader.stet and src/tours.stet define that reader. For any tree, it's
+**proved** that:
 - A page's distance is the fewest clicks that take the reader to it, and it has none only if no
   clicks do.
 - Leaving out any one of the suggested links leaves some page stranded.
@@ -71,14 +72,15 @@ keeps it inside FOLDER.
 
 The rest is **only tested**:
 - What the proofs begin with: listing the folder, telling which files are pages and which can't be
-  read, finding links, skipping code examples, and undoing a link's escapes.
+  read, decoding them, finding links, skipping code examples, and undoing a link's escapes.
 - Where a symbolic link leads, and which page is a folder's index. The reader in the proofs takes
   those from the program, so a mistake there would be in both.
-- Which page is chosen as an entry, which page gets the link, and which link an `also` page is
-  under.
+- Which page is chosen as an entry, which page gets the link, and that each link leads to the entry
+  that's listed under it. Likewise, which pages are marked `also`, and which link they're under.
 - The addresses that are printed under a broken or a suggested link, the rest of the report's text
   and order, and the exit code.
 
 test/model.py covers most of those by comparing the report with a slow reader's findings, on random
 trees of real files, with and without loops. It also writes in the suggested links, and leaves each
-one out in turn. Failures of permission are tested on a simulated disk only.
+one out in turn. test/large.py checks that the time grows in step with the pages, on a few kinds of
+tree. Failures of permission are tested on a simulated disk only.
