@@ -5,26 +5,6 @@
   front page that only redirects strands every other page, and each stub that was left for an old
   address gets a suggested link. In Rust's documentation, 15,423 of the 15,787 suggestions are for
   such stubs. They could be followed, and left out of the stranded pages.
-- **Which site generator are the pages for?** None is assumed, and these give a wrong answer for
-  some, with no warning. A link isn't followed if it's indented after `!!! note` and a blank line,
-  begins with `/`, is inside `<code>` as in Javadoc, or is in a table between two rows' stray
-  backticks. It's called broken if it relies on `<base>`, or says `a.html` for a.md. And it counts
-  if it's in an unused footnote, `<template>`, `$math$` or `{% highlight %}`, or in a `<script>` or
-  a `<textarea>` that's inside a paragraph or another tag of a Markdown page.
-- **Where is a loop cut off?** Stopping at the first lap would strand pages behind the common
-  `docs -> .`, so an address may go round once and is judged exactly. A lap is a symbolic link back
-  to a folder that the address is in. At each later lap, all that came before is cut off. Links are
-  still followed from there, but one that climbs back into the part that was cut off is neither
-  followed nor called broken. So with `a/l -> .`, q.md is called stranded if its only link is
-  `../../../q.md` at a/l/l/p.md, though a browser gets there.
-- **May a symbolic link lead out of the folder?** Here it may not: nothing outside is read, and a
-  link through it is listed as broken. If docs/index.md points to ../README.md, survey the folder
-  above, with `--front docs/index.md`. One that comes back in by another symbolic link is also said
-  to lead out, such as `latest -> /www/docs/v2` where /www is itself one. Following that would mean
-  looking outside.
-- **Which cluster has a page that needs no link, but that no entry leads to?** If the front page has
-  two addresses, the link to `a.md` may lead to x/a.md from the other one. A link of its own would
-  be redundant, so that page is listed under the same link as "also", apart from the entry's pages.
 - **Should there be a limit on addresses?** The spec gives none, so there is none. Folders that all
   hold symbolic links to each other can have exponentially many, and each one is judged. If their
   pages use all of those links, eight such folders take 4 seconds, and nine take 40 and 2.5 GB.
@@ -55,6 +35,8 @@
   readme.md that it has. A link to a folder needs no slash, and is broken if there's no index.
 - A symbolic link may be absolute, or pass through the folders above, if it spells the documentation
   folder's real path to come back in.
+- A symbolic link out of the folder is reported and not read, and a link through it is broken. That
+  holds even if another would lead back in, as for `latest -> /www/docs/v2` where /www is itself one.
 - "Not read" lists the pages and folders that can't be read, and the symbolic links that lead
   nowhere or outside. They get no distance and no suggestion, and a link to one is broken.
 - In the report, a byte of a name that isn't UTF-8 or isn't safe to print is written as `\xNN`.
@@ -64,8 +46,8 @@
   references that are used, and the `href` of `<a>` and `<area>` count. Images and comments don't.
 - A comment in a block of HTML may have blank lines, as long as the page closes it.
 - Front matter is between `+++` lines, or between `---` lines if it has a setting and no prose.
-- Code examples are fenced and indented blocks, code spans, `<pre>`, `<code>` and `<samp>`. So text
-  that's indented under a site generator's own marker, such as `!!! note`, may count as code.
+- Code examples are fenced and indented blocks, code spans, `<pre>`, `<code>` and `<samp>`. No site
+  generator is assumed, and README.md says whose links that misjudges.
 - One of those tags hides just what comes before its end tag, and nothing if it has none.
 - A link that has a scheme or begins with `/` is ignored, and so is `<base>`. A query or a fragment
   is dropped unchecked. Names match exactly, so `a.html` doesn't find a.md.
@@ -73,6 +55,11 @@
 - A link to another kind of file only needs that file to exist. One that climbs out of the
   documentation folder is broken, even if it comes back in.
 - A broken reference is reported at the line of its definition.
+- Loops are cut off after their first lap. A lap is a symbolic link back to a folder that the
+  address is in, and an address that goes round once is judged exactly. At each later lap, all that
+  came before is cut off. Links are still followed from there, but one that climbs back into the
+  part that was cut off is neither followed nor called broken. So with `a/l -> .`, q.md is called
+  stranded if its only link is `../../../q.md` at a/l/l/p.md, though a browser gets there.
 - Two names for a page in the same folder count as one address, and so do two addresses that differ
   only in what was cut off. The report gives just one of them, which may not be the one that's
   linked.
@@ -82,6 +69,8 @@
 - Among pages that all lead to each other, the entry is its own folder's index if any is, then the
   one nearest the top, then the first by name.
 - A page that several suggested links lead to goes under the one that has the shortest way to it.
+- A page that's reached without passing the entry is marked `also`. If the front page has two
+  addresses, the link to `a.md` may lead to x/a.md from the other, which then needs no link.
 - The link goes on the nearest reachable index page in or above the entry's folder, unless a
   symbolic link also puts that page in another folder. Failing that it goes on the front page, and
   the report says if it won't work at one of that page's other addresses.

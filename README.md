@@ -47,6 +47,22 @@ Symbolic links give a page several addresses, and its links are judged from each
 as a browser would: at latest/index.md, `..` undoes `latest`. NOTES.md says how loops are cut off,
 and has the other details. A tree of 100,000 pages takes about 4 seconds and 400 MB.
 
+Nothing outside FOLDER is read. If docs/index.md points to ../README.md, survey the folder above,
+with `--front docs/index.md`.
+
+## Site generators
+No site generator is assumed, so **some generators' links are misjudged, with no warning.** If yours
+writes any of these, survey the HTML that it builds, though that won't help with `/`, `<code>`,
+`<base>` or `<template>`.
+- **Not followed,** so a page may be called stranded: a link that's indented after MkDocs's
+  `!!! note` and a blank line, one that begins with `/` as in Hugo, Jekyll or Docusaurus, one inside
+  `<code>` as in Javadoc, and one in a Markdown table between two rows' stray backticks.
+- **Called broken:** a link that says `a.html` for a.md, as in Jekyll or mdBook, and one that relies
+  on `<base>`.
+- **Counted, though no reader can click it:** a link in Jekyll's `{% highlight %}`, in `$math$`, an
+  unused footnote or `<template>`, or in a `<script>` or a `<textarea>` that's inside a paragraph or
+  another tag of a Markdown page.
+
 ## What's proved, and what's tested
 The proofs begin once the folder has been read, with its names, its pages and the links found on
 each. They're about a reader who clicks those links from address to address, and cuts loops off as
