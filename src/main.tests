@@ -133,6 +133,47 @@ test "a byte in no known character set is kept as it is" with scenarios {
   })
 }
 
+// Surveys a folder that has just these files.
+fn expect_report(files: [(Str, [u8])], exit_code: u8, stdout: Str) {
+  scenarios.run(main, autostart: false, files: files, () => {
+    expect run_command("docs") == CommandResult { exit_code, stdout }
+  })
+}
+
+test "a framed page is one click away" with scenarios {
+  files: [(Str, [u8])] = [
+    ("docs/index.html", `<frameset cols="*"><frame src="nav.html"></frameset>`),
+    (
+      "docs/nav.html",
+      """
+        <iframe src="demo.html"></iframe>
+        <iframe src="gone.html"></iframe>
+        <pre><iframe src="x.html"></iframe></pre>
+        """,
+    ),
+    ("docs/demo.html", "<h1>Demo</h1>"),
+    ("docs/x.html", "<h1>X</h1>"),
+  ]
+  expected = """
+    4 pages, 1 stranded. The front page is index.html
+
+    Links to add
+      In index.html, link to x.html
+        entry  x.html
+
+    Broken links
+      nav.html:2: gone.html: there's no such file or folder
+
+    Clicks from the front page
+       0  index.html
+       1  nav.html
+       2  demo.html
+       -  x.html
+
+    """
+  expect_report(files, 1, expected)
+}
+
 test "--front chooses where readers start" with scenarios {
   with_docs(() => {
     expect run_command("docs --front guide").stdout
