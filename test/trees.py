@@ -18,6 +18,7 @@ DETOURS = [[]] * 12 + [["."], ["%2e"], ["x", ".."], ["x", ".%2E"], ["x", "", "..
 
 # In each of these, URL stands on the line that the link is reported at.
 HTML_LINKS = ['<a href="URL">x</a>', "<p><A class=x HREF='URL'><code>x</code></A>", '<area href="URL">']
+HTML_LINKS += ['<frameset><FRAME name=x SRC="URL"></frameset>', '<p>\n<iframe src="URL"></iframe>']
 MARKDOWN_LINKS = [
     "[x](URL)",
     'Some\ntext ` [x](<URL> "title")',
@@ -34,6 +35,9 @@ HTML_DECOYS = [
     '<samp><a href="URL">x</a></samp>',
     '<!-- <a href="URL">x</a> -->',
     '<img src="URL">',
+    '<pre><iframe src="URL"></iframe></pre>',
+    '<!-- <frame src="URL"> -->',
+    '<iframe href="URL"></iframe><a src="URL">x</a>',
     """<script>'<a href="URL">'</script>""",
     "<p>[x](URL)</p>",
 ]
