@@ -1,7 +1,7 @@
 # Notes
 
 ## Open questions about the spec
-- **Should a redirect count as a link?** Here `<meta http-equiv="refresh">` and frames don't. So a
+- **Should a redirect count as a link?** Here `<meta http-equiv="refresh">` doesn't. So a
   front page that only redirects strands every other page, and each stub that was left for an old
   address gets a suggested link. In Rust's documentation, 15,423 of the 15,787 suggestions are for
   such stubs. They could be followed, and left out of the stranded pages.
@@ -43,7 +43,8 @@
 
 ### Links
 - Markdown is read as CommonMark, with footnotes, and without its front matter. Inline links,
-  references that are used, and the `href` of `<a>` and `<area>` count. Images and comments don't.
+  references that are used, the `href` of `<a>` and `<area>`, and the `src` of `<frame>` and
+  `<iframe>` count, each as one click. Images and comments don't.
 - A comment in a block of HTML may have blank lines, as long as the page closes it.
 - Front matter is between `+++` lines, or between `---` lines if it has a setting and no prose.
 - Code examples are fenced and indented blocks, code spans, `<pre>`, `<code>` and `<samp>`. No site
@@ -51,7 +52,7 @@
 - One of those tags hides just what comes before its end tag, and nothing if it has none.
 - A link that has a scheme or begins with `/` is ignored, and so is `<base>`. A query or a fragment
   is dropped unchecked. Names match exactly, so `a.html` doesn't find a.md.
-- A backslash in an `href` is a slash, as in a browser, and the report writes it as one.
+- A backslash in HTML's links is a slash, as in a browser, and the report writes it as one.
 - A link to another kind of file only needs that file to exist. One that climbs out of the
   documentation folder is broken, even if it comes back in.
 - A broken reference is reported at the line of its definition.

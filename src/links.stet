@@ -31,14 +31,17 @@ pub fn Collector.read_html(edit self, source: Str, first_line: Size) {
 
 fn Collector.open(edit self, tag: html.Tag, line: Size) {
   match tag.name {
-    "a" | "area" => if tag.get("href") is some(href) {
-      // A browser takes a backslash for a slash. In Markdown's own links, it's escaped first.
-      @links.push(Link { line, target: href.replace("\\", "/") })
-    }
+    "a" | "area" => @add(tag.get("href") else return, line)
+    "frame" | "iframe" => @add(tag.get("src") else return, line)
     "pre" | "code" | "samp" if not tag.is_self_closing =>
       @open_code_tags.get_or_insert(tag.name, []).push(@links.size)
     else => {}
   }
+}
+
+// A browser takes a backslash for a slash. In Markdown's own links, it's escaped first.
+fn Collector.add(edit self, url: Str, line: Size) {
+  @links.push(Link { line, target: url.replace("\\", "/") })
 }
 
 fn Collector.close(edit self, name: Str) {
