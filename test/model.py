@@ -25,8 +25,8 @@ CLUSTER = (
 BROKEN_LINK = rf"  ({NAME}):(\d+): (\S+): (.*)\n((?:    when read at .*\n)*)"
 ADDRESS = rf"    when read at ({NAME})(, once the links above are added)?\n"
 
-# check() names nine kinds of tree, and there are eight reasons for a link to be broken.
-FEATURE_COUNT = 17
+# check() names 13 kinds of tree, and there are nine reasons for a link to be broken.
+FEATURE_COUNT = 22
 
 
 class Cluster(NamedTuple):
@@ -133,11 +133,7 @@ def check_clusters(site, mended, start, clusters):
     visits = browse(site, mended, [start]).visits
     for cluster in clusters:
         link = suggested_link(cluster.url)
-        landings = [
-            site.click(visit.address, link.path)
-            for visit in visits
-            if visit.page == cluster.source and not site.climbs_into_cut(visit.address, link)
-        ]
+        landings = [site.click(v.address, link.path) for v in visits if v.page == cluster.source]
         at_entry = [landing for landing in landings if landing.page == cluster.entry]
         assert {cluster.entry, *cluster.pages} <= set(browse(site, site.links, at_entry).distances)
         elsewhere = [landing for landing in landings if landing.page not in (cluster.entry, None)]
@@ -159,7 +155,7 @@ def check_broken_links(site, mended, start, report):
     for page, line, _, fault, address, _ in report.broken:
         [link] = [link for link in site.links[page] if link.line == line]
         assert site.open(address, must_be_folder=False).page == page
-        assert site.click(address, link.path).fault == fault
+        assert site.click(address, link.path, "follow").fault == fault
 
     warned = {
         (cluster.source, cluster.url, site.after_cut(address))
@@ -187,13 +183,20 @@ def check(site, front):
     check_broken_links(site, mended, start, report)
 
     visits = browse(site, mended, [start]).visits
-    clicks = [(visit.address, link) for visit in visits for link in mended[visit.page]]
+    clicks = [(visit.address, link.path) for visit in visits for link in mended[visit.page]]
+    answers = [site.request(*click) for click in clicks if site.click(*click).page]
+    redirects = [answer for answer in answers if answer.page in site.redirects]
+    targets = [site.request(one.address, site.redirects[one.page]) for one in redirects]
     features = {
         "no loop": not any(site.is_looped(visit.address) for visit in visits),
         "a loop": any(site.is_looped(visit.address) for visit in visits),
         "a cut": any(site.after_cut(visit.address)[0] for visit in visits),
         "a climb into a cut": any(site.climbs_into_cut(*click) for click in clicks),
         "a front page below the top": "/" in start.address,
+        "a front page that redirects": site.request("page", front).page in site.redirects,
+        "a redirect to a page": redirects,
+        "a redirect at another address": any(one.address != one.page for one in redirects),
+        "two redirects in a row": any(target.page in site.redirects for target in targets),
         "an escaped suggestion": any("%" in url for _, url in suggestions),
         "a page that bypasses its entry": any(one.bypassing for one in report.clusters),
         "a suggestion that fails somewhere": any(one.broken_at for one in report.clusters),

@@ -10,10 +10,12 @@ import stat
 from typing import NamedTuple
 
 INDEX_NAMES = ["index.html", "index.htm", "index.md", "index.markdown", "README.md", "readme.md"]
+MAX_REDIRECTS = 20
 
 MISSING = "there's no such file or folder"
 ABOVE_TOP = "it climbs out of the documentation folder"
 NOT_FOLDER = "a file is used as a folder"
+DEAD_REDIRECT = "its redirect leads nowhere"
 SYMLINK_FAULTS = {
     errno.ENOENT: "a symbolic link points to nothing",
     errno.ENOTDIR: NOT_FOLDER,
@@ -28,7 +30,7 @@ class Link(NamedTuple):
 
 
 class Click(NamedTuple):
-    """Where a link leads. A file that isn't a page has neither a page nor a fault."""
+    """Where a link leads. One that's ignored has neither a page nor a fault."""
 
     address: str | None = None
     page: str | None = None
@@ -44,7 +46,7 @@ def is_page_name(name):
 
 
 class Site:
-    """Finds a tree's pages. Their texts and links are filled in by whoever writes them."""
+    """Finds a tree's pages. Whoever writes them fills in their texts, links and redirects."""
 
     def __init__(self, top):
         self.top, self.pages, self.unread = top, {}, {}
@@ -68,6 +70,7 @@ class Site:
 
         self.links = {page: [] for page in sorted(self.pages.values())}
         self.texts = {page: "" for page in self.links}
+        self.redirects = {}  # the path that each one's target means, or None if that's ignored
 
     @functools.cache
     def look_up(self, path):
@@ -83,8 +86,23 @@ class Site:
         except OSError as error:
             raise Broken(SYMLINK_FAULTS[error.errno])
 
+    def click(self, address, path, loops="cut"):
+        """Follows a link and its redirects. `loops` is as for browse()."""
+        for passed in range(MAX_REDIRECTS + 1):
+            if path is None or loops == "cut" and self.climbs_into_cut(address, path):
+                return Click()
+            answer = self.request(address, path)
+            if answer.fault:
+                return Click(fault=DEAD_REDIRECT) if passed else answer
+            if loops == "avoid" and self.is_looped(answer.address):
+                return Click()
+            if answer.page not in self.redirects:
+                return answer
+            address, path = answer.address, self.redirects[answer.page]
+        return Click(fault=DEAD_REDIRECT)
+
     @functools.cache
-    def click(self, address, path):
+    def request(self, address, path):
         target = posixpath.normpath(posixpath.join(posixpath.dirname(address), path))
         try:
             return self.open(target, must_be_folder=path.split("/")[-1] in ("", ".", ".."))
@@ -136,9 +154,9 @@ class Site:
                 passed.append(folder)
         return start, tuple(names)
 
-    def climbs_into_cut(self, address, link):
+    def climbs_into_cut(self, address, path):
         start, names = self.after_cut(address)
-        climbs = posixpath.normpath(link.path).split("/").count("..")
+        climbs = posixpath.normpath(path).split("/").count("..")
         return start is not None and climbs > len(names)
 
     @functools.cache
@@ -168,12 +186,10 @@ def browse(site, links, starts, loops="cut", max_clicks=None):
         tour.visits.append(visit)
         tour.distances.setdefault(page, clicks)
         for link in links[page] if clicks != max_clicks else []:
-            if loops == "cut" and site.climbs_into_cut(address, link):
-                continue
-            target = site.click(address, link.path)
+            target = site.click(address, link.path, loops)
             if target.fault:
                 tour.broken.add((page, link, target.fault, site.after_cut(address)))
-            elif target.page and not (loops == "avoid" and site.is_looped(target.address)):
+            elif target.page:
                 queue.append((target, clicks + 1))
 
     return tour

@@ -10,8 +10,8 @@ from reader import ABOVE_TOP, INDEX_NAMES, MISSING, Link, Site
 # "\udce9" is the byte e9, which isn't UTF-8.
 ODD_NAMES = ["a b", "é", "50%", "%41", "c#d?", "x:y", "(p)&amp;", "`<q>`", "\udce9", "l\nf\\", ".h"]
 EXTENSIONS = [".md", ".md", ".markdown", ".html", ".htm", ".HTML", ".Md"]
-NOT_RELATIVE = ["https://host/p.md", "//host/p.md", "/p.md", "mailto:a@b", "#top", "?page=2"]
-NOT_RELATIVE += ["\\\\host\\p.md", "\\p.md"]
+LEAVING = ["https://host/p.md", "//host/p.md", "/p.md", "mailto:a@b", "\\\\host\\p.md", "\\p.md"]
+NOT_RELATIVE = LEAVING + ["#top", "?page=2"]
 
 # Names that bring a link back to where it was.
 DETOURS = [[]] * 12 + [["."], ["%2e"], ["x", ".."], ["x", ".%2E"], ["x", "", "..", ".."], [".", "", ".."]]
@@ -50,6 +50,18 @@ MARKDOWN_DECOYS = [
     "![x](URL)",
     "[LABEL]: URL",
 ]
+
+# Each of these is a refresh that goes to URL, by the WHATWG's HTML standard.
+REFRESHES = ["0; url=URL", "5;uRL='URL'", ' 1.5 , Url = "URL" x', "0; URL", ".5,'URL", "300 url=URL "]
+METAS = ['<meta http-equiv="refresh" content="TEXT">', '<head><META CONTENT="TEXT" HTTP-EQUIV=Refresh />']
+
+# These stay on their page, and decide that it's an ordinary one.
+RELOADS = ["300", "0;", "0; url=", "0; url=''", "0; url=#top", "0; ' ?page=2'"]
+
+# And these decide nothing.
+FALSE_METAS = ["<pre>META</pre>", "<code>META</code>", "<!-- META -->", "<script>'META'</script>"]
+FALSE_METAS += ['<meta name=refresh content="0; URL">', '<meta http-equiv=refresh content="url=URL">']
+MARKDOWN_FALSE_METAS = ["`META`", "```html\nMETA\n```", "# x\n    META", "![META](logo.png)"]
 
 
 def draw(rng, base):
@@ -112,10 +124,22 @@ def draw(rng, base):
                 break
         return path
 
+    share_of_redirects = rng.choice([0, 0.15, 0.4])
+    for page in site.links:
+        if rng.random() < 0.3:
+            add_false_meta(rng, site, page, random_path(page))
+        if rng.random() < share_of_redirects:
+            add_redirect(rng, site, page, random_path(page))
+        elif rng.random() < 0.1:
+            add_text(site, page, meta(rng, rng.choice(RELOADS)) + meta(rng, "0; URL"), "gone.md")
+
     for page in site.links:
         for _ in range(rng.randint(0, 3)):
             add_decoy(rng, site, page, random_path(page))
             add_link(rng, site, page, random_path(page))
+
+    for redirect in site.redirects:
+        del site.links[redirect]
 
     return site, "." if rng.random() < 0.6 else random_path(index)
 
@@ -159,6 +183,23 @@ def add_decoy(rng, site, page, path):
     else:
         templates = HTML_DECOYS + (MARKDOWN_DECOYS if is_markdown(page) else [])
         add_text(site, page, rng.choice(templates), encode(rng.choice([path, "gone.md"])))
+
+
+def meta(rng, content):
+    return rng.choice(METAS).replace("TEXT", html.escape(content))
+
+
+def add_redirect(rng, site, page, path):
+    is_relative = rng.random() < 0.9
+    url = spell(rng, path, True) if is_relative else rng.choice(LEAVING)
+    later = meta(rng, rng.choice(RELOADS + ["0; gone.md"])) if rng.random() < 0.3 else ""
+    add_text(site, page, meta(rng, rng.choice(REFRESHES)) + later, html.escape(url))
+    site.redirects[page] = path if is_relative else None
+
+
+def add_false_meta(rng, site, page, path):
+    template = rng.choice(FALSE_METAS + (MARKDOWN_FALSE_METAS if is_markdown(page) else []))
+    add_text(site, page, template.replace("META", meta(rng, "0; URL")), encode(path))
 
 
 def encode(path, safe="/"):
