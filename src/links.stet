@@ -1,8 +1,10 @@
-// Collects the links that a reader can click, leaving out those in code examples.
+// Collects the links that a reader can click, and the refreshes that a browser would obey, leaving
+// out those in code examples.
 import html
+import ./refresh
 
 // `target` is the link's URL, with the escapes of the page's own format undone.
-pub data Link { line: Size, target: Text }
+pub data Link { line: Size, target: Text, is_refresh: Bool = false }
 
 // A code example's links are dropped at its end tag. So a tag that's never closed, because it was
 // forgotten or is only mentioned, hides nothing.
@@ -33,6 +35,10 @@ fn Collector.open(edit self, tag: html.Tag, line: Size) {
   match tag.name {
     "a" | "area" => @add(tag.get("href") else return, line)
     "frame" | "iframe" => @add(tag.get("src") else return, line)
+    "meta" if tag.get("http-equiv")?.equals_no_case_ascii("refresh") == true => {
+      content = tag.get("content") else return
+      @add(refresh.target_in(content) else return, line, is_refresh: true)
+    }
     "pre" | "code" | "samp" if not tag.is_self_closing =>
       @open_code_tags.get_or_insert(tag.name, []).push(@links.size)
     else => {}
@@ -40,8 +46,8 @@ fn Collector.open(edit self, tag: html.Tag, line: Size) {
 }
 
 // A browser takes a backslash for a slash. In Markdown's own links, it's escaped first.
-fn Collector.add(edit self, url: Str, line: Size) {
-  @links.push(Link { line, target: url.replace("\\", "/") })
+fn Collector.add(edit self, url: Str, line: Size, is_refresh: Bool = false) {
+  @links.push(Link { line, target: url.replace("\\", "/"), is_refresh })
 }
 
 fn Collector.close(edit self, name: Str) {

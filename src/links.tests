@@ -21,3 +21,9 @@ test "unbalanced code tags don't hide the rest of the page" {
 test "a code tag that's left open in a cell doesn't hide the rest of the page" {
   expect targets(`<table><tr><td><code>make</td></tr></table><a href="a">Next</a>`) == "a"
 }
+
+test "a refresh is collected with the links, unless it's malformed" {
+  source = `<meta http-equiv=refresh><meta http-equiv=refresh content=a><meta content="0; b">`
+  expect in_html(source + `<META HTTP-EQUIV=Refresh CONTENT="0; c\d&amp;e">`)
+    == [Link { line: 1, target: "c/d&e", is_refresh: true }]
+}

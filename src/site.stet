@@ -112,6 +112,7 @@ fn relative_links(bytes: [u8], format: Format) -> List<RelativeLink> {
   }
 
   found.filter_map(link => {
+    if link.is_refresh { return none }
     RelativeLink { line: link.line, target: link.target, route: try Route.parse(link.target) }
   })
 }
