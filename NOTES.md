@@ -1,10 +1,6 @@
 # Notes
 
 ## Open questions about the spec
-- **Should a redirect count as a link?** Here `<meta http-equiv="refresh">` doesn't. So a
-  front page that only redirects strands every other page, and each stub that was left for an old
-  address gets a suggested link. In Rust's documentation, 15,423 of the 15,787 suggestions are for
-  such stubs. They could be followed, and left out of the stranded pages.
 - **Should there be a limit on addresses?** The spec gives none, so there is none. Folders that all
   hold symbolic links to each other can have exponentially many, and each one is judged. If their
   pages use all of those links, eight such folders take 4 seconds, and nine take 40 and 2.5 GB.
@@ -14,11 +10,11 @@
 
 ## Rules that must always hold
 1. A page's distance is the fewest clicks that take me to it from the front page, and it's called
-   stranded only if no clicks do.
+   stranded only if no clicks do. A redirect takes no click.
 2. Once I add the suggested links, every readable page can be reached.
 3. If I leave out any one of the suggested links, some page stays stranded.
-4. A link is judged from each address at which its page is reached, and no loop of symbolic links
-   keeps the survey from ending.
+4. A link is judged from each address at which its page is reached, and no circle of redirects or of
+   symbolic links keeps the survey from ending.
 5. A link inside a code example neither reaches a page nor is called broken.
 6. The survey changes nothing, and reads nothing outside the folder.
 7. If something can't be read, I'm told.
@@ -65,6 +61,21 @@
   only in what was cut off. The report gives just one of them, which may not be the one that's
   linked.
 - A stranded page's links are judged at the addresses that it gets from the suggested links.
+
+### Redirects
+- A redirect is a Markdown or HTML file with `<meta http-equiv="refresh">` outside its code examples
+  and comments. That's read as a browser does, with any delay, and counts inside `<noscript>` too.
+- The first refresh decides, and one that a browser passes over, such as `content="url=a.md"` with
+  no delay, isn't one. If it has no target, or only a query or a fragment, the file is a page.
+- A redirect isn't counted or listed, no suggested link goes on it or to it, and its other links
+  don't count. It can be its folder's index, and then no page is.
+- A link that arrives at a redirect goes on to the target, which is judged like any link, from the
+  address at which the redirect was reached. A redirect that no link arrives at isn't judged.
+- If the target is broken, or there's a 21st redirect in a row, the link that was clicked is broken:
+  "its redirect leads nowhere". If the target would be ignored, so is the link.
+- If the front page is a redirect, the survey starts at the page where it ends, and the first line
+  gives that address. There's no front page if it ends at no page, or, as with `--front`, at an
+  address that goes round a loop twice, from which no suggested link could climb to the top.
 
 ### Suggestions
 - Among pages that all lead to each other, the entry is its own folder's index if any is, then the

@@ -45,7 +45,10 @@ or an option is wrong, and 3 if the report couldn't be written.
 
 Symbolic links give a page several addresses, and its links are judged from each one that's reached,
 as a browser would: at latest/index.md, `..` undoes `latest`. NOTES.md says how loops are cut off,
-and has the other details. A tree of 100,000 pages takes about 4 seconds and 400 MB.
+and has the other details. A frame counts as a link. A redirect, which is a file with
+`<meta http-equiv="refresh">`, isn't a page but a way to one, and takes no click.
+
+A tree of 100,000 pages takes about 4 seconds and 400 MB.
 
 Nothing outside FOLDER is read. If docs/index.md points to ../README.md, survey the folder above,
 with `--front docs/index.md`.

@@ -4,10 +4,11 @@ part proofs/addresses
 
 import ./reader { Trail }
 import ./route { Route }
-import ./site { Site }
+import ./site { Document, Site }
 import ./tree { Fault, Tree, top_folder }
 
 pub const top_place = 0
+const max_redirects = 20  // in a row
 
 // A page as it's reached: by a name, in a place.
 pub data Address { place: Size, name: Text, page: Size }
@@ -15,7 +16,11 @@ pub data Address { place: Size, name: Text, page: Size }
 pub type Destination =
   | page(Address)
   | other_file
-  | cut_off  // the link climbs back into a loop that was cut off
+  | cut_off    // the link climbs back into a loop that was cut off
+  | elsewhere  // it arrives at a redirect whose target isn't relative
+
+// What's at the one address that a link spells.
+type Response = last(Destination) | redirect(place: Size, number: Size)
 
 type Parent = outside | cut_off | place(Size)
 
@@ -61,6 +66,17 @@ pub spec fn Places.stands_for(self, address: Address, visit: reader.Visit) -> Bo
   @trails.get(address.place) == some(visit.trail) and address.page == visit.page
 }
 
+// Whether the destination is that outcome.
+pub spec fn Places.is_outcome(
+  self,
+  site: Site,
+  destination: Destination,
+  outcome: reader.Outcome,
+) -> Bool {
+  :page(address) = destination else return outcome is :ignored
+  outcome is :page(visit) and @stands_for(address, visit) and address.page < site.pages.size
+}
+
 pub fn Places.new() -> Places {
   claim every tree: Tree { result.fits(tree) }
 
@@ -70,6 +86,7 @@ pub fn Places.new() -> Places {
 
 pub fn Places.path_of(self, address: Address) -> Text { @list[address.place].prefix + address.name }
 
+// Follows a link, and any redirects that it arrives at.
 pub fn Places.follow(edit self, site: Site, from: Size, route: Route) -> Destination fails Fault {
   proved require @fits(site.tree) and from < @trails.size
   spec outcome = reader.follow(site, (old @trails)[from], route)
@@ -78,42 +95,65 @@ pub fn Places.follow(edit self, site: Site, from: Size, route: Route) -> Destina
 
   // The link leads just where it would take a reader.
   claim if fails Fault(fault) { outcome == :broken(fault) }
-  claim if succeeds {
-    match result {
-      :page(address) =>
-        outcome is :page(visit) and @stands_for(address, visit) and address.page < site.pages.size
-      :other_file | :cut_off => outcome is :ignored
+  claim if succeeds { @is_outcome(site, result, outcome) }
+
+  var response = @request(site, from, route), redirects = 0
+  loop {
+    match take response {
+      :last(destination) => return destination
+      :redirect(_, _) if redirects == max_redirects => fail Fault.dead_redirect
+      :redirect(place, number) => {
+        target = site.redirects[number] else return :elsewhere
+        response = @request(site, place, target) catch _ { fail Fault.dead_redirect }
+        redirects += 1
+      }
     }
   }
+}
+
+fn Places.request(edit self, site: Site, from: Size, route: Route) -> Response fails Fault {
+  proved require @fits(site.tree) and from < @trails.size
+  spec expected = reader.request(site, (old @trails)[from], route)
+  claim terminates
+  claim @fits(site.tree) and (old @trails).is_prefix_of(@trails)
+  claim if fails Fault(fault) { expected == :last(:broken(fault)) }
+  claim if succeeds { @is_response(site, result, expected) }
 
   var place = from
   for done in 0..route.climbs {
     invariant place < @trails.size
-    invariant reader.climb(site, @trails[place], route, route.climbs - done) == outcome
+    invariant reader.climb(site, @trails[place], route, route.climbs - done) == expected
 
     match @list[place].parent {
       :place(parent) => place = parent
       :outside => fail Fault.above_top
-      :cut_off => return :cut_off
+      :cut_off => return :last(:cut_off)
     }
   }
 
   for at, name in route.names {
     invariant @fits(site.tree) and (old @trails).is_prefix_of(@trails) and place < @trails.size
-    invariant reader.descend(site, @trails[place], route, at) == outcome
+    invariant reader.descend(site, @trails[place], route, at) == expected
 
     match site.tree.look_up(@list[place].folder, name) {
       :folder(folder) => place = @enter(site, place, name, folder)
       :file(_) if route.must_be_folder or at < route.names.size - 1 => fail Fault.not_folder
       :file(file) => {
-        page = site.page_in(file) else return :other_file
-        return :page(Address { place, name, page })
+        document = site.document_in(file) else return :last(:other_file)
+        return respond(place, name, document)
       }
     }
   }
 
-  (name, page) = site.index_of(@list[place].folder)
-  :page(Address { place, name, page })
+  (name, index) = site.index_of(@list[place].folder)
+  respond(place, name, index)
+}
+
+fn respond(place: Size, take name: Text, document: Document) -> Response {
+  match document {
+    :page(page) => :last(:page(Address { place, name, page }))
+    :redirect(number) => :redirect(place, number)
+  }
 }
 
 // Returns the place that a name leads to, given that it stands for this folder.

@@ -1,6 +1,7 @@
 // These tests run the real main on a simulated machine.
 import file_details
 import server/scenarios { CommandResult, main_host, run_command, start_command, write_file }
+import ./samples { redirect }
 
 fn with_docs(scene: fn()) {
   files: [(Str, [u8])] = [
@@ -172,10 +173,6 @@ test "a framed page is one click away" with scenarios {
 
     """
   expect_report(files, 1, expected)
-}
-
-fn redirect(target: Str) -> Text {
-  `<meta http-equiv="refresh" content="0; url=` + target + `">`
 }
 
 test "the survey starts where the front page redirects to" with scenarios {

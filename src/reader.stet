@@ -3,7 +3,7 @@
 part proofs/finite
 
 import ./route { Route }
-import ./site { Site }
+import ./site { Document, Site }
 import ./tree { Fault, Target, Tree, top_folder }
 
 // The folders in an address: the names that lead down from the top, or from where it was cut off.
@@ -15,8 +15,12 @@ pub spec type Trail =
 // A page at one of its addresses.
 pub spec data Visit { trail: Trail, page: Size }
 
-// A link is `ignored` if it leads to another kind of file, or climbs back into a cut.
+// A link is `ignored` if it leads to another kind of file, climbs back into a cut, or is redirected
+// by a target that isn't relative.
 pub spec type Outcome = page(Visit) | broken(Fault) | ignored
+
+// What a browser gets for one address that it asks for.
+pub spec type Response = last(Outcome) | redirect(trail: Trail, number: Size)
 
 // The real folder that the address is in.
 pub spec fn Trail.folder(self) -> Size {
@@ -84,46 +88,66 @@ pub proof fn is_among_all_visits(site: Site, visit: Visit) {
   is_within(site.tree, visit.trail, max_depth_in(site.tree))
 }
 
-// Where a link leads from an address.
+// Where one click on a link leads from an address.
 pub spec fn follow(site: Site, from: Trail, route: Route) -> Outcome {
+  go_on(site, request(site, from, route), 0)
+}
+
+// Where the click ends, if this is the response after that many redirects.
+pub spec fn go_on(site: Site, response: Response, redirects: Int) -> Outcome {
+  decreases max(20 - redirects, 0)
+
+  match response {
+    :last(:broken(_)) if redirects > 0 => :broken(:dead_redirect)
+    :last(outcome) => outcome
+    :redirect(_, _) if redirects >= 20 => :broken(:dead_redirect)
+    :redirect(trail, number) => {
+      some(some(target)) = site.redirects.get(number) else return :ignored
+      go_on(site, request(site, trail, target), redirects + 1)
+    }
+  }
+}
+
+pub spec fn request(site: Site, from: Trail, route: Route) -> Response {
   climb(site, from, route, route.climbs)
 }
 
 // Undoes the address's last `count` names, and then goes down through the link's.
-pub spec fn climb(site: Site, from: Trail, route: Route, count: Int) -> Outcome {
+pub spec fn climb(site: Site, from: Trail, route: Route, count: Int) -> Response {
   if count <= 0 { return descend(site, from, route, 0) }
   match from {
-    :top => :broken(:above_top)
-    :after_cut(_) => :ignored
+    :top => :last(:broken(:above_top))
+    :after_cut(_) => :last(:ignored)
     :inside(parent, _, _) => climb(site, parent, route, count - 1)
   }
 }
 
 // Goes down through the link's names, starting with the one at `at`.
-pub spec fn descend(site: Site, from: Trail, route: Route, at: Int) -> Outcome {
+pub spec fn descend(site: Site, from: Trail, route: Route, at: Int) -> Response {
   decreases max(route.names.size - at, 0)
 
-  name = route.names.get(at) else return arrive(from, index_page(site, from.folder()))
+  name = route.names.get(at) else return arrive(from, index_of(site, from.folder()))
   match target_of(site.tree, from.folder(), name) {
     some(:found(:folder(folder))) =>
       descend(site, from.enter(site.tree, name, folder), route, at + 1)
     some(:found(:file(_))) if route.must_be_folder or at + 1 < route.names.size =>
-      :broken(:not_folder)
-    some(:found(:file(file))) => arrive(from, page_in(site, file))
-    some(:failed(fault)) => :broken(fault)
-    none => :ignored
+      :last(:broken(:not_folder))
+    some(:found(:file(file))) => arrive(from, document_in(site, file))
+    some(:failed(fault)) => :last(:broken(fault))
+    none => :last(:ignored)
   }
 }
 
-pub spec fn arrive(trail: Trail, page: Answer<Size?>?) -> Outcome {
-  match page {
-    some(:found(some(number))) => :page(Visit { trail, page: number })
-    some(:failed(fault)) => :broken(fault)
-    some(:found(none)) | none => :ignored
+pub spec fn arrive(trail: Trail, document: Answer<Document?>?) -> Response {
+  match document {
+    some(:found(some(:page(page)))) => :last(:page(Visit { trail, page }))
+    some(:found(some(:redirect(number)))) => :redirect(trail, number)
+    some(:failed(fault)) => :last(:broken(fault))
+    some(:found(none)) | none => :last(:ignored)
   }
 }
 
-// What a name stands for, and which page is a folder's index, are taken from the program's own
+// What a name stands for, and which file is a folder's index, are taken from the program's own
 // functions. To a proof, an answer is none if that call would panic.
 pub type Answer<T> = found(T) | failed(Fault)
 
@@ -132,12 +156,12 @@ pub fn target_of(tree: Tree, folder: Size, name: Str) -> Answer<Target>? {
   :found(target)
 }
 
-pub fn page_in(site: Site, file: Size) -> Answer<Size?>? {
-  page = site.page_in(file) catch fault { return :failed(fault) }
-  :found(page)
+pub fn document_in(site: Site, file: Size) -> Answer<Document?>? {
+  document = site.document_in(file) catch fault { return :failed(fault) }
+  :found(document)
 }
 
-pub fn index_page(site: Site, folder: Size) -> Answer<Size?>? {
-  (_, page) = site.index_of(folder) catch fault { return :failed(fault) }
-  :found(page)
+pub fn index_of(site: Site, folder: Size) -> Answer<Document?>? {
+  (_, index) = site.index_of(folder) catch fault { return :failed(fault) }
+  :found(index)
 }

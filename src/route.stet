@@ -13,8 +13,7 @@ const line_breaks_and_tabs = ascii_set("\t\r\n")
 
 // Returns none if the link isn't a relative one, or stays on its own page.
 pub fn Route.parse(target: Str) -> Route? {
-  cleaned = target.trim().split_in(line_breaks_and_tabs).list().join("")
-  path = cleaned[..cleaned.find_in(end_of_path) else cleaned.size]
+  path = path_in(target)
   if path.is_empty() or path.starts_with("/") or has_scheme(path) { return none }
 
   var route = Route {}
@@ -28,6 +27,15 @@ pub fn Route.parse(target: Str) -> Route? {
   // A browser lets `..` undo an empty name, and a server passes over those that are left.
   route.names.retain(name => name != "")
   route
+}
+
+// Whether the link is empty, or has only a query or a fragment.
+pub fn stays_on_page(target: Str) -> Bool { path_in(target).is_empty() }
+
+fn path_in(target: Str) -> Text {
+  var cleaned = target.trim().split_in(line_breaks_and_tabs).list().join("")
+  if cleaned.find_in(end_of_path) is some(end) { cleaned.truncate(end) }
+  cleaned
 }
 
 fn has_scheme(path: Str) -> Bool {

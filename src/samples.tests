@@ -2,6 +2,11 @@
 import ./site { Site, Unread }
 import ./tree { Tree }
 
+// Returns the text of a file that redirects.
+pub fn redirect(target: Str) -> Text {
+  `<meta http-equiv="refresh" content="0; url=` + target + `">`
+}
+
 // Each entry is `path -> target` for a symbolic link, `path: text` for a file, or just the path of
 // an empty file. A file whose text is "denied" can't be read.
 pub fn site_of(entries: [Str]) -> Site {

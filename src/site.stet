@@ -1,7 +1,7 @@
-// The pages of a tree, and the links on each.
+// The pages of a tree, the links on each, and the redirects that lead to them.
 import system
 import extra/mime
-import ./links
+import ./links { Link }
 import ./markdown
 import ./route { Route }
 import ./tree { Fault, File, Tree }
@@ -31,17 +31,22 @@ pub data Page {
 // A file or a folder that the survey couldn't look into.
 pub data Unread { path: Text, reason: Text }
 
-type Contents = page(Size) | unreadable_page | other
+// A Markdown or HTML file. Each kind is numbered by its position in the Site.
+pub type Document = page(Size) | redirect(Size)
+
+type Contents = document(Document) | unreadable_page | other
 
 // `pages` has only the readable ones, in order of their paths.
 pub type Site {
   pub readonly tree: Tree,
   pub readonly pages: List<Page>,
+  pub readonly redirects: List<Route?>,  // each one's target, or none if that isn't relative
   pub readonly unread: List<Unread>,
   contents: List<Contents>,  // for each of the tree's files
 }
   claim every item in @contents {
-    if item is :page(page) { page < @pages.size }
+    (if item is :document(:page(page)) { page < @pages.size })
+      and if item is :document(:redirect(redirect)) { redirect < @redirects.size }
   }
 
 // `unread` is what went wrong while the tree was listed.
@@ -52,6 +57,7 @@ pub fn Site.load(
 ) -> Site {
   names = names_of_files(tree, edit unread)
   var found = List<(Size, Page)>(), contents = List.filled(tree.files.size, Contents.other)
+  var redirects = List<Route?>()
   for number, file in tree.files {
     home = names[number].first_where(name => format_of(name) is not none) else continue
     bytes = read_file(tree.path_of(file)) catch problem {
@@ -60,20 +66,28 @@ pub fn Site.load(
       continue
     }
 
+    written = links_in(bytes, format_of(home) else panic("a home has a page's name"))
+    if written.first_where(link => link.is_refresh) is some(refresh)
+        and not route.stays_on_page(refresh.target) {
+      contents[number] = :document(:redirect(redirects.size))
+      redirects.push(Route.parse(refresh.target))
+      continue
+    }
+
     has_alias_elsewhere = names[number].any(name => name.folder != home.folder)
-    links = relative_links(bytes, format_of(home) else panic("a home has a page's name"))
+    links = relative_links(written)
     found.push((number, Page { home, path: tree.path_of(home), links, has_alias_elsewhere }))
   }
 
   found.sort_by(((_, page)) => page.path[..])
   var pages = List<Page>()
   for (number, page) in take found {
-    contents[number] = :page(pages.size)
+    contents[number] = :document(:page(pages.size))
     pages.push(page)
   }
 
   unread.sort_by(item => item.path[..])
-  Site { tree, pages, unread, contents }
+  Site { tree, pages, redirects, unread, contents }
 }
 
 // Returns each file's own name, followed by the symbolic links that lead to it.
@@ -103,15 +117,17 @@ fn format_of(file: File) -> Format? {
   }
 }
 
-fn relative_links(bytes: [u8], format: Format) -> List<RelativeLink> {
+fn links_in(bytes: [u8], format: Format) -> List<Link> {
   text = decode(bytes, format).replace("\r\n", "\n").replace("\r", "\n")
   source = text.trim_prefix("\u{feff}")
-  found = match format {
+  match format {
     :markdown => markdown.links_in(source)
     :html => links.in_html(source)
   }
+}
 
-  found.filter_map(link => {
+fn relative_links(written: [Link]) -> List<RelativeLink> {
+  written.filter_map(link => {
     if link.is_refresh { return none }
     RelativeLink { line: link.line, target: link.target, route: try Route.parse(link.target) }
   })
@@ -130,17 +146,17 @@ fn decode(bytes: [u8], format: Format) -> Text {
   }
 }
 
-// Returns the page that a file is, or none for another kind of file, such as a download.
-pub fn Site.page_in(self, file: Size) -> Size? fails Fault {
+// Returns none for another kind of file, such as a download.
+pub fn Site.document_in(self, file: Size) -> Document? fails Fault {
   match @contents[file] {
-    :page(page) => page
+    :document(document) => document
     :unreadable_page => fail Fault.unreadable
     :other => none
   }
 }
 
-// Returns the name and the number of a folder's index page.
-pub fn Site.index_of(self, folder: Size) -> (Text, Size) fails Fault {
+// Returns a folder's index, and its name there.
+pub fn Site.index_of(self, folder: Size) -> (Text, Document) fails Fault {
   var first_fault: Fault? = none
   for name in index_names {
     target = @tree.look_up(folder, name) catch fault {
@@ -148,13 +164,14 @@ pub fn Site.index_of(self, folder: Size) -> (Text, Size) fails Fault {
       continue
     }
 
-    if target is :file(file) and @page_in(file) is some(page) { return (name, page) }
+    if target is :file(file) and @document_in(file) is some(index) { return (name, index) }
   }
 
   fail first_fault else Fault.no_index
 }
 
-// Returns the page that a reader gets at the folder's address, if there is one.
+// Returns the folder's index, unless it has none or that's a redirect.
 pub fn Site.index_page(self, folder: Size) -> Size? {
-  @index_of(folder).1 catch _ { none }
+  (_, index) = @index_of(folder) catch _ { return none }
+  if index is :page(page) { page } else { none }
 }

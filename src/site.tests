@@ -33,7 +33,7 @@ test "a byte order mark and old line endings don't hide a fence" {
 
 test "a folder's index is the first index name that is a file" {
   site = site_of(["README.md", "index.md", "index.html -> gone", "index.htm/a.txt"])
-  expect site.index_of(top_folder) == ("index.md", 1)
+  expect site.index_of(top_folder) == ("index.md", :page(1))
   expect site_of(["a.md"]).index_of(top_folder) fails :no_index
   expect site_of(["index.md -> ../README.md"]).index_of(top_folder) fails :symlink_leaves
   expect site_of(["index.md: denied", "README.md"]).index_of(top_folder) fails :unreadable

@@ -161,6 +161,10 @@ fn find_front(site: Site, edit places: Places, path: Str) -> Address fails NoFro
     fail NoFrontPage { reason: fault.message }
   }
 
+  if destination is :elsewhere | :cut_off {
+    fail NoFrontPage { reason: "it redirects to an address that isn't followed" }
+  }
+
   :page(address) = destination else fail NoFrontPage { reason: "it isn't Markdown or HTML" }
   if places.is_cut_off(address.place) { fail NoFrontPage { reason: "it goes round a loop twice" } }
   address

@@ -1,4 +1,4 @@
-import ./samples { site_of }
+import ./samples { redirect, site_of }
 
 // Shows each cluster as its entry page and then its other pages.
 fn clusters_of(entries: [Str]) -> List<Text> {
@@ -88,11 +88,35 @@ test "a front page that's behind two laps of a loop is refused" {
   expect survey(site_of(["index.md", "a.md", "l -> ."]), "l/l") fails NoFrontPage { .. }
 }
 
+test "so is one that redirects to there" {
+  site = site_of(["index.md: {redirect("l/l/a.md")}", "a.md", "l -> ."])
+  expect survey(site, ".") fails NoFrontPage { .. }
+}
+
+test "a redirect's target is judged from the address at which the redirect was reached" {
+  site = site_of([
+    "index.md: [](v/2/old.md) [](new/old.md)",
+    "v/2/old.md: {redirect("../b.md")}",
+    "v/b.md",
+    "new -> v/2",
+  ])
+  found = survey(site, ".")
+  expect found.distances == [0, 1]
+  expect found.broken_links.map(link => link.failure)
+    == [Failure { page: 0, line: 1, target: "new/old.md", fault: :dead_redirect }]
+}
+
+test "a redirect that goes round a loop of symbolic links leads nowhere" {
+  site = site_of(["index.md: [](a.md)", "a.md: {redirect("l/a.md")}", "l -> ."])
+  expect survey(site, ".").broken_links.map(link => link.failure.fault) == [:dead_redirect]
+}
+
 // Whether the suggested links reach every page is only checked as the program runs, by a panic.
 type Name = u8 where it < 5
 
 type Entry =
   | page(folder: Name, name: Name, links: [(Name, Name); 2])
+  | redirect(folder: Name, name: Name, to: (Name, Name))
   | symlink(folder: Name, name: Name, to: (Name, Name))
 
 const folders: List<Text> = ["", "a/", "a/b/", "b c/", "b c/a/"]
@@ -113,6 +137,8 @@ test "any tree that has a front page can be reconnected" (
           if is_denied[folder] and name == 1 { ": denied" } else { ": {text}" },
         )
       }
+      :redirect(folder, name, (way, last)) =>
+        (folders[folder] + names[name % 3], ": {redirect(ways[way] + names[last])}")
       :symlink(folder, name, (to, last)) =>
         (folders[folder] + names[name % 4], " -> /docs/{folders[to]}{names[last]}")
     }

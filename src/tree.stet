@@ -16,6 +16,7 @@ pub table Fault   | message: Str {
   symlink_dangles | "a symbolic link points to nothing"
   symlink_leaves  | "a symbolic link leads out of the documentation folder"
   symlink_cycle   | "symbolic links point to each other without end"
+  dead_redirect   | "its redirect leads nowhere"
 }
 
 // Folders and files are numbered by their positions in the Tree.

@@ -46,7 +46,8 @@ class Report(NamedTuple):
     unread: dict
 
 
-def run_program(site, front):
+def run_program(site, front, suggestions=()):
+    trees.write_pages(site, suggestions)
     options = [] if front == "." else ["--front", front]
     return subprocess.run([os.environ["PROGRAM"], site.top, *options], capture_output=True)
 
@@ -64,8 +65,7 @@ def name(shown):
 
 def survey(site, front, suggestions=()):
     """Runs the program with those links added, and checks that its report agrees with itself."""
-    trees.write_pages(site, suggestions)
-    run = run_program(site, front)
+    run = run_program(site, front, suggestions)
     assert not run.stderr, run.stderr
     heading, *parts = (run.stdout.decode() + "\n").split("\n\n")[:-1]
     sections = collections.defaultdict(str, ((part + "\n").split("\n", 1) for part in parts))
@@ -205,7 +205,7 @@ def check(site, front):
 
 
 def main():
-    count = int(sys.argv[1]) if len(sys.argv) > 1 else 400
+    count = int(sys.argv[1]) if len(sys.argv) > 1 else 500
     tried = collections.Counter()
     for seed in range(count):
         try:

@@ -34,3 +34,17 @@ spec fn remembers_rightly(list: [Place], after_loops: Map<Size, Size>, trails: [
       trails.get(number) is some(:after_cut(start)) and start == folder
     }
 }
+
+// Whether the response is the one that a reader's browser gets.
+spec fn Places.is_response(
+  self,
+  site: Site,
+  response: Response,
+  expected: reader.Response,
+) -> Bool {
+  match response {
+    :last(destination) => expected is :last(outcome) and @is_outcome(site, destination, outcome)
+    :redirect(place, number) =>
+      @trails.get(place) is some(trail) and expected == :redirect(trail, number)
+  }
+}
