@@ -98,12 +98,18 @@ pub fn Places.follow(edit self, site: Site, from: Size, route: Route) -> Destina
   claim if succeeds { @is_outcome(site, result, outcome) }
 
   var response = @request(site, from, route), redirects = 0
+  spec var expected = reader.request(site, @trails[from], route)
   loop {
+    invariant @fits(site.tree) and (old @trails).is_prefix_of(@trails)
+    invariant @is_response(site, response, expected) and 0 <= redirects <= max_redirects
+    invariant reader.go_on(site, expected, redirects) == outcome
+
     match take response {
       :last(destination) => return destination
       :redirect(_, _) if redirects == max_redirects => fail Fault.dead_redirect
       :redirect(place, number) => {
         target = site.redirects[number] else return :elsewhere
+        spec expected = reader.request(site, @trails[place], target)
         response = @request(site, place, target) catch _ { fail Fault.dead_redirect }
         redirects += 1
       }
