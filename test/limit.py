@@ -1,0 +1,47 @@
+#!/usr/bin/env python3
+"""Runs the built program on trees on both sides of the limit of 5,000,000 addresses."""
+import os
+import re
+import subprocess
+
+from files import link, write
+
+
+def survey(top):
+    return subprocess.run([os.environ["PROGRAM"], top], capture_output=True, text=True, timeout=300)
+
+
+def expect_report(top, distances):
+    rows = sorted((clicks, page) for page, clicks in distances.items())
+    expected = f"{len(rows):,} pages, 0 stranded. The front page is index.md\n"
+    expected += "\nClicks from the front page\n"
+    expected += "".join(f"  {clicks:2}  {page}\n" for clicks, page in rows)
+    run = survey(top)
+    assert (run.returncode, run.stderr) == (0, "") and run.stdout == expected, run.stderr
+
+
+def expect_refusal(top, address):
+    run = survey(top)
+    assert (run.returncode, run.stdout) == (2, ""), run.returncode
+    assert re.fullmatch(rf"stranded: too many addresses: .* {address}\n", run.stderr), run.stderr
+
+
+def write_sections(top, count):
+    """Each page links home through its section's `home -> ..`. Returns the pages' distances."""
+    write(f"{top}/index.md", "".join(f"[x]({section}/0.md)\n" for section in range(count)))
+    distances = {"index.md": 0}
+    for section in range(count):
+        link(f"{top}/{section}/home", "..")
+        for page in range(20):
+            write(f"{top}/{section}/{page}.md", f"[next]({(page + 1) % 20}.md) [home](home/)")
+            distances[f"{section}/{page}.md"] = page + 1
+    return distances
+
+
+def sections():
+    expect_report("fewer", write_sections("fewer", 300))
+    write_sections("more", 600)
+    expect_refusal("more", r"\d+/home/\d+/\d+\.md")
+
+
+sections()
