@@ -66,6 +66,11 @@ pub fn survey(site: Site, front_path: Str) -> Survey fails NoFrontPage {
       }
   }
 
+  // There's no report on a tree that's over the limit.
+  claim if succeeds and front_visit(site, front_path) is some(start) {
+    not tours.has_more_addresses(site, links_of(result.clusters), start, 5_000_000)
+  }
+
   // Each stranded page is listed once, and no other page is.
   claim if succeeds {
     every page, distance in result.distances {

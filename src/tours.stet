@@ -55,6 +55,20 @@ pub spec fn reaches_every_page(site: Site, added: [Suggestion], front: Visit) ->
   }
 }
 
+// Whether a reader can come to pages at more than that many addresses in all.
+pub spec fn has_more_addresses(site: Site, added: [Suggestion], front: Visit, limit: Int) -> Bool {
+  any visits: [Visit] {
+    visits.size > limit and reaches_each(site, added, front, visits)
+  }
+}
+
+// Whether the visits are all different, and a reader can make each of them.
+pub spec fn reaches_each(site: Site, added: [Suggestion], front: Visit, visits: [Visit]) -> Bool {
+  visits.all_distinct(visit => visit) and every visit in visits {
+    any clicks: Size { reaches(site, added, front, visit, clicks) }
+  }
+}
+
 // Whether each page has the fewest clicks that reach it today, or none if no clicks do.
 pub spec fn are_distances(site: Site, front: Visit, distances: [Size?]) -> Bool {
   distances.size == site.pages.size and every page, distance in distances {

@@ -44,4 +44,24 @@ def sections():
     expect_refusal("more", r"\d+/home/\d+/\d+\.md")
 
 
+def at_the_limit():
+    """A chain of 2,000 pages has 2,499 other addresses. A redirect's addresses don't count."""
+    distances = {"index.md": 0}
+    for page in range(2000):
+        write(f"edge/v/{page}.md", f"[next]({min(page + 1, 1999)}.md)")
+        distances[f"v/{page}.md"] = max(page, 1)
+    write("edge/v/old.md", '<meta http-equiv="refresh" content="0; url=0.md">')
+    for alias in range(2499):
+        link(f"edge/{alias}", "v")
+    aliases = "".join(f"[x]({alias}/old.md)\n" for alias in range(2499))
+
+    # That's 4,998,000 addresses, with one for the front page, and 1,999 from v/1.md on.
+    write("edge/index.md", aliases + "[x](v/1.md)")
+    expect_report("edge", distances)
+
+    write("edge/index.md", aliases + "[x](v/0.md)")
+    expect_refusal("edge", r"\w+/1999\.md")
+
+
 sections()
+at_the_limit()
