@@ -1,12 +1,11 @@
 # Notes
 
 ## Open questions about the spec
-- **Should there be a limit on addresses?** The spec gives none, so there is none. Folders that all
-  hold symbolic links to each other can have exponentially many, and each one is judged. If their
-  pages use all of those links, eight such folders take 4 seconds, and nine take 40 and 2.5 GB.
-  A plainer tree can be costly too: if each section links home through its own `home -> ..`, 300
-  sections of 20 pages take 3 seconds, and 1,000 take 30 and 4.5 GB. Cutting a loop off at its first
-  lap would avoid that, but would leave more links unjudged.
+- **Do the addresses that a link is only tried at count towards the limit?** Here they do. To choose
+  its suggestions, the survey tries a link to every stranded page and judges the pages wherever that
+  leads, which takes as much memory as any other address. So if big/index.md has 2,500 addresses,
+  and big/ has 2,000 stranded pages, the tree is refused, even if the one link that would be
+  suggested gives each of them a single address. A tree with no stranded page is counted exactly.
 
 ## Rules that must always hold
 1. A page's distance is the fewest clicks that take me to it from the front page, and it's called
@@ -20,6 +19,8 @@
 7. If something can't be read, I'm told.
 8. Each stranded page is listed once under "Links to add". From a cluster's entry, I can reach each
    page that's listed after it as "then".
+9. A report is never made from only some of the addresses, and a tree within the limit is never
+   refused for its size.
 
 ## Other rules
 ### Pages
@@ -61,6 +62,12 @@
   only in what was cut off. The report gives just one of them, which may not be the one that's
   linked.
 - A stranded page's links are judged at the addresses that it gets from the suggested links.
+
+### The limit on addresses
+- If pages would have to be judged at more than 5,000,000 addresses in all, the survey stops with no
+  report, and exit code 2. Standard error says "too many addresses", and gives the last one reached.
+- Each address counts once, however many links lead there. Those of redirects, of other kinds of
+  file and of pages that can't be read don't count.
 
 ### Redirects
 - A redirect is a Markdown or HTML file with `<meta http-equiv="refresh">` outside its code examples

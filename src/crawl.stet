@@ -7,6 +7,7 @@ import ./reader { Outcome, Visit }
 import ./route { Route }
 import ./site { Page, Site }
 import ./suggestions { Suggestion }
+import ./tours
 import ./tree { Fault }
 
 // One of a page's links.
@@ -22,6 +23,9 @@ pub data Crawl {
   dead_ends: List<DeadEnd>,
   visits: ProofOnly<List<Visit>>,
 }
+
+// `last` is the address that was reached last.
+pub data TooManyAddresses { last: Text }
 
 // What a reader gets by clicking the link during that visit, if the page has such a link.
 pub spec fn click(
@@ -84,16 +88,24 @@ pub fn crawl(
   edit places: Places,
   front: Address,
   offered: Map<Size, Suggestion>,
-) -> Crawl {
+  max_addresses: Size,
+) -> Crawl fails TooManyAddresses {
   proved require places.fits(site.tree) and front.place < places.trails.size
   proved require front.page < site.pages.size
   claim places.fits(site.tree) and (old places).trails.is_prefix_of(places.trails)
-  claim result.is_faithful(site, offered) and result.visits[0] == (old places).visit(front)
+  claim if succeeds {
+    result.is_faithful(site, offered) and result.visits[0] == (old places).visit(front)
+  }
 
-  // No loop of symbolic links keeps it going. Any loop that fills a list would end, by running out
-  // of memory, so the limit is claimed too.
+  claim if succeeds {
+    result.visits.size <= max_addresses
+  } else {
+    tours.has_more_addresses(site, offered.values(), (old places).visit(front), max_addresses)
+  }
+
+  // No loop of symbolic links keeps it going, however high the limit is.
   claim terminates
-  claim result.web.nodes.size <= reader.all_visits(site).size
+  claim if succeeds { result.web.nodes.size <= reader.all_visits(site).size }
 
   suggested_on = entries_by_source(site, offered)
   var reached = Reached {}, nodes = List<Node>(), dead_ends = List<DeadEnd>()
@@ -106,6 +118,10 @@ pub fn crawl(
     decreases reader.all_visits(site).size - nodes.size
 
     proof has_few_visits(site, places, reached)
+    if reached.addresses.size > max_addresses {
+      fail TooManyAddresses { last: places.path_of(reached.addresses[reached.addresses.size - 1]) }
+    }
+
     page = reached.addresses[nodes.size].page
     links = links_on(site.pages[page], suggested_on[page])
     spec visits_before = reached.visits

@@ -2,9 +2,10 @@
 import cli
 import io
 import system
+import ./crawl { TooManyAddresses }
 import ./disk
 import ./report
-import ./survey
+import ./survey { NoFrontPage }
 
 claim never uses files except [files.read]
 
@@ -29,8 +30,14 @@ fn main() -> u8 {
   }
 
   findings = survey.survey(site, options.front) catch e {
-    reason = system.unquoted_line(e.reason)
-    return io.report(exit_no_survey, "stranded: no front page: {reason}. Choose one with --front")
+    problem = match e {
+      NoFrontPage(front) => "no front page: {front.reason}. Choose one with --front"
+      TooManyAddresses(reached) =>
+        "too many addresses: pages have more than {survey.address_limit.with_commas()}. "
+          + "Check the symbolic links in {report.show(reached.last)}"
+    }
+
+    return io.report(exit_no_survey, "stranded: {system.unquoted_line(problem)}")
   }
 
   io.with_stdout(print => print(report.render(site, findings))) catch e {

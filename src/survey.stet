@@ -4,13 +4,15 @@ part proofs/survey
 import ./addresses { Address, Places, top_place }
 import ./clicks { is_link, leads_to, leads_to_page }
 import ./clusters { Members, follows_entry, leads_through }
-import ./crawl { Crawl, DeadEnd, click, crawl }
+import ./crawl { Crawl, DeadEnd, TooManyAddresses, click, crawl }
 import ./pruning
 import ./reader { Visit }
 import ./route { Route }
 import ./site { Failure, Site }
 import ./suggestions { Suggestion }
 import ./tours { Tour }
+
+pub const address_limit = 5_000_000
 
 // A link that fails in the same way at each of these addresses of its page.
 pub data BrokenLink { failure: Failure, addresses: List<ShownAddress> }
@@ -53,9 +55,10 @@ pub data Survey {
 pub data NoFrontPage { reason: Text }
 
 // `front_path` is the address of a page or a folder, relative to the top folder.
-pub fn survey(site: Site, front_path: Str) -> Survey fails NoFrontPage {
+pub fn survey(site: Site, front_path: Str, max_addresses: Size = address_limit) -> Survey
+    fails NoFrontPage | TooManyAddresses {
   claim terminates
-  claim succeeds == (front_visit(site, front_path) is not none)
+  claim (fails NoFrontPage) == (front_visit(site, front_path) is none)
   claim if succeeds and front_visit(site, front_path) is some(start) {
     tours.are_distances(site, start, result.distances)
       and tours.are_just_enough(site, links_of(result.clusters), start)
@@ -66,9 +69,13 @@ pub fn survey(site: Site, front_path: Str) -> Survey fails NoFrontPage {
       }
   }
 
-  // There's no report on a tree that's over the limit.
-  claim if succeeds and front_visit(site, front_path) is some(start) {
-    not tours.has_more_addresses(site, links_of(result.clusters), start, 5_000_000)
+  // A tree that's over the limit is refused, and one that's within it isn't.
+  claim if front_visit(site, front_path) is some(start) {
+    if succeeds {
+      not tours.has_more_addresses(site, links_of(result.clusters), start, max_addresses)
+    } else {
+      tours.may_have_more_addresses(site, start, max_addresses)
+    }
   }
 
   // Each stranded page is listed once, and no other page is.
@@ -81,10 +88,10 @@ pub fn survey(site: Site, front_path: Str) -> Survey fails NoFrontPage {
   var places = Places.new()
   front = find_front(site, edit places, front_path)
   front_address = places.path_of(front)
-  distances = distances_today(site, edit places, front)
+  distances = distances_today(site, edit places, front, max_addresses)
 
   offered = suggestions.for_stranded_pages(site, distances, front.page, front_address)
-  found = crawl(site, edit places, front, offered)
+  found = crawl(site, edit places, front, offered, max_addresses)
   entries = clusters.choose_entries(site, found.web)
   (broken_links, broken_suggestions) = group_dead_ends(site, places, found, entries)
 
@@ -139,13 +146,22 @@ pub spec fn front_visit(site: Site, path: Str) -> Visit? {
 
 fn route_to(path: Str) -> Route? { Route.parse(route.link_between("", path)) }
 
-fn distances_today(site: Site, edit places: Places, front: Address) -> List<Size?> {
+fn distances_today(
+  site: Site,
+  edit places: Places,
+  front: Address,
+  max_addresses: Size,
+) -> List<Size?> fails TooManyAddresses {
   proved require places.fits(site.tree) and front.place < places.trails.size
   proved require front.page < site.pages.size
   claim places.fits(site.tree) and (old places).trails.is_prefix_of(places.trails)
-  claim tours.are_distances(site, (old places).visit(front), result)
+  claim if succeeds {
+    tours.are_distances(site, (old places).visit(front), result)
+  } else {
+    tours.may_have_more_addresses(site, (old places).visit(front), max_addresses)
+  }
 
-  found = crawl(site, edit places, front, Map())
+  found = crawl(site, edit places, front, Map(), max_addresses)
   proof same_pages(site, Map(), found, Set(), [])
   found.web.page_distances(Set())
 }

@@ -111,6 +111,25 @@ test "a redirect that goes round a loop of symbolic links leads nowhere" {
   expect survey(site, ".").broken_links.map(link => link.failure.fault) == [:dead_redirect]
 }
 
+test "a tree at the limit gets its report, and one over it gets the last address" {
+  site = site_of(["index.md: [](a.md) [](l/)", "a.md", "l -> ."])
+  expect survey(site, ".", 6) == survey(site, ".")
+  expect survey(site, ".", 5) fails TooManyAddresses { last: "l/l/a.md" }
+}
+
+test "a stranded page's addresses count, and so do those of a link that's only tried" {
+  site = site_of([
+    "index.md: [](a/) [](b/) [](x/)",
+    "a/index.md",
+    "a/p.md",
+    "b -> a",
+    "x/index.md",
+    "x/e.md: [](../a/p.md)",
+  ])
+  expect survey(site, ".", 7).clusters.map(cluster => cluster.suggestion.target) == ["e.md"]
+  expect survey(site, ".", 6) fails TooManyAddresses { .. }
+}
+
 // Whether the suggested links reach every page is only checked as the program runs, by a panic.
 type Name = u8 where it < 5
 

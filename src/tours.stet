@@ -62,6 +62,20 @@ pub spec fn has_more_addresses(site: Site, added: [Suggestion], front: Visit, li
   }
 }
 
+// The same, once some links are tried. There's at most one for each stranded page, and no other.
+pub spec fn may_have_more_addresses(site: Site, front: Visit, limit: Int) -> Bool {
+  any tried: [Suggestion] {
+    are_for_stranded_pages(site, tried, front) and has_more_addresses(site, tried, front, limit)
+  }
+}
+
+pub spec fn are_for_stranded_pages(site: Site, tried: [Suggestion], front: Visit) -> Bool {
+  tried.all_distinct(link => link.entry) and every link in tried {
+    link.entry < site.pages.size
+      and every clicks: Size { not reaches_page(site, [], front, link.entry, clicks) }
+  }
+}
+
 // Whether the visits are all different, and a reader can make each of them.
 pub spec fn reaches_each(site: Site, added: [Suggestion], front: Visit, visits: [Visit]) -> Bool {
   visits.all_distinct(visit => visit) and every visit in visits {
