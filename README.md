@@ -71,11 +71,11 @@ writes any of these, survey the HTML that it builds, though that won't help with
   another tag of a Markdown page.
 
 ## What's proved, and what's tested
-The proofs begin once the folder has been read, with its names, its pages and the links found on
-each. They're about a reader who clicks those links from address to address, and cuts loops off as
-NOTES.md says. After two laps of a loop, that reader skips a link that climbs back out of it, which
-a browser would follow. src/reader.stet and src/tours.stet define that reader. For any tree, it's
-**proved** that:
+The proofs begin once the folder has been read, with its names, its pages, the links found on each
+and its redirects' targets. They're about a reader who clicks those links from address to address,
+goes through up to 20 redirects in a click, and cuts loops off as NOTES.md says. After two laps of a
+loop, that reader skips a link that climbs back out of it, which a browser would follow.
+src/reader.stet and src/tours.stet define that reader. For any tree, it's **proved** that:
 - A page's distance is the fewest clicks that take the reader to it, and it has none only if no
   clicks do.
 - Leaving out any one of the suggested links leaves some page stranded.
@@ -83,8 +83,10 @@ a browser would follow. src/reader.stet and src/tours.stet define that reader. F
   from an entry to each page that's marked `then`, by links that are there today.
 - A link is listed as broken, with a reason, just when it fails for that reason at an address that
   the reader can reach once the suggested links are added.
-- The survey ends, whatever loops the symbolic links make, since they give only finitely many
-  addresses. There can still be too many to fit in memory.
+- The survey ends, whatever circles the redirects or the symbolic links make.
+- There's no report if the reader can come to more addresses than the limit, once the suggested
+  links are added. A tree is refused for its size only if the reader can come to more than the limit
+  today, or with at most one link added for each stranded page.
 - The report has a line for each suggested link, which ends with the very text that the survey
   tried.
 
@@ -94,16 +96,20 @@ never has to stop is only tested. The compiler checks that it only reads files, 
 keeps it inside FOLDER.
 
 The rest is **only tested**:
-- What the proofs begin with: listing the folder, telling which files are pages and which can't be
-  read, decoding them, finding links, skipping code examples, and undoing a link's escapes.
-- Where a symbolic link leads, and which page is a folder's index. The reader in the proofs takes
+- What the proofs begin with: listing the folder, telling which files are pages, which are
+  redirects and which can't be read, decoding them, finding links, frames and a redirect's target,
+  skipping code examples, and undoing a link's escapes.
+- Where a symbolic link leads, and which file is a folder's index. The reader in the proofs takes
   those from the program, so a mistake there would be in both.
 - Which page is chosen as an entry, which page gets the link, and that each link leads to the entry
   that's listed under it. Likewise, which pages are marked `also`, and which link they're under.
+- That the limit is 5,000,000, which link is tried for a stranded page, and the address that a
+  refusal gives.
 - The addresses that are printed under a broken or a suggested link, the rest of the report's text
   and order, and the exit code.
 
 test/model.py covers most of those by comparing the report with a slow reader's findings, on random
-trees of real files, with and without loops. It also writes in the suggested links, and leaves each
-one out in turn. test/large.py checks that the time grows in step with the pages, on a few kinds of
-tree. Failures of permission are tested on a simulated disk only.
+trees of real files, with and without loops and redirects. It also writes in the suggested links,
+and leaves each one out in turn. test/large.py checks that the time grows in step with the pages, on
+a few kinds of tree, and test/limit.py runs trees on both sides of the limit. Memory was measured by
+hand. Failures of permission are tested on a simulated disk only.

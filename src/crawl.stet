@@ -110,15 +110,18 @@ pub fn crawl(
   suggested_on = entries_by_source(site, offered)
   var reached = Reached {}, nodes = List<Node>(), dead_ends = List<DeadEnd>()
   _ = reached.node_at(front, proof_only(places.visit(front)))
+  proof front_is_reachable(site, offered, reached.visits)
   while nodes.size < reached.addresses.size {
     invariant reached.fits(site, places)
       and reached.visits.get(0) == some((old places).visit(front))
     invariant are_explored(site, offered, reached.visits, nodes, dead_ends)
     invariant are_broken(site, offered, reached.visits, dead_ends)
+    invariant are_reachable(site, offered, reached.visits)
     decreases reader.all_visits(site).size - nodes.size
 
     proof has_few_visits(site, places, reached)
     if reached.addresses.size > max_addresses {
+      proof are_too_many(site, offered, reached.visits, max_addresses)
       fail TooManyAddresses { last: places.path_of(reached.addresses[reached.addresses.size - 1]) }
     }
 
@@ -130,6 +133,7 @@ pub fn crawl(
     proof stay_explored(
       site, offered, visits_before, reached.visits, nodes, dead_ends_before, dead_ends,
     )
+    proof stay_reachable(site, offered, visits_before, reached.visits, nodes.size, edges)
     nodes.push(Node { page, edges })
   }
 
@@ -198,6 +202,7 @@ fn Reached.explore(
   }
 
   claim every edge in result { is_clickable(site, offered, @visits, node, edge) }
+  claim lead_to_each(result, (old @visits).size, @visits.size)
 
   place = @addresses[node].place
   page = site.pages[@addresses[node].page]
@@ -212,6 +217,7 @@ fn Reached.explore(
     }
 
     invariant every edge in edges { is_clickable(site, offered, @visits, node, edge) }
+    invariant lead_to_each(edges, (old @visits).size, @visits.size)
 
     destination = places.follow(site, place, route_of(page, offered, link)) catch fault {
       dead_ends.push(DeadEnd { node, link, fault })

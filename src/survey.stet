@@ -91,6 +91,7 @@ pub fn survey(site: Site, front_path: Str, max_addresses: Size = address_limit) 
   distances = distances_today(site, edit places, front, max_addresses)
 
   offered = suggestions.for_stranded_pages(site, distances, front.page, front_address)
+  proof only_tries_stranded_pages(site, places.visit(front), distances, offered)
   found = crawl(site, edit places, front, offered, max_addresses)
   entries = clusters.choose_entries(site, found.web)
   (broken_links, broken_suggestions) = group_dead_ends(site, places, found, entries)
@@ -101,6 +102,7 @@ pub fn survey(site: Site, front_path: Str, max_addresses: Size = address_limit) 
   proof clusters_hold_for_reader(site, offered, found, entries, members, all_clusters)
   proof links_are_listed(all_clusters, members, offered, entries)
   proof same_failures(site, offered, found, entries, links_of(all_clusters))
+  proof has_every_address(site, offered, found, entries, links_of(all_clusters), max_addresses)
   proof same_stranded_pages(site, offered, found, distances)
   Survey { front: front_address, distances, clusters: all_clusters, broken_links }
 }
@@ -161,6 +163,7 @@ fn distances_today(
     tours.may_have_more_addresses(site, (old places).visit(front), max_addresses)
   }
 
+  prove tours.are_for_stranded_pages(site, Map<Size, Suggestion>().values(), places.visit(front))
   found = crawl(site, edit places, front, Map(), max_addresses)
   proof same_pages(site, Map(), found, Set(), [])
   found.web.page_distances(Set())

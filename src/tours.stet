@@ -36,7 +36,25 @@ pub spec fn reaches(site: Site, added: [Suggestion], front: Visit, to: Visit, cl
   any tour: Tour { tour.end() == to and tour.takes(site, added, front, clicks) }
 }
 
-// The same, for any of a page's addresses.
+pub proof fn one_more_click(
+  site: Site,
+  added: [Suggestion],
+  front: Visit,
+  from: Visit,
+  to: Visit,
+  clicks: Int,
+) {
+  require clicks >= 0, reaches(site, added, front, from, clicks), can_click(site, added, from, to)
+  claim reaches(site, added, front, to, clicks + 1)
+
+  prove every tour: Tour {
+    if tour.end() == from and tour.takes(site, added, front, clicks) {
+      Tour.then(tour, to).takes(site, added, front, clicks + 1)
+    }
+  }
+}
+
+// Whether that many clicks can take a reader to any of a page's addresses.
 pub spec fn reaches_page(
   site: Site,
   added: [Suggestion],

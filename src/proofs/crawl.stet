@@ -87,6 +87,7 @@ proof fn stay_explored(
 // No visit is reached twice, and each is one of finitely many.
 proof fn has_few_visits(site: Site, places: Places, reached: Reached) {
   require places.fits(site.tree), reached.fits(site, places)
+  claim reached.visits.all_distinct(visit => visit)
   claim reached.visits.size <= reader.all_visits(site).size
 
   prove every visit in reached.visits { reader.all_visits(site).has(visit) } by {
@@ -94,4 +95,103 @@ proof fn has_few_visits(site: Site, places: Places, reached: Reached) {
   }
 
   pigeonhole(reached.visits, visit => visit, reader.all_visits(site))
+}
+
+// Whether a reader who starts at the first visit can make each of them, with every offered link.
+// None takes more clicks than there are visits before it.
+spec fn are_reachable(site: Site, offered: Map<Size, Suggestion>, visits: [Visit]) -> Bool {
+  visits.size > 0
+    and every node, visit in visits { is_within(site, offered.values(), visits[0], visit, node) }
+}
+
+spec fn is_within(site: Site, added: [Suggestion], front: Visit, to: Visit, most: Int) -> Bool {
+  any clicks: Size {
+    clicks <= most and tours.reaches(site, added, front, to, clicks)
+  }
+}
+
+// Whether each node in the range has an edge to it.
+spec fn lead_to_each(edges: [Edge], first: Int, end: Int) -> Bool {
+  every node in first..end {
+    any edge in edges { edge.to == node }
+  }
+}
+
+proof fn front_is_reachable(site: Site, offered: Map<Size, Suggestion>, visits: [Visit]) {
+  require visits.size == 1
+  claim are_reachable(site, offered, visits)
+
+  prove tours.Tour.start(visits[0]).takes(site, offered.values(), visits[0], 0)
+}
+
+proof fn stay_reachable(
+  site: Site,
+  offered: Map<Size, Suggestion>,
+  visits: [Visit],
+  more_visits: [Visit],
+  node: Int,
+  edges: [Edge],
+) {
+  require are_reachable(site, offered, visits), visits.is_prefix_of(more_visits)
+  require 0 <= node < visits.size, visits[node].page < site.pages.size
+  require lead_to_each(edges, visits.size, more_visits.size)
+  require every edge in edges { is_clickable(site, offered, more_visits, node, edge) }
+  claim are_reachable(site, offered, more_visits)
+
+  prove every edge in edges {
+    if edge.to > node {
+      is_within(site, offered.values(), visits[0], more_visits[edge.to], edge.to)
+    }
+  } by {
+    edge_is_a_click(site, offered, more_visits, node, edge)
+    goes_on_within(
+      site,
+      offered.values(),
+      visits[0],
+      visits[node],
+      more_visits[edge.to],
+      node,
+      edge.to,
+    )
+  }
+}
+
+proof fn goes_on_within(
+  site: Site,
+  added: [Suggestion],
+  front: Visit,
+  from: Visit,
+  to: Visit,
+  most: Int,
+  more: Size,
+) {
+  require is_within(site, added, front, from, most), tours.can_click(site, added, from, to)
+  claim if more > most { is_within(site, added, front, to, more) }
+
+  prove every clicks: Size {
+    if tours.reaches(site, added, front, from, clicks) {
+      tours.reaches(site, added, front, to, clicks + 1)
+    }
+  } by {
+    tours.one_more_click(site, added, front, from, to, clicks)
+  }
+}
+
+proof fn edge_is_a_click(
+  site: Site,
+  offered: Map<Size, Suggestion>,
+  visits: [Visit],
+  node: Int,
+  edge: Edge,
+) {
+  require is_clickable(site, offered, visits, node, edge), visits[node].page < site.pages.size
+  claim tours.can_click(site, offered.values(), visits[node], visits[edge.to])
+}
+
+proof fn are_too_many(site: Site, offered: Map<Size, Suggestion>, visits: [Visit], limit: Int) {
+  require are_reachable(site, offered, visits), visits.all_distinct(visit => visit)
+  require visits.size > limit
+  claim tours.has_more_addresses(site, offered.values(), visits[0], limit)
+
+  prove tours.reaches_each(site, offered.values(), visits[0], visits)
 }

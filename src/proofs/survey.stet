@@ -54,26 +54,6 @@ proof fn click_is_an_edge(
   }
 }
 
-proof fn one_more_click(
-  site: Site,
-  added: [Suggestion],
-  front: Visit,
-  from: Visit,
-  to: Visit,
-  clicks: Int,
-) {
-  require clicks >= 0,
-    tours.reaches(site, added, front, from, clicks),
-    tours.can_click(site, added, from, to)
-  claim tours.reaches(site, added, front, to, clicks + 1)
-
-  prove every tour: Tour {
-    if tour.end() == from and tour.takes(site, added, front, clicks) {
-      Tour.then(tour, to).takes(site, added, front, clicks + 1)
-    }
-  }
-}
-
 proof fn path_is_a_tour(
   site: Site,
   offered: Map<Size, Suggestion>,
@@ -100,7 +80,7 @@ proof fn path_is_a_tour(
       }
     } by {
       path_is_a_tour(site, offered, found, entries, added, from, clicks - 1)
-      one_more_click(
+      tours.one_more_click(
         site,
         added,
         found.visits[0],
@@ -520,5 +500,46 @@ proof fn same_failures(
     }
   } by {
     failure_is_a_dead_end(site, offered, found, entries, node, clicks, failure)
+  }
+}
+
+proof fn only_tries_stranded_pages(
+  site: Site,
+  front: Visit,
+  distances: [Size?],
+  offered: Map<Size, Suggestion>,
+) {
+  require tours.are_distances(site, front, distances)
+  require every entry, suggestion in offered {
+    suggestion.entry == entry and entry < distances.size and distances[entry] is none
+  }
+
+  claim tours.are_for_stranded_pages(site, offered.values(), front)
+}
+
+// A reader can come to no more addresses than the crawl has.
+proof fn has_every_address(
+  site: Site,
+  offered: Map<Size, Suggestion>,
+  found: Crawl,
+  entries: Set<Size>,
+  added: [Suggestion],
+  limit: Int,
+) {
+  require mirrors(site, offered, found, entries, added), found.visits.size <= limit
+  claim not tours.has_more_addresses(site, added, found.visits[0], limit)
+
+  prove every tour: Tour {
+    every clicks: Int {
+      if tour.takes(site, added, found.visits[0], clicks) { found.visits.has(tour.end()) }
+    }
+  } by {
+    tour_is_a_path(site, offered, found, entries, added, tour, clicks)
+  }
+
+  prove every visits: [Visit] {
+    if tours.reaches_each(site, added, found.visits[0], visits) { visits.size <= found.visits.size }
+  } by {
+    pigeonhole(visits, visit => visit, found.visits)
   }
 }
