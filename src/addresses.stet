@@ -100,7 +100,6 @@ pub fn Places.follow(edit self, site: Site, from: Size, route: Route) -> Destina
   var response = @request(site, from, route), redirects = 0
   spec var expected = reader.request(site, @trails[from], route)
   loop {
-    invariant @fits(site.tree) and (old @trails).is_prefix_of(@trails)
     invariant @is_response(site, response, expected) and 0 <= redirects <= max_redirects
     invariant reader.go_on(site, expected, redirects) == outcome
 

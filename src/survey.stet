@@ -163,7 +163,6 @@ fn distances_today(
     tours.may_have_more_addresses(site, (old places).visit(front), max_addresses)
   }
 
-  prove tours.are_for_stranded_pages(site, Map<Size, Suggestion>().values(), places.visit(front))
   found = crawl(site, edit places, front, Map(), max_addresses)
   proof same_pages(site, Map(), found, Set(), [])
   found.web.page_distances(Set())

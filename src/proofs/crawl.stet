@@ -143,7 +143,6 @@ proof fn stay_reachable(
       is_within(site, offered.values(), visits[0], more_visits[edge.to], edge.to)
     }
   } by {
-    edge_is_a_click(site, offered, more_visits, node, edge)
     goes_on_within(
       site,
       offered.values(),
@@ -177,21 +176,8 @@ proof fn goes_on_within(
   }
 }
 
-proof fn edge_is_a_click(
-  site: Site,
-  offered: Map<Size, Suggestion>,
-  visits: [Visit],
-  node: Int,
-  edge: Edge,
-) {
-  require is_clickable(site, offered, visits, node, edge), visits[node].page < site.pages.size
-  claim tours.can_click(site, offered.values(), visits[node], visits[edge.to])
-}
-
 proof fn are_too_many(site: Site, offered: Map<Size, Suggestion>, visits: [Visit], limit: Int) {
   require are_reachable(site, offered, visits), visits.all_distinct(visit => visit)
   require visits.size > limit
   claim tours.has_more_addresses(site, offered.values(), visits[0], limit)
-
-  prove tours.reaches_each(site, offered.values(), visits[0], visits)
 }
