@@ -25,7 +25,8 @@
 ## Other rules
 ### Pages
 - A page is a file whose name ends in .md, .markdown, .html or .htm, in any case, or that a symbolic
-  link with such a name points to. Hidden folders are surveyed too. Hard links are separate pages.
+  link with such a name points to, unless it's a redirect. Hidden folders are surveyed too. Hard
+  links are separate pages.
 - A page that isn't valid UTF-8 is read by its byte order mark, or else by the character set that
   its HTML declares. With neither, its links' bytes are matched with the bytes of names.
 - A folder's index is the first of index.html, index.htm, index.md, index.markdown, README.md and
@@ -33,7 +34,7 @@
 - A symbolic link may be absolute, or pass through the folders above, if it spells the documentation
   folder's real path to come back in.
 - A symbolic link out of the folder is reported and not read, and a link through it is broken. That
-  holds even if another would lead back in, as for `latest -> /www/docs/v2` where /www is itself one.
+  holds even if another would lead back in, as in `latest -> /www/docs/v2` if /www is itself one.
 - "Not read" lists the pages and folders that can't be read, and the symbolic links that lead
   nowhere or outside. They get no distance and no suggestion, and a link to one is broken.
 - In the report, a byte of a name that isn't UTF-8 or isn't safe to print is written as `\xNN`.

@@ -40,19 +40,19 @@ prints
 
 Each cluster is a link to add, its entry page, and the other pages that the entry leads to. A page
 is marked `also` if the link leads to it from another address, without passing the entry. The exit
-code is 0 if there's nothing to mend, 1 if there is, 2 if the folder or its front page can't be read,
-there are too many addresses or an option is wrong, and 3 if the report couldn't be written.
+code is 0 if there's nothing to mend, 1 if there is, 2 if the folder or its front page can't be
+read, there are too many addresses or an option is wrong, and 3 if the report couldn't be written.
 
 Symbolic links give a page several addresses, and its links are judged from each one that's reached,
 as a browser would: at latest/index.md, `..` undoes `latest`. NOTES.md says how loops are cut off,
 and has the other details. A frame counts as a link. A redirect, which is a file with
 `<meta http-equiv="refresh">`, isn't a page but a way to one, and takes no click.
 
-A tree of 100,000 pages takes about 4 seconds and 400 MB. But symbolic links such as `home -> ..` can
-multiply the addresses, so there's a **limit of 5,000,000 addresses** for all the pages together,
-counting those that a link to a stranded page is tried at. Past it there's no report, and the error
-gives the last address reached, to show which symbolic links are at fault. Getting that far takes 5
-to 20 seconds and 1 to 2.5 GB, or more if each page has many links.
+A tree of 100,000 pages takes about 4 seconds and 400 MB. But symbolic links such as `home -> ..`
+can multiply the addresses, so there's a **limit of 5,000,000 addresses** for all the pages
+together, counting those that a link to a stranded page is tried at. Past it there's no report, and
+the error gives the last address reached, to show which symbolic links are at fault. Getting that
+far takes 5 to 20 seconds and 1 to 2.5 GB, or more if each page has many links.
 
 Nothing outside FOLDER is read. If docs/index.md points to ../README.md, survey the folder above,
 with `--front docs/index.md`.

@@ -69,7 +69,7 @@ pub fn survey(site: Site, front_path: Str, max_addresses: Size = address_limit) 
       }
   }
 
-  // A tree that's over the limit is refused, and one that's within it isn't.
+  // A report covers no more addresses than the limit, and a refusal is for more.
   claim if front_visit(site, front_path) is some(start) {
     if succeeds {
       not tours.has_more_addresses(site, links_of(result.clusters), start, max_addresses)
