@@ -1,11 +1,9 @@
 # Notes
 
 ## Open questions about the spec
-- **Do the addresses that a link is only tried at count towards the limit?** Here they do. To choose
-  its suggestions, the survey tries a link to every stranded page and judges the pages wherever that
-  leads, which takes as much memory as any other address. So if big/index.md has 2,500 addresses,
-  and big/ has 2,000 stranded pages, the tree is refused, even if the one link that would be
-  suggested gives each of them a single address. A tree with no stranded page is counted exactly.
+- **Does an autolink count?** Here `<https://example.org/docs/a>` in Markdown does, if `--site` has
+  that host, since a reader can click it. A bare URL doesn't, as in CommonMark, though GitHub and
+  some generators make a link of it.
 
 ## Rules that must always hold
 1. A page's distance is the fewest clicks that take me to it from the front page, and it's called
@@ -21,6 +19,8 @@
    page that's listed after it as "then".
 9. A report is never made from only some of the addresses, and a tree within the limit is never
    refused for its size.
+10. A link that leads to a page without `--site` leads to the same page with it, so the option never
+    strands a page or puts it farther away.
 
 ## Other rules
 ### Pages
@@ -48,11 +48,11 @@
 - Code examples are fenced and indented blocks, code spans, `<pre>`, `<code>` and `<samp>`. No site
   generator is assumed, and README.md says whose links that misjudges.
 - One of those tags hides just what comes before its end tag, and nothing if it has none.
-- A link that has a scheme or begins with `/` is ignored, and so is `<base>`. A query or a fragment
-  is dropped unchecked. Names match exactly, so `a.html` doesn't find a.md.
+- `<base>` is ignored, and a query or a fragment is dropped unchecked.
+- Without `--site`, a link that has a scheme or begins with `/` is ignored, and one that climbs out
+  of the folder is broken, even if it comes back in. Names match exactly: `a.html` doesn't find a.md.
 - A backslash in HTML's links is a slash, as in a browser, and the report writes it as one.
-- A link to another kind of file only needs that file to exist. One that climbs out of the
-  documentation folder is broken, even if it comes back in.
+- A link to another kind of file only needs that file to exist.
 - A broken reference is reported at the line of its definition.
 - Loops are cut off after their first lap. A lap is a symbolic link back to a folder that the
   address is in, and an address that goes round once is judged exactly. At each later lap, all that
@@ -64,11 +64,40 @@
   linked.
 - A stranded page's links are judged at the addresses that it gets from the suggested links.
 
+### With `--site`
+These hold for links, frames and redirects' targets alike.
+- The site's address is a path that begins with one `/`, or an http or https URL, and its last slash
+  is optional. Anything else, or one with a query or a fragment, is a wrong option. A user's name in
+  it is dropped.
+- A link that begins with one `/` has its dots and escapes undone. If it then lies in the site's
+  path, by whole names, the rest is followed from the top of the folder. Otherwise it's ignored.
+- So is one that begins with `http://`, `https://` or `//` and the site's host, in any case, with
+  the port written alike. That may be a Markdown autolink.
+- Those links lead to the same place from every address, so a broken one has no "when read at".
+- A relative link that climbs out of the folder goes on from the site's path, where `..` at the root
+  stays there. It's followed if it comes back in, and otherwise ignored. So there's no warning for a
+  suggested link that leaves the site at another address of its page.
+- `_index.md` is the last choice for a folder's index.
+- If a link's address ends in a name that isn't there, or in a folder that has no index, other names
+  are tried in the folder that holds it. The first file is taken as if the link had named it, with
+  no slash after it, and its links are judged from that folder. With none, the link is broken for
+  the same reason as before. Nothing is tried for the top folder, or in the middle of a link.
+  - For `index.html`, they're the names of that folder's index.
+  - For any other `NAME.html`, they're NAME.md and NAME.markdown.
+  - For any other NAME, they're NAME.html, NAME.htm, NAME.md and NAME.markdown.
+- Among those names, a folder is passed over, and so is a symbolic link that leads nowhere or
+  outside. If the link's own name, or its folder's only index, is such a link, nothing is tried.
+- If `./` or `..` ends just where an address was cut off, in a folder with no index, the other names
+  lie in the part that was cut off. So that link is neither followed nor called broken.
+- `--front` finds its page by those names too, but still can't begin with `/` or climb out.
+
 ### The limit on addresses
 - If pages would have to be judged at more than 5,000,000 addresses in all, the survey stops with no
   report, and exit code 2. Standard error says "too many addresses", and gives the last one reached.
 - Each address counts once, however many links lead there. Those of redirects, of other kinds of
   file and of pages that can't be read don't count.
+- The addresses that a link is only tried at count too. A link is tried for every stranded page, so
+  a tree may be refused though the links that would be suggested keep it within the limit.
 
 ### Redirects
 - A redirect is a Markdown or HTML file with `<meta http-equiv="refresh">` outside its code examples
