@@ -17,7 +17,7 @@ pub type Destination =
   | page(Address)
   | other_file
   | cut_off    // the link climbs back into a loop that was cut off
-  | elsewhere  // it arrives at a redirect whose target isn't relative
+  | elsewhere  // it arrives at a redirect whose target is ignored
 
 // What's at the one address that a link spells.
 type Response = last(Destination) | redirect(place: Size, number: Size)
@@ -124,7 +124,7 @@ fn Places.request(edit self, site: Site, from: Size, route: Route) -> Response f
   claim if fails Fault(fault) { expected == :last(:broken(fault)) }
   claim if succeeds { @is_response(site, result, expected) }
 
-  var place = from
+  var place = if route.is_from_top { top_place } else { from }
   for done in 0..route.climbs {
     invariant place < @trails.size
     invariant reader.climb(site, @trails[place], route, route.climbs - done) == expected

@@ -1,10 +1,11 @@
-// stranded FOLDER [--front PAGE]
+// stranded FOLDER [--front PAGE] [--site ADDRESS]
 import cli
 import io
 import system
 import ./crawl { TooManyAddresses }
 import ./disk
 import ./report
+import ./site_address { SiteAddress }
 import ./survey { NoFrontPage }
 
 claim never uses files except [files.read]
@@ -19,13 +20,26 @@ const exit_output_lost: u8 = 3
 data Options {
   folder: cli.File,
   front: Text = ".",  // the page where readers start, relative to FOLDER
+  site: Text?,        // where FOLDER is published, such as /docs/ or https://example.org/docs/
 }
 
-Options is cli.Cli { folder as "FOLDER", front as "--front PAGE" }
+Options is cli.Cli {
+  folder as "FOLDER", front as "--front PAGE", site as "--site ADDRESS"
+}
 
 fn main() -> u8 {
   options = cli.read<Options>("stranded") catch e { return cli.report(e) }
-  site = disk.read_site(options.folder.path()) catch e {
+  address = if options.site is some(text) { SiteAddress.parse(text) } else { none }
+  if options.site is not none and address is none {
+    return cli.report(
+      cli.invalid(
+        "stranded",
+        "--site takes a path such as /docs/, or an http or https URL, with no query or fragment",
+      )
+    )
+  }
+
+  site = disk.read_site(options.folder.path(), address) catch e {
     return io.report(exit_no_survey, "stranded: {e}")
   }
 

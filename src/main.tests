@@ -135,9 +135,9 @@ test "a byte in no known character set is kept as it is" with scenarios {
 }
 
 // Surveys a folder that has just these files.
-fn expect_report(files: [(Str, [u8])], exit_code: u8, stdout: Str) {
+fn expect_report(files: [(Str, [u8])], exit_code: u8, stdout: Str, options: Str = "") {
   scenarios.run(main, autostart: false, files: files, () => {
-    expect run_command("docs") == CommandResult { exit_code, stdout }
+    expect run_command("docs {options}") == CommandResult { exit_code, stdout }
   })
 }
 
@@ -367,5 +367,152 @@ test "a reader that goes away ends the tool with 141" with scenarios {
     process = start_command("docs")
     process.close_output()
     expect process.wait_for_exit(1m) == 141
+  })
+}
+
+test "with --site, a link from the root is followed if it lies in the site's path" with scenarios {
+  files: [(Str, [u8])] = [
+    (
+      "docs/index.md",
+      """
+        [Link](/docs/guide/)
+        [Link](/blog/tips.md)
+        [Link](/docs-old/tips.md)
+        [Link](/docs/gone.md#top)
+        [Link](/tips.md)
+        [Link](https://example.org/docs/tips.md)
+        `[Link](/docs/tips.md)`
+        """,
+    ),
+    (
+      "docs/guide/index.md",
+      """
+        [Link](/docs)
+        [Link](/blog/../docs/api%20v2.md?x=1)
+        """,
+    ),
+    ("docs/api v2.md", "# Page"),
+    ("docs/tips.md", "# Page"),
+  ]
+  expected = """
+    4 pages, 1 stranded. The front page is index.md
+
+    Links to add
+      In index.md, link to tips.md
+        entry  tips.md
+
+    Broken links
+      index.md:4: /docs/gone.md#top: there's no such file or folder
+
+    Clicks from the front page
+       0  index.md
+       1  guide/index.md
+       2  api v2.md
+       -  tips.md
+
+    """
+  expect_report(files, 1, expected, "--site /docs/")
+}
+
+test "so is a link to the site's own host" with scenarios {
+  files: [(Str, [u8])] = [
+    (
+      "docs/index.html",
+      """
+        <a href="https://example.org/docs/a.html">Link</a>
+        <a href="HTTP://Example.ORG/docs/b.html">Link</a>
+        <a href="//example.org/docs/c.html">Link</a>
+        <a href="https://www.example.org/docs/e.html">Link</a>
+        <a href="https://example.org:8080/docs/e.html">Link</a>
+        <a href="https://example.org/e.html">Link</a>
+        <a href="https://example.org/docs/gone.html">Link</a>
+        """,
+    ),
+    ("docs/a.html", `<iframe src="/docs/d.html"></iframe>`),
+    ("docs/b.html", "<h1>Page</h1>"),
+    ("docs/c.html", "<h1>Page</h1>"),
+    ("docs/d.html", "<h1>Page</h1>"),
+    ("docs/e.html", "<h1>Page</h1>"),
+  ]
+  expected = """
+    6 pages, 1 stranded. The front page is index.html
+
+    Links to add
+      In index.html, link to e.html
+        entry  e.html
+
+    Broken links
+      index.html:7: https://example.org/docs/gone.html: there's no such file or folder
+
+    Clicks from the front page
+       0  index.html
+       1  a.html
+       1  b.html
+       1  c.html
+       2  d.html
+       -  e.html
+
+    """
+  expect_report(files, 1, expected, "--site https://example.org/docs")
+}
+
+test "without --site, none of its rules hold" with scenarios {
+  files: [(Str, [u8])] = [
+    (
+      "docs/index.md",
+      """
+        [Link](/docs/a.md)
+        [Link](b.html)
+        [Link](../docs/a.md)
+        [Link](d/)
+        """,
+    ),
+    ("docs/a.md", "# Page"),
+    ("docs/b.md", "# Page"),
+    ("docs/d/_index.md", "# Page"),
+  ]
+  expected = """
+    4 pages, 3 stranded. The front page is index.md
+
+    Links to add
+      In index.md, link to a.md
+        entry  a.md
+      In index.md, link to b.md
+        entry  b.md
+      In index.md, link to d/_index.md
+        entry  d/_index.md
+
+    Broken links
+      index.md:2: b.html: there's no such file or folder
+      index.md:3: ../docs/a.md: it climbs out of the documentation folder
+      index.md:4: d/: the folder has no index page
+
+    Clicks from the front page
+       0  index.md
+       -  a.md
+       -  b.md
+       -  d/_index.md
+
+    """
+  expect_report(files, 1, expected)
+}
+
+test "a broken link from the root is listed once, with no addresses" with scenarios {
+  with_docs(() => {
+    write_file("docs/index.md", "[Guide](guide/) [Latest](/latest/)")
+    write_file("docs/guide/setup.md", "[Gone](/gone.md)")
+    file_details.make_symlink("guide", "docs/latest")
+    expect run_command("docs --site /").stdout
+      .contains("Broken links\n  guide/setup.md:1: /gone.md: there's no such file or folder\n\n")
+  })
+}
+
+test "a wrong --site gets exit code 2" with scenarios {
+  with_docs(() => {
+    for address in ["docs/", "''", "'/docs/?a'"] {
+      result = run_command("docs --site {address}")
+      expect result.exit_code == 2 and result.stdout == ""
+      expect result.stderr.contains("--site takes a path")
+    }
   })
 }

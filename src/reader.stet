@@ -16,7 +16,7 @@ pub spec type Trail =
 pub spec data Visit { trail: Trail, page: Size }
 
 // A link is `ignored` if it leads to another kind of file, climbs back into a cut, or is redirected
-// by a target that isn't relative.
+// out of the site.
 pub spec type Outcome = page(Visit) | broken(Fault) | ignored
 
 // What a browser gets for one address that it asks for.
@@ -109,7 +109,7 @@ pub spec fn go_on(site: Site, response: Response, redirects: Int) -> Outcome {
 }
 
 pub spec fn request(site: Site, from: Trail, route: Route) -> Response {
-  climb(site, from, route, route.climbs)
+  climb(site, if route.is_from_top { :top } else { from }, route, route.climbs)
 }
 
 // Undoes the address's last `count` names, and then goes down through the link's.

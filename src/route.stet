@@ -1,9 +1,14 @@
-// The path that a relative link spells.
+// The path that a link spells.
 import system
 
 // A link first climbs some folders, and then goes down through `names`. As in a browser, `a/..` is
 // removed by its spelling alone, whatever `a` is.
-pub data Route { climbs: Size = 0, names: List<Text> = [], must_be_folder: Bool = false }
+pub data Route {
+  is_from_top: Bool = false,  // it starts at the top folder, wherever its page is
+  climbs: Size = 0,
+  names: List<Text> = [],
+  must_be_folder: Bool = false,
+}
 
 pub const scheme_chars =
   ascii_set_where(c => c is 'a'..='z' | 'A'..='Z' | '0'..='9' | '+' | '-' | '.')
@@ -15,7 +20,11 @@ const line_breaks_and_tabs = ascii_set("\t\r\n")
 pub fn Route.parse(target: Str) -> Route? {
   path = path_in(target)
   if path.is_empty() or path.starts_with("/") or has_scheme(path) { return none }
+  Route.of_path(path)
+}
 
+// Undoes a path's dots and escapes.
+pub fn Route.of_path(path: Str) -> Route {
   var route = Route {}
   for segment in path.split('/') {
     name = decode(segment)
@@ -32,7 +41,8 @@ pub fn Route.parse(target: Str) -> Route? {
 // Whether the link is empty, or has only a query or a fragment.
 pub fn stays_on_page(target: Str) -> Bool { path_in(target).is_empty() }
 
-fn path_in(target: Str) -> Text {
+// Returns all that comes before the link's query or fragment.
+pub fn path_in(target: Str) -> Text {
   var cleaned = target.trim().split_in(line_breaks_and_tabs).list().join("")
   if cleaned.find_in(end_of_path) is some(end) { cleaned.truncate(end) }
   cleaned

@@ -4,6 +4,7 @@ import extra/mime
 import ./links { Link }
 import ./markdown
 import ./route { Route }
+import ./site_address { SiteAddress }
 import ./tree { Fault, File, Tree }
 
 // The first of these that a folder has is its index page.
@@ -16,7 +17,7 @@ table Format | content_type: Str {
   html       | "text/html"
 }
 
-pub data RelativeLink { line: Size, target: Text, route: Route }
+pub data InternalLink { line: Size, target: Text, route: Route }
 
 // A link on a page, and why it leads nowhere.
 pub data Failure { page: Size, line: Size, target: Text, fault: Fault }
@@ -24,7 +25,7 @@ pub data Failure { page: Size, line: Size, target: Text, fault: Fault }
 pub data Page {
   home: File,  // where the page really is, whatever other addresses it has
   path: Text,
-  links: List<RelativeLink>,
+  links: List<InternalLink>,
   has_alias_elsewhere: Bool,  // a symbolic link in another folder leads to this very file
 }
 
@@ -39,8 +40,9 @@ type Contents = document(Document) | unreadable_page | other
 // `pages` has only the readable ones, in order of their paths.
 pub type Site {
   pub readonly tree: Tree,
+  pub readonly address: SiteAddress?,  // where it's published, if that was given
   pub readonly pages: List<Page>,
-  pub readonly redirects: List<Route?>,  // each one's target, or none if that isn't relative
+  pub readonly redirects: List<Route?>,  // each one's target, or none if that's ignored
   pub readonly unread: List<Unread>,
   contents: List<Contents>,  // for each of the tree's files
 }
@@ -52,6 +54,7 @@ pub type Site {
 // `unread` is what went wrong while the tree was listed.
 pub fn Site.load(
   take tree: Tree,
+  take address: SiteAddress?,
   take unread: List<Unread>,
   read_file: fn(Str) -> List<u8> fails Unread,
 ) -> Site {
@@ -70,12 +73,12 @@ pub fn Site.load(
     if written.first_where(link => link.is_refresh) is some(refresh)
         and not route.stays_on_page(refresh.target) {
       contents[number] = :document(:redirect(redirects.size))
-      redirects.push(Route.parse(refresh.target))
+      redirects.push(route_of(refresh.target, address))
       continue
     }
 
     has_alias_elsewhere = names[number].any(name => name.folder != home.folder)
-    links = relative_links(written)
+    links = internal_links(written, address)
     found.push((number, Page { home, path: tree.path_of(home), links, has_alias_elsewhere }))
   }
 
@@ -87,7 +90,7 @@ pub fn Site.load(
   }
 
   unread.sort_by(item => item.path[..])
-  Site { tree, pages, redirects, unread, contents }
+  Site { tree, address, pages, redirects, unread, contents }
 }
 
 // Returns each file's own name, followed by the symbolic links that lead to it.
@@ -126,11 +129,16 @@ fn links_in(bytes: [u8], format: Format) -> List<Link> {
   }
 }
 
-fn relative_links(written: [Link]) -> List<RelativeLink> {
+fn internal_links(written: [Link], address: SiteAddress?) -> List<InternalLink> {
   written.filter_map(link => {
     if link.is_refresh { return none }
-    RelativeLink { line: link.line, target: link.target, route: try Route.parse(link.target) }
+    InternalLink { line: link.line, target: link.target, route: try route_of(link.target, address) }
   })
+}
+
+// Returns none if the link is ignored, wherever it's read.
+fn route_of(target: Str, address: SiteAddress?) -> Route? {
+  Route.parse(target) else address?.route_from_root(target)
 }
 
 // If a page isn't UTF-8 and doesn't say what it is, its stray bytes are escaped as they are in file

@@ -14,7 +14,8 @@ import ./tours { Tour }
 
 pub const address_limit = 5_000_000
 
-// A link that fails in the same way at each of these addresses of its page.
+// A link that fails in the same way at each of these addresses of its page. A link from the root
+// fails at all of them alike, so none is listed.
 pub data BrokenLink { failure: Failure, addresses: List<ShownAddress> }
 
 pub spec fn is_listed(list: [BrokenLink], failure: Failure) -> Bool {
@@ -221,8 +222,10 @@ fn group_dead_ends(
         page = found.web.nodes[dead_end.node].page
         link = site.pages[page].links[position]
         failure = Failure { page, line: link.line, target: link.target, fault: dead_end.fault }
-        written.get_or_insert(failure, Set())
-          .add(ShownAddress { path, is_today: today[dead_end.node] is not none })
+        edit shown = written.get_or_insert(failure, Set())
+        if not link.route.is_from_top {
+          shown.add(ShownAddress { path, is_today: today[dead_end.node] is not none })
+        }
       }
       :suggested(entry) => if entries.has(entry) { suggested.get_or_insert(entry, []).push(path) }
     }
