@@ -120,7 +120,10 @@ fn Prose.hidden_end(edit self) -> Size? {
 
 fn Prose.read_angle_bracket(self, edit collector: Collector) -> Size {
   rest = @text[@at..]
-  if markdown_html.autolink_size(rest) is some(size) { return @at + size }  // It's never relative.
+  if markdown_html.autolink_size(rest) is some(size) {
+    collector.links.push(Link { line: @line, target: rest[1..size - 1] })
+    return @at + size
+  }
 
   size = markdown_html.tag_size(rest) else return @at + 1
   collector.read_html(rest[..size], @line)

@@ -48,7 +48,7 @@ test "a comment in a block of HTML may have a blank line" {
 }
 
 test "what's in an autolink or in PHP's brackets isn't Markdown" {
-  expect targets("<https://host/?q=`> [a](x) `b`") == "x"
+  expect targets("<https://host/?q=`> [a](x) `b`") == "https://host/?q=` x"
   expect targets("Hello <?= $names[0](user) ?>") == ""
 }
 
@@ -141,13 +141,14 @@ const contents: List<Text> = ["[x](hidden)", "`", "``", "[", "](hidden)", "\\", 
 test "nothing in markup makes a link, or hides the ones around it" (
   pieces_of_markup: List<(Markup, List<u8>)>,
 ) {
-  var source = "[`a`](before)"
+  var source = "[`a`](before)", autolinks = ""
   for (markup, choices) in pieces_of_markup {
     inside = choices.map(choice => contents[Int(choice) % contents.size]).join("")
     source.add(" {markup.start}{inside}{markup.end}")
+    if markup is :autolink { autolinks.add(" https://host/{inside}") }
   }
 
-  expect targets("{source} [``b``](after) `c`") == "before after"
+  expect targets("{source} [``b``](after) `c`") == "before{autolinks} after"
 }
 
 table Opening | text: Str {

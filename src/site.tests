@@ -38,3 +38,9 @@ test "a folder's index is the first index name that is a file" {
   expect site_of(["index.md -> ../README.md"]).index_of(top_folder) fails :symlink_leaves
   expect site_of(["index.md: denied", "README.md"]).index_of(top_folder) fails :unreadable
 }
+
+test "an autolink counts if it leads into the site, but a bare URL doesn't" {
+  page = "a.md: <https://host/b> <https://other/c> `<https://host/d>` https://host/e"
+  expect summary(site_of([page], "https://host")) == ["a.md: https://host/b"]
+  expect summary(site_of([page])) == ["a.md:"]
+}
