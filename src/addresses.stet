@@ -17,7 +17,7 @@ pub type Destination =
   | page(Address)
   | other_file
   | cut_off    // the link climbs back into a loop that was cut off
-  | elsewhere  // it arrives at a redirect whose target is ignored
+  | elsewhere  // it leaves the site, or its redirect's target is ignored
 
 // What's at the one address that a link spells.
 type Response = last(Destination) | redirect(place: Size, number: Size)
@@ -124,22 +124,27 @@ fn Places.request(edit self, site: Site, from: Size, route: Route) -> Response f
   claim if fails Fault(fault) { expected == :last(:broken(fault)) }
   claim if succeeds { @is_response(site, result, expected) }
 
-  var place = if route.is_from_top { top_place } else { from }
+  var place = if route.is_from_top { top_place } else { from }, first = 0
   for done in 0..route.climbs {
     invariant place < @trails.size
     invariant reader.climb(site, @trails[place], route, route.climbs - done) == expected
 
     match @list[place].parent {
       :place(parent) => place = parent
-      :outside => fail Fault.above_top
+      :outside => {
+        address = site.address else fail Fault.above_top
+        first = address.way_back(route.climbs - done, route.names) else return :last(:elsewhere)
+        break
+      }
       :cut_off => return :last(:cut_off)
     }
   }
 
-  for at, name in route.names {
+  for at in first..route.names.size {
     invariant @fits(site.tree) and (old @trails).is_prefix_of(@trails) and place < @trails.size
     invariant reader.descend(site, @trails[place], route, at) == expected
 
+    name = route.names[at]
     match site.tree.look_up(@list[place].folder, name) {
       :folder(folder) => place = @enter(site, place, name, folder)
       :file(_) if route.must_be_folder or at < route.names.size - 1 => fail Fault.not_folder

@@ -1,4 +1,5 @@
 import ./samples { site_of }
+import ./site { route_of }
 
 const entries: List<Str> = [
   "index.md", "logo.png", "secret.md: denied", "empty/a.txt", "same -> .",
@@ -6,11 +7,12 @@ const entries: List<Str> = [
 ]
 
 // Clicks each link in turn, starting at the top, and returns where that ends.
-fn click(targets: [Str]) -> Text fails Fault {
-  site = site_of(entries)
+fn click(targets: [Str], published_at: Str? = none) -> Text fails Fault {
+  site = site_of(entries, published_at)
   var places = Places.new(), place = top_place, path = ""
   for target in targets {
-    destination = places.follow(site, place, Route.parse(target) else panic("it's relative"))
+    way = route_of(target, site.address) else panic("it isn't ignored")
+    destination = places.follow(site, place, way)
     :page(address) = destination else return "{destination}"
     place = address.place
     path = "{places.path_of(address)} is {site.pages[address.page].path}"
@@ -48,4 +50,21 @@ test "after that, what came before is cut off" {
   expect click(["same/", "same/", "same/", "same/"]) == "same/same/index.md is index.md"
   expect click(["same/same/v/old.md", "../index.md"]) == "same/same/index.md is index.md"
   expect click(["same/same/", "../index.md"]) == "cut_off"
+}
+
+test "on a published site, a link that climbs out is followed if it comes back in" {
+  way = each("../../docs", "../../../en/docs", "../../../../../en/docs")
+  expect click(["latest/", "{way}/v/old.md"], "/en/docs") == "v/old.md is v/old.md"
+  expect click(["latest/", way], "/en/docs") == "index.md is index.md"
+  expect click(["../../v/old.md"], "/") == "v/old.md is v/old.md"
+}
+
+test "and otherwise it's ignored" {
+  way = each("..", "../index.md", "../docs-old/", "../en/docs/", "../../docs/", "../../fr/docs/")
+  expect click([way], "/en/docs") == "elsewhere"
+}
+
+test "a link from the root gets out of a loop that was cut off, but one that climbs doesn't" {
+  expect click(["same/same/", "/v/old.md"], "/") == "v/old.md is v/old.md"
+  expect click(["same/same/", "../../../v/old.md"], "/") == "cut_off"
 }

@@ -15,8 +15,8 @@ pub spec type Trail =
 // A page at one of its addresses.
 pub spec data Visit { trail: Trail, page: Size }
 
-// A link is `ignored` if it leads to another kind of file, climbs back into a cut, or is redirected
-// out of the site.
+// A link is `ignored` if it leads to another kind of file, climbs back into a cut, or leaves the
+// site, by itself or by a redirect.
 pub spec type Outcome = page(Visit) | broken(Fault) | ignored
 
 // What a browser gets for one address that it asks for.
@@ -112,11 +112,20 @@ pub spec fn request(site: Site, from: Trail, route: Route) -> Response {
   climb(site, if route.is_from_top { :top } else { from }, route, route.climbs)
 }
 
-// Undoes the address's last `count` names, and then goes down through the link's.
+// Undoes the address's last `count` names, and then goes down through the link's. On a published
+// site, a link that leaves some of the site's path has to come back through those names.
 pub spec fn climb(site: Site, from: Trail, route: Route, count: Int) -> Response {
   if count <= 0 { return descend(site, from, route, 0) }
   match from {
-    :top => :last(:broken(:above_top))
+    :top => {
+      address = site.address else return :last(:broken(:above_top))
+      left = address.path[max(address.path.size - count, 0)..]
+      if left.is_prefix_of(route.names) {
+        descend(site, :top, route, left.size)
+      } else {
+        :last(:ignored)
+      }
+    }
     :after_cut(_) => :last(:ignored)
     :inside(parent, _, _) => climb(site, parent, route, count - 1)
   }

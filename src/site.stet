@@ -137,7 +137,7 @@ fn internal_links(written: [Link], address: SiteAddress?) -> List<InternalLink> 
 }
 
 // Returns none if the link is ignored, wherever it's read.
-fn route_of(target: Str, address: SiteAddress?) -> Route? {
+pub fn route_of(target: Str, address: SiteAddress?) -> Route? {
   Route.parse(target) else address?.route_from_root(target)
 }
 

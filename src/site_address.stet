@@ -35,6 +35,13 @@ pub fn SiteAddress.route_from_root(self, target: Str) -> Route? {
   Route { is_from_top: true, names, must_be_folder: whole.must_be_folder }
 }
 
+// A link has climbed `height` folders above the top one. Returns how many of its names lead back to
+// the top, or none if they lead elsewhere.
+pub fn SiteAddress.way_back(self, height: Int, names: [Text]) -> Size? {
+  left = @path.last_items(height)
+  if names.starts_with(left) { left.size } else { none }
+}
+
 // Returns the host, if there is one, and the path. Returns none if the URL is relative, or has
 // another scheme than http or https.
 fn split_host(url: Str) -> (Text?, Str)? {

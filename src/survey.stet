@@ -11,6 +11,7 @@ import ./route { Route }
 import ./site { Failure, Site }
 import ./suggestions { Suggestion }
 import ./tours { Tour }
+import ./tree { Fault }
 
 pub const address_limit = 5_000_000
 
@@ -140,10 +141,12 @@ fn list_clusters(
   list
 }
 
-// Where readers start, unless the path leads to no page, or goes round a loop twice.
+// Where readers start, unless the path climbs out, leads to no page, or goes round a loop twice.
 pub spec fn front_visit(site: Site, path: Str) -> Visit? {
   if path.size > Size.max_items() { return none }
-  :page(visit) = reader.follow(site, :top, try route_to(path)) else return none
+  way = try route_to(path)
+  if way.climbs > 0 { return none }
+  :page(visit) = reader.follow(site, :top, way) else return none
   if visit.trail.is_cut_off() { none } else { visit }
 }
 
@@ -181,6 +184,8 @@ fn find_front(site: Site, edit places: Places, path: Str) -> Address fails NoFro
 
   way = route_to(path)
     else fail NoFrontPage { reason: "it has to be a path inside the documentation folder" }
+  if way.climbs > 0 { fail NoFrontPage { reason: Fault.above_top.message } }
+
   destination = places.follow(site, top_place, way) catch fault {
     fail NoFrontPage { reason: fault.message }
   }

@@ -93,6 +93,10 @@ test "so is one that redirects to there" {
   expect survey(site, ".") fails NoFrontPage { .. }
 }
 
+test "the front page's path can't begin at the root or climb out, even on a published site" {
+  expect survey(site_of(["index.md"], "/docs"), each("/docs/", "../docs/")) fails NoFrontPage { .. }
+}
+
 test "a redirect's target is judged from the address at which the redirect was reached" {
   site = site_of([
     "index.md: [](v/2/old.md) [](new/old.md)",
