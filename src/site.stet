@@ -12,6 +12,8 @@ const index_names: List<Text> = [
   "index.html", "index.htm", "index.md", "index.markdown", "README.md", "readme.md",
 ]
 
+const published_index_names: List<Text> = index_names + ["_index.md"]
+
 table Format | content_type: Str {
   markdown   | "text/markdown"
   html       | "text/html"
@@ -166,7 +168,8 @@ pub fn Site.document_in(self, file: Size) -> Document? fails Fault {
 // Returns a folder's index, and its name there.
 pub fn Site.index_of(self, folder: Size) -> (Text, Document) fails Fault {
   var first_fault: Fault? = none
-  for name in index_names {
+  names = if @address is none { index_names[..] } else { published_index_names[..] }
+  for name in names {
     target = @tree.look_up(folder, name) catch fault {
       if fault is not :missing and first_fault is none { first_fault = fault }
       continue

@@ -44,3 +44,9 @@ test "an autolink counts if it leads into the site, but a bare URL doesn't" {
   expect summary(site_of([page], "https://host")) == ["a.md: https://host/b"]
   expect summary(site_of([page])) == ["a.md:"]
 }
+
+test "on a published site, _index.md is the last choice" {
+  expect site_of(["_index.md"]).index_of(top_folder) fails :no_index
+  expect site_of(["_index.md"], "/").index_of(top_folder) == ("_index.md", :page(0))
+  expect site_of(["_index.md", "readme.md"], "/").index_of(top_folder) == ("readme.md", :page(1))
+}
