@@ -28,6 +28,7 @@ type Parent = outside | cut_off | place(Size)
 type Place {
   folder: Size,
   parent: Parent,
+  name: Text,  // the last one in the address
   prefix: Text,
   has_looped: Bool,  // a symbolic link on the way led back to a folder that the address was in
   children: Map<Text, Size> = Map(),
@@ -80,7 +81,7 @@ pub spec fn Places.is_outcome(
 pub fn Places.new() -> Places {
   claim every tree: Tree { result.fits(tree) }
 
-  top = Place { folder: top_folder, parent: :outside, prefix: "", has_looped: false }
+  top = Place { folder: top_folder, parent: :outside, name: "", prefix: "", has_looped: false }
   Places { list: [top], trails: proof_only([:top]) }
 }
 
@@ -140,23 +141,53 @@ fn Places.request(edit self, site: Site, from: Size, route: Route) -> Response f
     }
   }
 
+  if route.names.is_empty() and site.address is not none and site.lacks_index(@list[place].folder) {
+    return @request_stand_in(site, place)
+  }
+
   for at in first..route.names.size {
     invariant @fits(site.tree) and (old @trails).is_prefix_of(@trails) and place < @trails.size
     invariant reader.descend(site, @trails[place], route, at) == expected
 
     name = route.names[at]
+    is_last = at == route.names.size - 1
+    if is_last and site.stand_in_for(@list[place].folder, name) is some((other, file)) {
+      return respond_with_file(site, place, other, file)
+    }
+
     match site.tree.look_up(@list[place].folder, name) {
       :folder(folder) => place = @enter(site, place, name, folder)
-      :file(_) if route.must_be_folder or at < route.names.size - 1 => fail Fault.not_folder
-      :file(file) => {
-        document = site.document_in(file) else return :last(:other_file)
-        return respond(place, name, document)
-      }
+      :file(_) if route.must_be_folder or not is_last => fail Fault.not_folder
+      :file(file) => return respond_with_file(site, place, name, file)
     }
   }
 
   (name, index) = site.index_of(@list[place].folder)
   respond(place, name, index)
+}
+
+// A link such as `./` has ended in a folder with no index, and has no name of its own for it. So
+// the address's last name is the one that a file may stand in for.
+fn Places.request_stand_in(self, site: Site, place: Size) -> Response fails Fault {
+  proved require place < @trails.size
+  spec expected = reader.request_stand_in(site, @trails[place])
+  claim if fails Fault(fault) { expected == :last(:broken(fault)) }
+  claim if succeeds { @is_response(site, result, expected) }
+
+  match @list[place].parent {
+    :outside => fail Fault.no_index
+    :cut_off => :last(:cut_off)
+    :place(parent) => {
+      (name, file) =
+        site.stand_in_for(@list[parent].folder, @list[place].name) else fail Fault.no_index
+      respond_with_file(site, parent, name, file)
+    }
+  }
+}
+
+fn respond_with_file(site: Site, place: Size, name: Str, file: Size) -> Response fails Fault {
+  document = site.document_in(file) else return :last(:other_file)
+  respond(place, name, document)
 }
 
 fn respond(place: Size, take name: Text, document: Document) -> Response {
@@ -185,6 +216,7 @@ fn Places.enter(edit self, site: Site, from: Size, name: Str, folder: Size) -> S
   place = Place {
     folder,
     parent: if is_cut_off { :cut_off } else { :place(from) },
+    name,
     prefix: "{here.prefix}{name}/",
     has_looped: here.has_looped or is_loop,
   }

@@ -4,6 +4,7 @@ import ./site { route_of }
 const entries: List<Str> = [
   "index.md", "logo.png", "secret.md: denied", "empty/a.txt", "same -> .",
   "v/2/README.md", "v/2/a.md", "v/old.md", "v/2/up -> ..", "latest -> v/2",
+  "v/1/a.md", "v/1/again -> .", "v/1/again.md", "first -> v/1", "first.md",
 ]
 
 // Clicks each link in turn, starting at the top, and returns where that ends.
@@ -68,3 +69,17 @@ test "a link from the root gets out of a loop that was cut off, but one that cli
   expect click(["same/same/", "/v/old.md"], "/") == "v/old.md is v/old.md"
   expect click(["same/same/", "../../../v/old.md"], "/") == "cut_off"
 }
+
+test "a file stands in for the address's last name, and not for the real folder's" {
+  expect click(["first/a.md", each(".", "x/..")], "/") == "first.md is first.md"
+  expect click(["v/1/a.md", "."], "/") fails :no_index
+}
+
+test "it stands in for a name at which a loop is cut off, unless that name has been forgotten" {
+  expect click(["first/again/again/"], "/") == "first/again/again.md is v/1/again.md"
+  expect click(["first/again/again/a.md", "."], "/") == "cut_off"
+  expect click(["first/again/again/a.md", "."]) fails :no_index
+}
+
+expect click([each("secret", "secret.html/")], "/") fails :unreadable
+expect click(["index.md/"], "/") fails :not_folder

@@ -516,3 +516,184 @@ test "a wrong --site gets exit code 2" with scenarios {
     }
   })
 }
+
+test "with --site, a page is found by the name that it's published under" with scenarios {
+  files: [(Str, [u8])] = [
+    (
+      "docs/index.md",
+      """
+        [Link](install.html)
+        [Link](faq)
+        [Link](/news/)
+        [Link](v1.2)
+        [Link](both)
+        [Link](real.html)
+        [Link](book/index.html)
+        [Link](gone.html)
+        [Link](faq/more.md)
+        """,
+    ),
+    ("docs/install.md", "# Page"),
+    ("docs/faq.markdown", "# Page"),
+    ("docs/news.md", "[Link](more.md)"),
+    ("docs/more.md", "# Page"),
+    ("docs/v1.2.md", "# Page"),
+    ("docs/both.html", "<h1>Page</h1>"),
+    ("docs/both.md", "# Page"),
+    ("docs/real.html", "<h1>Page</h1>"),
+    ("docs/real.md", "# Page"),
+    ("docs/book/README.md", "# Page"),
+  ]
+  expected = """
+    11 pages, 2 stranded. The front page is index.md
+
+    Links to add
+      In index.md, link to both.md
+        entry  both.md
+      In index.md, link to real.md
+        entry  real.md
+
+    Broken links
+      index.md:8: gone.html: there's no such file or folder
+      index.md:9: faq/more.md: there's no such file or folder
+
+    Clicks from the front page
+       0  index.md
+       1  book/README.md
+       1  both.html
+       1  faq.markdown
+       1  install.md
+       1  news.md
+       1  real.html
+       1  v1.2.md
+       2  more.md
+       -  both.md
+       -  real.md
+
+    """
+  expect_report(files, 1, expected, "--site /")
+}
+
+test "a page stands in for the folder of its name, unless that has an index" with scenarios {
+  files: [(Str, [u8])] = [
+    (
+      "docs/_index.md",
+      """
+        [Link](guide/)
+        [Link](api)
+        [Link](img/)
+        """,
+    ),
+    ("docs/guide.md", "[Link](guide/intro)"),
+    ("docs/guide/intro.md", "[Link](./)"),
+    ("docs/api/_index.md", "# Page"),
+    ("docs/api.md", "# Page"),
+    ("docs/api/extra.md", "# Page"),
+    ("docs/img/logo.txt", "Logo"),
+  ]
+  expected = """
+    6 pages, 2 stranded. The front page is _index.md
+
+    Links to add
+      In _index.md, link to api.md
+        entry  api.md
+      In api/_index.md, link to extra.md
+        entry  api/extra.md
+
+    Broken links
+      _index.md:3: img/: the folder has no index page
+
+    Clicks from the front page
+       0  _index.md
+       1  api/_index.md
+       1  guide.md
+       2  guide/intro.md
+       -  api.md
+       -  api/extra.md
+
+    """
+  expect_report(files, 1, expected, "--site /")
+}
+
+test "--front takes a published name, and so does a link that climbs out and back" with scenarios {
+  files: [(Str, [u8])] = [
+    (
+      "docs/start.md",
+      """
+        [Link](../manual/a.md)
+        [Link](../blog/)
+        [Link](../../../../en/manual/b.html)
+        [Link](../manual/gone.md)
+        [Link](../../fr/manual/c.md)
+        [Link](../docs/c.md)
+        """,
+    ),
+    ("docs/a.md", "# Page"),
+    ("docs/b.md", "# Page"),
+    ("docs/c.md", "# Page"),
+  ]
+  expected = """
+    4 pages, 1 stranded. The front page is start.md
+
+    Links to add
+      In start.md, link to c.md
+        entry  c.md
+
+    Broken links
+      start.md:4: ../manual/gone.md: there's no such file or folder
+
+    Clicks from the front page
+       0  start.md
+       1  a.md
+       1  b.md
+       -  c.md
+
+    """
+  expect_report(files, 1, expected, "--site /en/manual/ --front start")
+}
+
+test "a redirect's target is judged by the rules of --site too" with scenarios {
+  files: [(Str, [u8])] = [
+    ("docs/index.html", redirect("/docs/v2/")),
+    (
+      "docs/v2/index.md",
+      """
+        [Link](old)
+        [Link](dead.html)
+        [Link](away.html)
+        """,
+    ),
+    ("docs/v2/old.html", redirect("/docs/v2/setup")),
+    ("docs/v2/dead.html", redirect("/docs/gone")),
+    ("docs/v2/away.html", redirect("/blog/")),
+    ("docs/v2/setup.md", "# Page"),
+    (
+      "docs/v2/notes/b.md",
+      """
+        [Link](/docs/v2/notes/a)
+        [Link](/docs/v2/nope)
+        """,
+    ),
+    ("docs/v2/notes/a.md", "# Page"),
+  ]
+  expected = """
+    4 pages, 2 stranded. The front page is v2/index.md
+
+    Links to add
+      In v2/index.md, link to notes/b.md
+        entry  v2/notes/b.md
+        then   v2/notes/a.md
+
+    Broken links
+      v2/index.md:2: dead.html: its redirect leads nowhere
+      v2/notes/b.md:2: /docs/v2/nope: there's no such file or folder
+
+    Clicks from the front page
+       0  v2/index.md
+       1  v2/setup.md
+       -  v2/notes/a.md
+       -  v2/notes/b.md
+
+    """
+  expect_report(files, 1, expected, "--site /docs")
+}

@@ -115,7 +115,12 @@ pub spec fn request(site: Site, from: Trail, route: Route) -> Response {
 // Undoes the address's last `count` names, and then goes down through the link's. On a published
 // site, a link that leaves some of the site's path has to come back through those names.
 pub spec fn climb(site: Site, from: Trail, route: Route, count: Int) -> Response {
-  if count <= 0 { return descend(site, from, route, 0) }
+  if count <= 0 {
+    needs_stand_in =
+      route.names.is_empty() and site.address is not none and site.lacks_index(from.folder())
+    return if needs_stand_in { request_stand_in(site, from) } else { descend(site, from, route, 0) }
+  }
+
   match from {
     :top => {
       address = site.address else return :last(:broken(:above_top))
@@ -131,11 +136,27 @@ pub spec fn climb(site: Site, from: Trail, route: Route, count: Int) -> Response
   }
 }
 
+// Asks for the file that stands in for the folder that the address ends in.
+pub spec fn request_stand_in(site: Site, trail: Trail) -> Response {
+  match trail {
+    :top => :last(:broken(:no_index))
+    :after_cut(_) => :last(:ignored)
+    :inside(parent, name, _) => {
+      (_, file) = site.stand_in_for(parent.folder(), name) else return :last(:broken(:no_index))
+      arrive(parent, document_in(site, file))
+    }
+  }
+}
+
 // Goes down through the link's names, starting with the one at `at`.
 pub spec fn descend(site: Site, from: Trail, route: Route, at: Int) -> Response {
   decreases max(route.names.size - at, 0)
 
   name = route.names.get(at) else return arrive(from, index_of(site, from.folder()))
+  if at + 1 == route.names.size and site.stand_in_for(from.folder(), name) is some((_, file)) {
+    return arrive(from, document_in(site, file))
+  }
+
   match target_of(site.tree, from.folder(), name) {
     some(:found(:folder(folder))) =>
       descend(site, from.enter(site.tree, name, folder), route, at + 1)
@@ -156,8 +177,8 @@ pub spec fn arrive(trail: Trail, document: Answer<Document?>?) -> Response {
   }
 }
 
-// What a name stands for, and which file is a folder's index, are taken from the program's own
-// functions. To a proof, an answer is none if that call would panic.
+// What a name stands for, which file is a folder's index, and which stands in for a name, are taken
+// from the program's own functions. To a proof, an answer is none if that call would panic.
 pub type Answer<T> = found(T) | failed(Fault)
 
 pub fn target_of(tree: Tree, folder: Size, name: Str) -> Answer<Target>? {

@@ -186,3 +186,33 @@ pub fn Site.index_page(self, folder: Size) -> Size? {
   (_, index) = @index_of(folder) catch _ { return none }
   if index is :page(page) { page } else { none }
 }
+
+// An index that's there isn't lacking, even if it can't be read or followed.
+pub fn Site.lacks_index(self, folder: Size) -> Bool {
+  _ = @index_of(folder) catch fault { return fault is :no_index }
+  false
+}
+
+// On a published site, a file may stand in for a name that isn't there, or for a folder that has no
+// index. Returns its name, which is in the same folder as that one, and its number.
+pub fn Site.stand_in_for(self, folder: Size, name: Str) -> (Text, Size)? {
+  if @address is none or not @is_vacant(folder, name) { return none }
+
+  for other in names_published_as(name) {
+    target = @tree.look_up(folder, other) catch _ { continue }
+    if target is :file(file) { return (other, file) }
+  }
+
+  none
+}
+
+fn Site.is_vacant(self, folder: Size, name: Str) -> Bool {
+  target = @tree.look_up(folder, name) catch fault { return fault is :missing }
+  target is :folder(inner) and @lacks_index(inner)
+}
+
+fn names_published_as(name: Str) -> List<Text> {
+  if name == "index.html" { return published_index_names }
+  if name.strip_suffix(".html") is some(stem) { return ["{stem}.md", "{stem}.markdown"] }
+  ["{name}.html", "{name}.htm", "{name}.md", "{name}.markdown"]
+}

@@ -149,6 +149,7 @@ const names: List<Text> = ["index.md", "README.md", "50%.md", "s", "."]
 test "any tree that has a front page can be reconnected" (
   entries: List<Entry>,
   is_denied: [Bool; 5],
+  published_at: Name,
 ) {
   var lines: List<Text> = ["index.md: [](s/) [](a/)"], paths = Set.of<Text>(["index.md"])
   for entry in entries {
@@ -170,9 +171,12 @@ test "any tree that has a front page can be reconnected" (
     paths.add(path)
   }
 
-  found = survey(site_of(lines.map(line => line[..])), ".")
-  expect found.clusters.sum(cluster => 1 + cluster.members.count())
-    == found.distances.count(clicks => clicks is none)
+  plain = survey(site_of(lines.map(line => line[..])), ".")
+  published = survey(site_of(lines.map(line => line[..]), "/{folders[published_at]}"), ".")
+  for found in [plain, published] {
+    expect found.clusters.sum(cluster => 1 + cluster.members.count())
+      == found.distances.count(clicks => clicks is none)
+  }
 }
 
 const ring_folders: List<Text> = ["", "x/", "x/y/", "z/"]

@@ -16,6 +16,7 @@ spec fn is_filed(
     :place(parent) => parent < number
       and trail is :inside(above, name, _)
       and above == trails[parent]
+      and name == place.name
       and list[parent].children.get(name) is some(n)
       and n == number
   }
