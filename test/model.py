@@ -6,7 +6,9 @@ itself wrong, the report is also compared with a reader who never cuts a loop of
 never enters one.
 """
 import collections
+import copy
 import os
+import posixpath
 import random
 import re
 import subprocess
@@ -15,7 +17,7 @@ import urllib.parse
 from typing import NamedTuple
 
 import trees
-from reader import Link, browse
+from reader import ABOVE_TOP, MISSING, NO_INDEX, Link, browse
 
 NAME = r"[^\n]+?"
 CLUSTER = (
@@ -24,9 +26,11 @@ CLUSTER = (
 )
 BROKEN_LINK = rf"  ({NAME}):(\d+): (\S+): (.*)\n((?:    when read at .*\n)*)"
 ADDRESS = rf"    when read at ({NAME})(, once the links above are added)?\n"
+FROM_ROOT = r"(?i)(https?:)?/"
 
-# check() names 13 kinds of tree, and there are nine reasons for a link to be broken.
-FEATURE_COUNT = 22
+# check() names 13 kinds of tree, and there are nine reasons for a link to be broken. With --site,
+# climbing out isn't one of them, and compare_with_plain() names six more kinds.
+FEATURE_COUNTS = {False: 22, True: 27}
 
 
 class Cluster(NamedTuple):
@@ -43,12 +47,14 @@ class Report(NamedTuple):
     distances: dict
     clusters: list
     broken: list  # of (page, line, url, fault, address, whether that's reached today)
+    broken_from_root: list  # of (page, line, url, fault)
     unread: dict
 
 
 def run_program(site, front, suggestions=()):
     trees.write_pages(site, suggestions)
     options = [] if front == "." else ["--front", front]
+    options += ["--site", site.published.option] if site.published else []
     return subprocess.run([os.environ["PROGRAM"], site.top, *options], capture_output=True)
 
 
@@ -86,14 +92,18 @@ def survey(site, front, suggestions=()):
     listed = [page for one in clusters for page in [one.entry] + one.pages + one.bypassing]
     assert sorted(listed) == sorted(stranded)
 
-    broken = []
+    broken, from_root = [], []
     for page, line, url, fault, addresses in items(BROKEN_LINK, sections["Broken links"]):
+        if re.match(FROM_ROOT, url):
+            assert not addresses
+            from_root.append((name(page), int(line), url, fault))
+            continue
         for address, is_later in items(ADDRESS, addresses) or [(page, name(page) in stranded)]:
             broken.append((name(page), int(line), url, fault, name(address), not is_later))
 
     unread = {name(path): why for path, why in items(rf"  ({NAME}): (.*)\n", sections["Not read"])}
-    assert run.returncode == (1 if clusters or broken or unread else 0)
-    return Report(name(front_address), distances, clusters, broken, unread)
+    assert run.returncode == (1 if clusters or broken or from_root or unread else 0)
+    return Report(name(front_address), distances, clusters, broken, from_root, unread)
 
 
 def suggested_link(url):
@@ -147,7 +157,15 @@ def check_broken_links(site, mended, start, report):
         return {
             (page, link.line, link.url, fault, folder, link.line and (page, folder) in today)
             for page, link, fault, folder in browse(site, mended, [start], loops).broken
+            if not link.path.startswith("/")
         }
+
+    from_root = {
+        (page, link.line, link.url, fault)
+        for page, link, fault, _ in browse(site, mended, [start]).broken
+        if link.path.startswith("/")
+    }
+    assert sorted(report.broken_from_root) == sorted(from_root)
 
     reported = [(*link, site.after_cut(address), now) for *link, address, now in report.broken]
     assert sorted(reported, key=str) == sorted((x for x in expected("cut") if x[1]), key=str)
@@ -165,10 +183,38 @@ def check_broken_links(site, mended, start, report):
     assert warned == {(page, url, at) for page, line, url, _, at, _ in expected("cut") if not line}
 
 
+def front_page(site, front):
+    if re.match(r"/|\.\.(/|$)", posixpath.normpath(front)):
+        return None
+    start = site.click("page", front)
+    return start if start.page and site.after_cut(start.address)[0] is None else None
+
+
+def compare_with_plain(site, front, distances, clicks):
+    """--site puts no page farther away. Returns the kinds of link that it made a difference to."""
+    plain = copy.copy(site)
+    plain.published = None
+    if front_page(plain, front):
+        before = survey(plain, front).distances
+        assert before == browse(plain, site.links, [front_page(plain, front)]).distances
+        assert all(distances[page] <= count for page, count in before.items())
+
+    features = set()
+    for address, path in clicks:
+        without, answer = plain.request(address, path), site.request(address, path)
+        if answer.page and without.fault in (MISSING, NO_INDEX, ABOVE_TOP):
+            features.add(f"a page, though {without.fault}")
+        elif without.fault and not answer.fault and not answer.address:
+            features.add("a climb out of the site")
+        elif path.startswith("/") and (answer.page or answer.fault):
+            features.add("a broken link from the root" if answer.fault else "a link from the root")
+    return features
+
+
 def check(site, front):
     """Returns what the tree had to try."""
-    start = site.click("page", front)
-    if not start.page or site.after_cut(start.address)[0] is not None:
+    start = front_page(site, front)
+    if not start:
         run = run_program(site, front)
         assert run.returncode == 2 and not run.stdout and b"no front page" in run.stderr
         return {"no front page"}
@@ -201,21 +247,32 @@ def check(site, front):
         "a page that bypasses its entry": any(one.bypassing for one in report.clusters),
         "a suggestion that fails somewhere": any(one.broken_at for one in report.clusters),
     }
-    return {feature for feature in features if features[feature]} | {x[3] for x in report.broken}
+    tried = {feature for feature in features if features[feature]} | {x[3] for x in report.broken}
+    if site.published:
+        tried |= compare_with_plain(site, front, report.distances, clicks)
+    return tried
+
+
+def check_trees(count, is_published):
+    tried = collections.Counter()
+    for seed in range(count):
+        base = f"{'published' if is_published else 'tree'}-{seed}"
+        try:
+            site, front = trees.draw(random.Random(seed), os.path.abspath(base), is_published)
+            tried.update(check(site, front))
+        except Exception:
+            print(f"{base} failed")
+            raise
+
+    print(dict(tried))
+    assert len(tried) == FEATURE_COUNTS[is_published], "a case never came up"
+    assert min(tried.values()) >= count / 100, "a case is too rare"
 
 
 def main():
     count = int(sys.argv[1]) if len(sys.argv) > 1 else 500
-    tried = collections.Counter()
-    for seed in range(count):
-        try:
-            tried.update(check(*trees.draw(random.Random(seed), f"{os.getcwd()}/tree-{seed}")))
-        except Exception:
-            print(f"tree {seed} failed")
-            raise
-
-    print(dict(tried))
-    assert len(tried) == FEATURE_COUNT and min(tried.values()) >= count / 100, "a case is too rare"
+    check_trees(count, is_published=False)
+    check_trees(count, is_published=True)
 
 
 main()

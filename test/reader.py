@@ -14,6 +14,7 @@ MAX_REDIRECTS = 20
 
 MISSING = "there's no such file or folder"
 ABOVE_TOP = "it climbs out of the documentation folder"
+NO_INDEX = "the folder has no index page"
 NOT_FOLDER = "a file is used as a folder"
 DEAD_REDIRECT = "its redirect leads nowhere"
 SYMLINK_FAULTS = {
@@ -37,6 +38,12 @@ class Click(NamedTuple):
     fault: str | None = None
 
 
+class Published(NamedTuple):
+    path: str  # with no escapes, and a slash at each end
+    host: str | None
+    option: str  # how --site spells them
+
+
 class Broken(Exception):
     pass
 
@@ -48,8 +55,9 @@ def is_page_name(name):
 class Site:
     """Finds a tree's pages. Whoever writes them fills in their texts, links and redirects."""
 
-    def __init__(self, top):
+    def __init__(self, top, published=None):
         self.top, self.pages, self.unread = top, {}, {}
+        self.published = published
         paths = [
             os.path.relpath(f"{folder}/{name}", top)
             for folder, folders, files in os.walk(top)
@@ -94,7 +102,7 @@ class Site:
             answer = self.request(address, path)
             if answer.fault:
                 return Click(fault=DEAD_REDIRECT) if passed else answer
-            if loops == "avoid" and self.is_looped(answer.address):
+            if loops == "avoid" and answer.address and self.is_looped(answer.address):
                 return Click()
             if answer.page not in self.redirects:
                 return answer
@@ -103,13 +111,47 @@ class Site:
 
     @functools.cache
     def request(self, address, path):
-        target = posixpath.normpath(posixpath.join(posixpath.dirname(address), path))
+        target = posixpath.join(posixpath.dirname(address), path)
+        if self.published:
+            whole = posixpath.normpath(posixpath.join(self.published.path, target))
+            if not f"{whole}/".startswith(self.published.path):
+                return Click()
+            target = whole[len(self.published.path) :]
+        elif path.startswith("/"):
+            return Click()
+
+        target = posixpath.normpath(target)
+        answer = self.try_to_open(target, must_be_folder=path.split("/")[-1] in ("", ".", ".."))
+        if self.published and answer.fault in (MISSING, NO_INDEX) and target != ".":
+            folder, name = posixpath.split(target)
+            for other in self.other_names(name):
+                if self.is_file(posixpath.join(folder, other)):
+                    return self.try_to_open(posixpath.join(folder, other), must_be_folder=False)
+        return answer
+
+    def index_names(self):
+        return INDEX_NAMES + (["_index.md"] if self.published else [])
+
+    def other_names(self, name):
+        if name == "index.html":
+            return self.index_names()
+        if name.endswith(".html"):
+            return [name.removesuffix("html") + ending for ending in ("md", "markdown")]
+        return [name + ending for ending in (".html", ".htm", ".md", ".markdown")]
+
+    def is_file(self, target):
         try:
-            return self.open(target, must_be_folder=path.split("/")[-1] in ("", ".", ".."))
+            return not stat.S_ISDIR(self.walk(target)[1])
+        except Broken:
+            return False
+
+    def try_to_open(self, target, must_be_folder):
+        try:
+            return self.open(target, must_be_folder)
         except Broken as fault:
             return Click(fault=str(fault))
 
-    def open(self, target, must_be_folder):
+    def walk(self, target):
         if target.split("/")[0] == "..":
             raise Broken(ABOVE_TOP)
         real, mode = ".", stat.S_IFDIR
@@ -117,7 +159,10 @@ class Site:
             if not stat.S_ISDIR(mode):
                 raise Broken(NOT_FOLDER)
             real, mode = self.look_up(f"{real}/{name}")
+        return real, mode
 
+    def open(self, target, must_be_folder):
+        real, mode = self.walk(target)
         if stat.S_ISDIR(mode):
             name, real = self.index_of(real)
             target = posixpath.normpath(f"{target}/{name}")
@@ -129,14 +174,14 @@ class Site:
 
     def index_of(self, folder):
         faults = []
-        for name in INDEX_NAMES:
+        for name in self.index_names():
             try:
                 real, mode = self.look_up(f"{folder}/{name}")
                 if not stat.S_ISDIR(mode):
                     return name, real
             except Broken as fault:
                 faults += [] if str(fault) == MISSING else [fault]
-        raise faults[0] if faults else Broken("the folder has no index page")
+        raise faults[0] if faults else Broken(NO_INDEX)
 
     @functools.cache
     def after_cut(self, address):
@@ -156,7 +201,11 @@ class Site:
 
     def climbs_into_cut(self, address, path):
         start, names = self.after_cut(address)
-        climbs = posixpath.normpath(path).split("/").count("..")
+        steps = posixpath.normpath(path).split("/")
+        climbs = steps.count("..")
+        if self.published and start is not None and set(steps) <= {".", ".."}:
+            # The other names of a folder with no index are in the one above it.
+            climbs += self.try_to_open(start, must_be_folder=True).fault == NO_INDEX
         return start is not None and climbs > len(names)
 
     @functools.cache

@@ -5,13 +5,16 @@ import posixpath
 import re
 import urllib.parse
 
-from reader import ABOVE_TOP, INDEX_NAMES, MISSING, Link, Site
+from reader import ABOVE_TOP, INDEX_NAMES, MISSING, Click, Link, Published, Site
 
 # "\udce9" is the byte e9, which isn't UTF-8.
 ODD_NAMES = ["a b", "é", "50%", "%41", "c#d?", "x:y", "(p)&amp;", "`<q>`", "\udce9", "l\nf\\", ".h"]
 EXTENSIONS = [".md", ".md", ".markdown", ".html", ".htm", ".HTML", ".Md"]
 LEAVING = ["https://host/p.md", "//host/p.md", "/p.md", "mailto:a@b", "\\\\host\\p.md", "\\p.md"]
-NOT_RELATIVE = LEAVING + ["#top", "?page=2"]
+STAYING = ["#top", "?page=2"]
+
+# Each of these leaves any site that's drawn.
+OTHER_HOSTS = ["https://host/p.md", "//example.org:1/", "ftp://example.org/", "//example.org.uk/"]
 
 # Names that bring a link back to where it was.
 DETOURS = [[]] * 12 + [["."], ["%2e"], ["x", ".."], ["x", ".%2E"], ["x", "", "..", ".."], [".", "", ".."]]
@@ -64,12 +67,21 @@ FALSE_METAS += ['<meta name=refresh content="0; URL">', '<meta http-equiv=refres
 MARKDOWN_FALSE_METAS = ["`META`", "```html\nMETA\n```", "# x\n    META", "![META](logo.png)"]
 
 
-def draw(rng, base):
+def draw_address(rng, names):
+    path = "/" + "".join(f"{name}/" for name in rng.choices(names, k=rng.randint(0, 2)))
+    host = rng.choice([None, "example.org", "example.org:8080"])
+    spelled = encode(rng.choice([path, path[:-1] or "/"]))
+    return Published(path, host, f"https://{host}{spelled}" if host else spelled)
+
+
+def draw(rng, base, is_published=False):
     """Makes a tree in base/docs, and returns it with the link that leads to its front page."""
     is_odd = rng.random() < 0.5
     a, b, s, t, p, q = rng.sample(ODD_NAMES, 6) if is_odd else "abstpq"
     folders = ["", a, b, f"{a}/{a}", f"{a}/{b}", f"{b}/{a}"]
-    index, other_index = rng.sample(INDEX_NAMES, 2)
+    index, other_index = rng.sample(INDEX_NAMES + (["_index.md"] if is_published else []), 2)
+    if is_published:
+        q = rng.choice([a, b, s, q])  # So a page may have a folder's name.
     file_names = [index, p + rng.choice(EXTENSIONS), q + rng.choice(EXTENSIONS)]
     rare_names = [other_index, "notes.txt"]
     top = f"{base}/docs"
@@ -110,7 +122,17 @@ def draw(rng, base):
         os.symlink(f"../{b}/README", f"{top}/{a}/about.md")
         rare_names += ["README", "about.md"]
 
-    site = Site(top)
+    site = Site(top, draw_address(rng, [a, b, "docs"]) if is_published else None)
+
+    def as_published(path):
+        """Returns a path that may have another ending, and come by way of the site's own path."""
+        if rng.random() < 0.5:
+            ending = rng.choice(["", "/", ".html", ".html/"])
+            path = re.sub(r"\.(md|markdown|html?)$", ending, path.replace(index, "index.md"))
+        own = site.published.path
+        root = rng.choice([own, own, own, f"/{a}/", f"/{a}/..{own}", f"{own[:-1] or '/'}-old/"])
+        back = "../" * rng.randint(1, 4) + rng.choice([own[1:], own[1:].partition("/")[2]])
+        return rng.choice(["", "", root, back]) + path
 
     def random_path(address):
         """Returns a path that usually leads somewhere from the address."""
@@ -119,6 +141,10 @@ def draw(rng, base):
             names = rng.choices([a, b, s, t], k=rng.choice([0, 1, 1, 2, 3]))
             last = rng.choice(file_names * 2 + rare_names + [".", "./", "x/..", f"{index}/", None])
             path = "/".join(climbs + names + ([last] if last else [])) or "."
+            if is_published:
+                path = as_published(path)
+                if site.click(address, path) == Click() and rng.random() < 0.8:
+                    continue
             fault = site.click(address, path).fault
             if fault is None or fault not in (MISSING, ABOVE_TOP) and rng.random() < 0.5:
                 break
@@ -156,18 +182,22 @@ def add_text(site, page, template, url):
     return text[: text.index("URL")].count("\n") + 1
 
 
-def spell(rng, path, is_href):
+def spell(rng, site, path, is_href):
     """Returns one of the URLs that mean this path, by the WHATWG's URL standard."""
     slashes = ["/", "/", "\\"] if is_href else ["/"]
-    *folders, last = encode(path, safe=rng.choice(["/", "/()&;é"])).split("/")
+    *folders, last = encode(path.removeprefix("/"), safe=rng.choice(["/", "/()&;é"])).split("/")
     folders = [step for name in folders for step in rng.choice(DETOURS) + [name]]
     url = "".join(name + rng.choice(slashes) for name in folders + rng.choice(DETOURS)) + last
+    if path.startswith("/"):
+        host = site.published.host
+        origins = ["", f"//{host}", f"https://{host}", f"http://{host}".upper()] if host else [""]
+        url = rng.choice(origins) + rng.choice(slashes) + url
     return url + rng.choice(["", "", "#a/b", "?a=/&b#c"])
 
 
 def add_link(rng, site, page, path):
     is_href = not is_markdown(page) or rng.random() < 0.2
-    url = spell(rng, path, is_href)
+    url = spell(rng, site, path, is_href)
     if not is_href:
         template = rng.choice(MARKDOWN_LINKS)
         escaped = re.sub(r"[()&]", rng.choice([r"\\\g<0>", lambda c: f"&#{ord(c[0])};"]), url)
@@ -177,9 +207,13 @@ def add_link(rng, site, page, path):
     site.links[page].append(Link(path, shown, add_text(site, page, template, escaped)))
 
 
+def leaving(site):
+    return OTHER_HOSTS if site.published else LEAVING
+
+
 def add_decoy(rng, site, page, path):
     if rng.random() < 0.2:
-        add_text(site, page, HTML_LINKS[0], rng.choice(NOT_RELATIVE))
+        add_text(site, page, HTML_LINKS[0], rng.choice(leaving(site) + STAYING))
     else:
         templates = HTML_DECOYS + (MARKDOWN_DECOYS if is_markdown(page) else [])
         add_text(site, page, rng.choice(templates), encode(rng.choice([path, "gone.md"])))
@@ -190,11 +224,11 @@ def meta(rng, content):
 
 
 def add_redirect(rng, site, page, path):
-    is_relative = rng.random() < 0.9
-    url = spell(rng, path, True) if is_relative else rng.choice(LEAVING)
+    is_internal = rng.random() < 0.9
+    url = spell(rng, site, path, True) if is_internal else rng.choice(leaving(site))
     later = meta(rng, rng.choice(RELOADS + ["0; gone.md"])) if rng.random() < 0.3 else ""
     add_text(site, page, meta(rng, rng.choice(REFRESHES)) + later, html.escape(url))
-    site.redirects[page] = path if is_relative else None
+    site.redirects[page] = path if is_internal else None
 
 
 def add_false_meta(rng, site, page, path):
