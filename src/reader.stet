@@ -142,6 +142,7 @@ pub spec fn request_stand_in(site: Site, trail: Trail) -> Response {
     :top => :last(:broken(:no_index))
     :after_cut(_) => :last(:ignored)
     :inside(parent, name, _) => {
+      if name.size > Size.max_items() { return :last(:ignored) }  // No real name is so long.
       (_, file) = site.stand_in_for(parent.folder(), name) else return :last(:broken(:no_index))
       arrive(parent, document_in(site, file))
     }
