@@ -53,6 +53,11 @@ pub type Site {
       and if item is :document(:redirect(redirect)) { redirect < @redirects.size }
   }
 
+// Whether the two have the same tree, and agree on what each file is.
+pub spec fn Site.has_same_files(self, other: Site) -> Bool {
+  identical(@tree, other.tree) and identical(@contents, other.contents)
+}
+
 // `unread` is what went wrong while the tree was listed.
 pub fn Site.load(
   take tree: Tree,
@@ -140,6 +145,9 @@ fn internal_links(written: [Link], address: SiteAddress?) -> List<InternalLink> 
 
 // Returns none if the link is ignored, wherever it's read.
 pub fn route_of(target: Str, address: SiteAddress?) -> Route? {
+  claim if Route.parse(target) is some(relative) { result == some(relative) }
+  claim if address is none { result == Route.parse(target) }
+
   Route.parse(target) else address?.route_from_root(target)
 }
 

@@ -146,7 +146,7 @@ const folders: List<Text> = ["", "a/", "a/b/", "b c/", "b c/a/"]
 const ways: List<Text> = ["./", "../", "s/", "s/a/", "../../"]
 const names: List<Text> = ["index.md", "README.md", "50%.md", "s", "."]
 
-test "any tree that has a front page can be reconnected" (
+test "any tree that has a front page can be reconnected, and --site makes no page farther" (
   entries: List<Entry>,
   is_denied: [Bool; 5],
   published_at: Name,
@@ -176,6 +176,12 @@ test "any tree that has a front page can be reconnected" (
   for found in [plain, published] {
     expect found.clusters.sum(cluster => 1 + cluster.members.count())
       == found.distances.count(clicks => clicks is none)
+  }
+
+  expect published.front == plain.front
+  for page, distance in plain.distances {
+    clicks = distance else continue
+    expect published.distances[page] is some(fewest) and fewest <= clicks
   }
 }
 
