@@ -32,7 +32,6 @@ proof fn same_climb(plain: Site, published: Site, from: Trail, route: Route, cou
   spec response = reader.climb(plain, from, route, count)
   claim if finds_document(response) { reader.climb(published, from, route, count) == response }
 
-  same_index(plain, published, from.folder())
   same_descent(plain, published, from, route, 0)
   if from is :inside(parent, _, _) { same_climb(plain, published, parent, route, count - 1) }
 }
