@@ -10,9 +10,10 @@ import time
 from files import link, write
 
 
-def survey(top):
+def survey(top, *options):
     start = time.monotonic()
-    run = subprocess.run([os.environ["PROGRAM"], top], capture_output=True, text=True, timeout=120)
+    command = [os.environ["PROGRAM"], top, *options]
+    run = subprocess.run(command, capture_output=True, text=True, timeout=120)
     print(f"{top}: {time.monotonic() - start:.1f} s")
     assert run.returncode in (0, 1) and not run.stderr, run.stderr
     return run.stdout
@@ -31,6 +32,17 @@ def many_pages(folders):
     report = survey("many")
     assert report.startswith(f"{folders * 100 + 1:,} pages, {folders * 50:,} stranded")
     assert report.count("link to") == folders * 5 and "100  v1/0/99.md" in report
+
+
+def published_pages(count):
+    """Each section's page stands in for its folder, and no link names a file."""
+    write("published/_index.md", "".join(f"[x](/docs/{n}/)\n" for n in range(count)))
+    for n in range(count):
+        write(f"published/{n}.md", f"[down](../docs/{n}/a.html)")
+        write(f"published/{n}/a.md", "[up](./) <https://example.org/docs>")
+
+    report = survey("published", "--site", "https://example.org/docs/")
+    assert report.startswith(f"{2 * count + 1:,} pages, 0 stranded") and "Broken" not in report
 
 
 def unclosed_markup():
@@ -134,6 +146,7 @@ def drawn(top, section):
 
 
 many_pages(int(sys.argv[1]) if len(sys.argv) > 1 else 200)
+published_pages(10_000)
 many_loops(200)
 mutual_links(6)
 deep_folders()

@@ -7,21 +7,22 @@ import subprocess
 from files import link, write
 
 
-def survey(top):
-    return subprocess.run([os.environ["PROGRAM"], top], capture_output=True, text=True, timeout=300)
+def survey(top, options):
+    command = [os.environ["PROGRAM"], top, *options]
+    return subprocess.run(command, capture_output=True, text=True, timeout=300)
 
 
-def expect_report(top, distances):
+def expect_report(top, distances, *options):
     rows = sorted((clicks, page) for page, clicks in distances.items())
     expected = f"{len(rows):,} pages, 0 stranded. The front page is index.md\n"
     expected += "\nClicks from the front page\n"
     expected += "".join(f"  {clicks:2}  {page}\n" for clicks, page in rows)
-    run = survey(top)
+    run = survey(top, options)
     assert (run.returncode, run.stderr) == (0, "") and run.stdout == expected, run.stderr
 
 
-def expect_refusal(top, address):
-    run = survey(top)
+def expect_refusal(top, address, *options):
+    run = survey(top, options)
     assert (run.returncode, run.stdout) == (2, ""), run.returncode
     assert re.fullmatch(rf"stranded: too many addresses: .* {address}\n", run.stderr), run.stderr
 
@@ -61,6 +62,13 @@ def at_the_limit():
 
     write("edge/index.md", aliases + "[x](v/0.md)")
     expect_refusal("edge", r"\w+/1999\.md")
+
+    # With --site, a page's published names give it no more addresses.
+    write("edge/index.md", aliases + "[x](/v/1) [x](v/1.html) [x](../v/1/)")
+    expect_report("edge", distances, "--site", "/")
+
+    write("edge/index.md", aliases + "[x](/v/0)")
+    expect_refusal("edge", r"\w+/1999\.md", "--site", "/")
 
 
 sections()
