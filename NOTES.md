@@ -71,8 +71,8 @@ These hold for links, frames and redirects' targets alike.
   it is dropped.
 - A link that begins with one `/` has its dots and escapes undone. If it then lies in the site's
   path, by whole names, the rest is followed from the top of the folder. Otherwise it's ignored.
-- So is one that begins with `http://`, `https://` or `//` and the site's host, in any case, with
-  the port written alike. That may be a Markdown autolink.
+- The same goes for one that begins with `http://`, `https://` or `//` and the site's host, in any
+  case, with the port written alike. That may be a Markdown autolink.
 - Those links lead to the same place from every address, so a broken one has no "when read at".
 - A relative link that climbs out of the folder goes on from the site's path, where `..` at the root
   stays there. It's followed if it comes back in, and otherwise ignored. So there's no warning for a

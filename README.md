@@ -57,15 +57,39 @@ far takes 5 to 20 seconds and 1 to 2.5 GB, or more if each page has many links.
 Nothing outside FOLDER is read. If docs/index.md points to ../README.md, survey the folder above,
 with `--front docs/index.md`.
 
+## Published sites
+By default only relative links are followed, and they have to name their files exactly. If yours are
+written for the published site, say where that is, as a path or an http or https URL. Nothing is
+fetched.
+
+    out/stranded docs --site /docs/
+    out/stranded docs --site https://example.org/docs/
+
+- `/docs/guide/` is then followed from the top of the folder. With a host, so is
+  `https://example.org/docs/guide/`.
+- A link that leaves the site's path, such as `/blog/` or `../blog/`, is ignored. One that climbs
+  out and comes back in is followed.
+- `install.html` finds install.md, and `faq` or `faq/` finds faq.html or faq.md, unless a file or a
+  folder with an index has that very name. `_index.md` can be a folder's index.
+
 ## Site generators
-No site generator is assumed, so **some generators' links are misjudged, with no warning.** If yours
-writes any of these, survey the HTML that it builds, though that won't help with `/`, `<code>`,
-`<base>` or `<template>`.
+No site generator is assumed, so **some generators' links are misjudged, with no warning,** even with
+`--site`. If yours writes any of these, survey the HTML that it builds, though that won't help with
+`<code>`, `<base>` or `<template>`.
+- **Judged from the wrong folder:** a page's links are judged from the folder that it was found in,
+  even if the link to it said `faq/`. Hugo, and Jekyll with pretty permalinks, publish faq.md as
+  faq/index.html, where `../install/` works and `install/` doesn't. The survey has those the other
+  way round.
 - **Not followed,** so a page may be called stranded: a link that's indented after MkDocs's
-  `!!! note` and a blank line, one that begins with `/` as in Hugo, Jekyll or Docusaurus, one inside
-  `<code>` as in Javadoc, and one in a Markdown table between two rows' stray backticks.
-- **Called broken:** a link that says `a.html` for a.md, as in Jekyll or mdBook, and one that relies
-  on `<base>`.
+  `!!! note` and a blank line, one from the root that leaves out the site's path for Docusaurus or
+  VitePress to add, a bare URL in Markdown, one inside `<code>` as in Javadoc, and one in a Markdown
+  table between two rows' stray backticks.
+- **Not followed, or called broken:** a link that a template writes, such as Jekyll's `{% link %}`
+  and `{{ site.baseurl }}`, or Hugo's `{{< ref >}}`.
+- **Called broken:** a link that relies on `<base>`, and one to an address that isn't its file's
+  name, as with `permalink`, `slug` or `aliases` in front matter, Jekyll's posts, Hugo's lowercased
+  names and Docusaurus's numbered ones. So is one to a page that the generator makes, such as a list
+  of tags, or to a file that it copies in from outside the folder.
 - **Counted, though no reader can click it:** a link in Jekyll's `{% highlight %}`, in `$math$`, an
   unused footnote or `<template>`, or in a `<script>` or a `<textarea>` that's inside a paragraph or
   another tag of a Markdown page.
@@ -75,7 +99,8 @@ The proofs begin once the folder has been read, with its names, its pages, the l
 and its redirects' targets. They're about a reader who clicks those links from address to address,
 goes through up to 20 redirects in a click, and cuts loops off as NOTES.md says. After two laps of a
 loop, that reader skips a link that climbs back out of it, which a browser would follow.
-src/reader.stet and src/tours.stet define that reader. For any tree, it's **proved** that:
+src/reader.stet and src/tours.stet define that reader. For any tree, with or without `--site`, it's
+**proved** that:
 - A page's distance is the fewest clicks that take the reader to it, and it has none only if no
   clicks do.
 - Leaving out any one of the suggested links leaves some page stranded.
@@ -83,6 +108,9 @@ src/reader.stet and src/tours.stet define that reader. For any tree, it's **prov
   from an entry to each page that's marked `then`, by links that are there today.
 - A link is listed as broken, with a reason, just when it fails for that reason at an address that
   the reader can reach once the suggested links are added.
+- A link that leads to a page without `--site` leads to the same page with it, so from the same
+  front page none is stranded or farther away. That the folder is read as the same files and pages
+  either way, with no link or redirect lost, is only tested.
 - The survey ends, whatever circles the redirects or the symbolic links make.
 - There's no report if the reader can come to more addresses than the limit, once the suggested
   links are added. A tree is refused for its size only if the reader can come to more than the limit
@@ -98,9 +126,10 @@ keeps it inside FOLDER.
 The rest is **only tested**:
 - What the proofs begin with: listing the folder, telling which files are pages, which are
   redirects and which can't be read, decoding them, finding links, frames and a redirect's target,
-  skipping code examples, and undoing a link's escapes.
-- Where a symbolic link leads, and which file is a folder's index. The reader in the proofs takes
-  those from the program, so a mistake there would be in both.
+  skipping code examples, and undoing a link's escapes. Likewise, reading the address of `--site`,
+  and telling which links from the root lie in it.
+- Where a symbolic link leads, which file is a folder's index, and which is found by a published
+  name. The reader in the proofs takes those from the program, so a mistake there would be in both.
 - Which page is chosen as an entry, which page gets the link, and that each link leads to the entry
   that's listed under it. Likewise, which pages are marked `also`, and which link they're under.
 - That the limit is 5,000,000, which link is tried for a stranded page, and the address that a
@@ -109,7 +138,7 @@ The rest is **only tested**:
   and order, and the exit code.
 
 test/model.py covers most of those by comparing the report with a slow reader's findings, on random
-trees of real files, with and without loops and redirects. It also writes in the suggested links,
-and leaves each one out in turn. test/large.py checks that the time grows in step with the pages, on
-a few kinds of tree, and test/limit.py runs trees on both sides of the limit. Memory was measured by
-hand. Failures of permission are tested on a simulated disk only.
+trees of real files, with and without loops, redirects and `--site`. It also writes in the suggested
+links, and leaves each one out in turn. test/large.py checks that the time grows in step with the
+pages, on a few kinds of tree, and test/limit.py runs trees on both sides of the limit. Memory was
+measured by hand. Failures of permission are tested on a simulated disk only.
