@@ -1,26 +1,30 @@
 # Notes
 
 ## Open questions about the spec
-- **Does an autolink count?** Here `<https://example.org/docs/a>` in Markdown does, if `--site` has
-  that host, since a reader can click it. A bare URL doesn't, as in CommonMark, though GitHub and
-  some generators make a link of it.
+- **Do the links on a skipped page still lead anywhere?** Here they do, as rule 1 asks, since a
+  reader can click them. So a page whose only link is on a reachable draft isn't called stranded.
+- **Is a link to a page that can't be read broken, if `--skip` matches its path?** Here it is. The
+  page is still under "Not read", and a reader who clicks the link gets nothing.
 
 ## Rules that must always hold
 1. A page's distance is the fewest clicks that take me to it from the front page, and it's called
    stranded only if no clicks do. A redirect takes no click.
-2. Once I add the suggested links, every readable page can be reached.
-3. If I leave out any one of the suggested links, some page stays stranded.
+2. Once I add the suggested links, every readable page that isn't skipped can be reached.
+3. If I leave out any one of the suggested links, some page that isn't skipped stays stranded.
 4. A link is judged from each address at which its page is reached, and no circle of redirects or of
    symbolic links keeps the survey from ending.
 5. A link inside a code example neither reaches a page nor is called broken.
 6. The survey changes nothing, and reads nothing outside the folder.
 7. If something can't be read, I'm told.
-8. Each stranded page is listed once under "Links to add". From a cluster's entry, I can reach each
-   page that's listed after it as "then".
+8. Each stranded page that isn't skipped is listed once under "Links to add". From a cluster's
+   entry, I can reach each page that's listed after it as "then".
 9. A report is never made from only some of the addresses, and a tree within the limit is never
    refused for its size.
 10. A link that leads to a page without `--site` leads to the same page with it, so the option never
     strands a page or puts it farther away.
+11. A skipped page is never counted, listed as a page, or given a suggested link, and nothing
+    written on it is called broken.
+12. `--skip` changes no other page's distance. Without it, no page is skipped.
 
 ## Other rules
 ### Pages
@@ -43,6 +47,8 @@
 - Markdown is read as CommonMark, with footnotes, and without its front matter. Inline links,
   references that are used, the `href` of `<a>` and `<area>`, and the `src` of `<frame>` and
   `<iframe>` count, each as one click. Images and comments don't.
+- A Markdown autolink, such as `<https://example.org/docs/a>`, counts like any link with a host. A
+  bare URL doesn't.
 - A comment in a block of HTML may have blank lines, as long as the page closes it.
 - Front matter is between `+++` lines, or between `---` lines if it has a setting and no prose.
 - Code examples are fenced and indented blocks, code spans, `<pre>`, `<code>` and `<samp>`. No site
@@ -72,7 +78,7 @@ These hold for links, frames and redirects' targets alike.
 - A link that begins with one `/` has its dots and escapes undone. If it then lies in the site's
   path, by whole names, the rest is followed from the top of the folder. Otherwise it's ignored.
 - The same goes for one that begins with `http://`, `https://` or `//` and the site's host, in any
-  case, with the port written alike. That may be a Markdown autolink.
+  case, with the port written alike.
 - Those links lead to the same place from every address, so a broken one has no "when read at".
 - A relative link that climbs out of the folder goes on from the site's path, where `..` at the root
   stays there. It's followed if it comes back in, and otherwise ignored. So there's no warning for a
@@ -91,13 +97,29 @@ These hold for links, frames and redirects' targets alike.
   lie in the part that was cut off. So that link is neither followed nor called broken.
 - `--front` finds its page by those names too, but still can't begin with `/` or climb out.
 
+### With `--skip`
+- A pattern is a path relative to the folder. A `*` stands for any characters, or none, within one
+  name, even a leading dot. All else matches exactly, and one last slash is dropped.
+- A pattern that's empty, begins with `/`, or has `.`, `..` or nothing for a name is a wrong option.
+- A page is skipped if a pattern matches the path that the report would list it by, or that of a
+  folder above it. Its other addresses and its published names aren't matched, so with
+  `latest -> v2`, `--skip latest` skips nothing. A byte that's shown as `\xNN` is matched as itself.
+- A skipped page needn't be reachable. If it's reached, its links are followed, and a click on it
+  counts in other pages' distances. If it isn't, its links reach nothing.
+- A link to a skipped page isn't broken. One to a missing file still is, whatever its path.
+- A redirect isn't a page, so it's never skipped, and a link to one that leads nowhere is broken.
+  Nor is anything left out of "Not read".
+- There's no front page if the page where the survey would start is skipped.
+- A suggested link's entry is never skipped. But if the link's page has several addresses, it may
+  lead to a skipped page from another of them, which isn't listed.
+
 ### The limit on addresses
 - If pages would have to be judged at more than 5,000,000 addresses in all, the survey stops with no
   report, and exit code 2. Standard error says "too many addresses", and gives the last one reached.
 - Each address counts once, however many links lead there. Those of redirects, of other kinds of
-  file and of pages that can't be read don't count.
-- The addresses that a link is only tried at count too. A link is tried for every stranded page, so
-  a tree may be refused though the links that would be suggested keep it within the limit.
+  file and of pages that can't be read don't count. Those of skipped pages do, if they're reached.
+- The addresses that a link is only tried at count too. A link is tried for every stranded page that
+  isn't skipped, so a tree may be refused though the suggested links would keep it within the limit.
 
 ### Redirects
 - A redirect is a Markdown or HTML file with `<meta http-equiv="refresh">` outside its code examples
@@ -120,7 +142,7 @@ These hold for links, frames and redirects' targets alike.
 - A page that several suggested links lead to goes under the one that has the shortest way to it.
 - A page that's reached without passing the entry is marked `also`. If the front page has two
   addresses, the link to `a.md` may lead to x/a.md from the other, which then needs no link.
-- The link goes on the nearest reachable index page in or above the entry's folder, unless a
-  symbolic link also puts that page in another folder. Failing that it goes on the front page, and
-  the report says if it won't work at one of that page's other addresses.
+- The link goes on the nearest reachable index page in or above the entry's folder, passing over one
+  that's skipped, or that a symbolic link also puts in another folder. Failing that it goes on the
+  front page, and the report says if it won't work at one of that page's other addresses.
 - No suggestion can be dropped, but where pages have several addresses, a smaller set may exist.
