@@ -7,8 +7,8 @@ pub data Edge { to: Size, suggestion: Size? = none }
 // A page at one of its addresses.
 pub data Node { page: Size, edges: List<Edge> = [] }
 
-// Readers start at the first node, which is the front page.
-pub data Web { nodes: List<Node>, page_count: Size }
+// Readers start at the first node, which is the front page. The `skipped` pages needn't be reached.
+pub data Web { nodes: List<Node>, page_count: Size, skipped: Set<Size> = Set() }
   where nodes.size > 0,
     every node in nodes { node.page < page_count },
     every node in nodes {

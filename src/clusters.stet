@@ -1,6 +1,7 @@
 // Groups the stranded pages into clusters, and picks an entry page for each.
 //
 // The web that's passed in has a suggested link for every stranded page, under that page's number.
+// A skipped page has none, and is in no cluster, but a way to another page may pass through it.
 part proofs/clusters
 
 import graph { Graph }
@@ -16,7 +17,7 @@ pub fn choose_entries(site: Site, web: Web) -> Set<Size> {
   distances = web.page_distances(Set())
   rings = find_rings(web, distances)
   var stranded = List.filled_by(web.page_count, page => Size(page))
-  stranded.retain(page => distances[page] is none)
+  stranded.retain(page => distances[page] is none and not web.skipped.has(page))
 
   indexes = List.filled_by(site.tree.folders.size, folder => site.index_page(folder))
 
@@ -70,14 +71,14 @@ fn Reach.new(web: Web, added: Set<Size>) -> Reach {
   Reach { written, landings, is_marked, is_reached }
 }
 
-// Follows the entry's link, and returns whether that reached a new page.
+// Follows the entry's link, and returns whether that reached a new page that isn't skipped.
 fn Reach.add(edit self, web: Web, entry: Size) -> Bool {
   var is_new = false
 
   // allow(slow-guard): it checks only this page's landings, each of which is used once.
   for node in @written.mark_reached(edit @is_marked, @landings[entry], (_, _) => true) {
     page = web.nodes[Int(node)].page
-    is_new = is_new or not @is_reached[page]
+    is_new = is_new or not (@is_reached[page] or web.skipped.has(page))
     @is_reached[page] = true
   }
 
@@ -202,7 +203,7 @@ pub fn members(web: Web, entries: Set<Size>) -> Map<Size, Members> {
         == Int(other < page and not entries.has(other) and distances[other] is none)
     }
 
-    if distance is not none or entries.has(page) { continue }
+    if distance is not none or entries.has(page) or web.skipped.has(page) { continue }
     owner = owners[page] else panic("the entries reach every page")
     edit found = clusters[owner.entry]
     if owner.is_through_entry {

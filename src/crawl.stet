@@ -137,7 +137,7 @@ pub fn crawl(
     nodes.push(Node { page, edges })
   }
 
-  web = Web { nodes, page_count: site.pages.size }
+  web = Web { nodes, page_count: site.pages.size, skipped: site.skipped }
   Crawl { web, addresses: take reached.addresses, dead_ends, visits: reached.visits }
 }
 

@@ -5,10 +5,11 @@ import io
 import system
 import ./site { Site, Unread }
 import ./site_address { SiteAddress }
+import ./skip_pattern { SkipPattern }
 import ./tree { Tree }
 
 // Fails only if the folder itself can't be read. Any other failure is listed in the result.
-pub fn read_site(location: Path, address: SiteAddress? = none) -> Site {
+pub fn read_site(location: Path, address: SiteAddress? = none, skip: [SkipPattern] = []) -> Site {
   top = io.Folder.open_to_read(location)
   var tree = Tree.new(io.real_path(location)), unread = List<Unread>()
 
@@ -21,7 +22,7 @@ pub fn read_site(location: Path, address: SiteAddress? = none) -> Site {
     }
   }
 
-  Site.load(tree, address, unread, path => top.read(path) catch e { fail explain(path, e) })
+  Site.load(tree, address, skip, unread, path => top.read(path) catch e { fail explain(path, e) })
 }
 
 fn add_entry(top: io.Folder, path: Str, edit tree: Tree, edit pending: List<Text>) {

@@ -1,4 +1,4 @@
-// stranded FOLDER [--front PAGE] [--site ADDRESS]
+// stranded FOLDER [--front PAGE] [--site ADDRESS] [--skip PATTERN]...
 import cli
 import io
 import system
@@ -6,6 +6,7 @@ import ./crawl { TooManyAddresses }
 import ./disk
 import ./report
 import ./site_address { SiteAddress }
+import ./skip_pattern { SkipPattern }
 import ./survey { NoFrontPage }
 
 claim never uses files except [files.read]
@@ -21,10 +22,11 @@ data Options {
   folder: cli.File,
   front: Text = ".",  // the page where readers start, relative to FOLDER
   site: Text?,        // where FOLDER is published, such as /docs/ or https://example.org/docs/
+  skip: List<Text>,   // pages or folders to leave out of the report, such as drafts or 'api/*.md'
 }
 
 Options is cli.Cli {
-  folder as "FOLDER", front as "--front PAGE", site as "--site ADDRESS"
+  folder as "FOLDER", front as "--front PAGE", site as "--site ADDRESS", skip as "--skip PATTERN"
 }
 
 fn main() -> u8 {
@@ -39,7 +41,17 @@ fn main() -> u8 {
     )
   }
 
-  site = disk.read_site(options.folder.path(), address) catch e {
+  patterns = options.skip.filter_map(text => SkipPattern.parse(text))
+  if patterns.size < options.skip.size {
+    return cli.report(
+      cli.invalid(
+        "stranded",
+        "--skip takes a path relative to FOLDER, such as drafts, with no ., .. or empty name",
+      )
+    )
+  }
+
+  site = disk.read_site(options.folder.path(), address, patterns) catch e {
     return io.report(exit_no_survey, "stranded: {e}")
   }
 

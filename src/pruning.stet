@@ -1,4 +1,4 @@
-// Drops the suggested links that aren't needed.
+// Drops the suggested links that aren't needed. "Every page" leaves out the skipped ones.
 part proofs/pruning
 
 import ./clicks { Edge, Web, is_link, leads_to, leads_to_page }
@@ -68,12 +68,14 @@ pub fn prune(web: Web, proposed: [Size]) -> Set<Size>? {
 fn reaches_all(web: Web, added: Set<Size>) -> Bool {
   claim result == reaches_every_page(web, added)
 
-  distances = web.page_distances(added)
+  for page, distance in web.page_distances(added) {
+    if distance is none and not web.skipped.has(page) { return false }
+  }
 
-  distances.all(distance => distance is not none)
+  true
 }
 
-// Returns each suggestion that is the last one on every way to some page.
+// Returns each suggestion that is the last one on every way to some page that isn't skipped.
 pub fn only_ways_in(web: Web, added: Set<Size>) -> Set<Size> {
   claim every suggestion in result { is_needed(web, added, suggestion) }
 
@@ -88,6 +90,7 @@ pub fn only_ways_in(web: Web, added: Set<Size>) -> Set<Size> {
 
   var found = Set<Size>()
   for page, way in by_page {
+    if web.skipped.has(page) { continue }
     :only(suggestion) = way else continue
     prove every others: Set<Size> {
       if is_subset(others, added) and not others.has(suggestion) {

@@ -9,15 +9,16 @@ pub fn render(site: Site, survey: Survey) -> Text {
     appears_at(result, section("Links to add", cluster_lines(site, survey)), at)
   }
 
-  stranded = survey.distances.count(clicks => clicks is none)
-  pages = site.pages.size.with_noun("page", "pages")
+  listed = listed_pages(site, survey)
+  stranded = listed.count(page => survey.distances[page] is none)
+  pages = listed.size.with_noun("page", "pages")
   var report =
     "{pages}, {stranded.with_commas()} stranded. The front page is {show(survey.front)}\n"
   spec start = report.size
   add_section(edit report, "Links to add", cluster_lines(site, survey))
   add_section(edit report, "Broken links", broken_lines(site, survey))
   add_section(edit report, "Not read", site.unread.map(item => "{show(item.path)}: {item.reason}"))
-  add_section(edit report, "Clicks from the front page", distance_lines(site, survey))
+  add_section(edit report, "Clicks from the front page", distance_lines(site, survey, listed))
   prove appears_at(report, section("Links to add", cluster_lines(site, survey)), start)
   report
 }
@@ -108,9 +109,14 @@ fn broken_lines(site: Site, survey: Survey) -> List<Text> {
 }
 
 // The nearest pages come first, and the stranded ones last.
-fn distance_lines(site: Site, survey: Survey) -> List<Text> {
-  var pages = List.filled_by(site.pages.size, page => page)
+fn listed_pages(site: Site, survey: Survey) -> List<Size> {
+  var pages = List.filled_by(site.pages.size, page => Size(page))
+  pages.retain(page => not site.skipped.has(page))
   pages.sort_by(page => (survey.distances[page] is none, survey.distances[page] else 0))
+  pages
+}
+
+fn distance_lines(site: Site, survey: Survey, pages: [Size]) -> List<Text> {
   pages.map(page => {
     clicks = if survey.distances[page] is some(count) { "{count}" } else { "-" }
     "{clicks.pad_start(2)}  {show(site.pages[page].path)}"

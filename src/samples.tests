@@ -1,6 +1,7 @@
 // Builds sites for tests, with no disk.
 import ./site { Site, Unread }
 import ./site_address { SiteAddress }
+import ./skip_pattern { SkipPattern }
 import ./tree { Tree }
 
 // Returns the text of a file that redirects.
@@ -9,8 +10,9 @@ pub fn redirect(target: Str) -> Text {
 }
 
 // Each entry is `path -> target` for a symbolic link, `path: text` for a file, or just the path of
-// an empty file. A file whose text is "denied" can't be read. `published_at` is as for --site.
-pub fn site_of(entries: [Str], published_at: Str? = none) -> Site {
+// an empty file. A file whose text is "denied" can't be read. `published_at` is as for --site,
+// and `skip` as for --skip.
+pub fn site_of(entries: [Str], published_at: Str? = none, skip: [Str] = []) -> Site {
   var tree = Tree.new("/docs"), folders = Set<Text>(), texts = Map<Text, Text>()
   for entry in entries {
     (head, text) = entry.cut_text(": ")
@@ -27,7 +29,8 @@ pub fn site_of(entries: [Str], published_at: Str? = none) -> Site {
   }
 
   address = published_at.map(text => SiteAddress.parse(text) else panic("it's an address"))
-  Site.load(tree, address, [], path => {
+  patterns = skip.map(text => SkipPattern.parse(text) else panic("it's a pattern"))
+  Site.load(tree, address, patterns, [], path => {
     text = texts.get(path) else panic("only files are read")
     if text == "denied" { fail Unread { path, reason: "denied" } }
     copy text.bytes

@@ -5,6 +5,7 @@ import ./links { Link }
 import ./markdown
 import ./route { Route }
 import ./site_address { SiteAddress }
+import ./skip_pattern { SkipPattern }
 import ./tree { Fault, File, Tree }
 
 // The first of these that a folder has is its index page.
@@ -44,6 +45,7 @@ pub type Site {
   pub readonly tree: Tree,
   pub readonly address: SiteAddress?,  // where it's published, if that was given
   pub readonly pages: List<Page>,
+  pub readonly skipped: Set<Size>,       // the pages that are left out of the report
   pub readonly redirects: List<Route?>,  // each one's target, or none if that's ignored
   pub readonly unread: List<Unread>,
   contents: List<Contents>,  // for each of the tree's files
@@ -62,6 +64,7 @@ pub spec fn Site.has_same_files(self, other: Site) -> Bool {
 pub fn Site.load(
   take tree: Tree,
   take address: SiteAddress?,
+  skip: [SkipPattern],
   take unread: List<Unread>,
   read_file: fn(Str) -> List<u8> fails Unread,
 ) -> Site {
@@ -90,14 +93,15 @@ pub fn Site.load(
   }
 
   found.sort_by(((_, page)) => page.path[..])
-  var pages = List<Page>()
+  var pages = List<Page>(), skipped = Set<Size>()
   for (number, page) in take found {
     contents[number] = :document(:page(pages.size))
+    if skip.any(pattern => pattern.covers(page.path)) { skipped.add(pages.size) }
     pages.push(page)
   }
 
   unread.sort_by(item => item.path[..])
-  Site { tree, address, pages, redirects, unread, contents }
+  Site { tree, address, pages, skipped, redirects, unread, contents }
 }
 
 // Returns each file's own name, followed by the symbolic links that lead to it.

@@ -1,4 +1,4 @@
-// Works out, for each stranded page, the link that would lead to it.
+// Works out, for each stranded page that isn't skipped, the link that would lead to it.
 import ./route { Route }
 import ./site { Site }
 
@@ -25,7 +25,7 @@ pub fn for_stranded_pages(
 
   var suggestions = Map<Size, Suggestion>()
   for entry, page in site.pages {
-    if distances[entry] is not none { continue }
+    if distances[entry] is not none or site.skipped.has(entry) { continue }
     index = nearest_index(site, distances, page.home.folder)
     from = if index is some(source) { site.pages[source].path[..] } else { front_path }
     target = route.link_between(from, page.path)
@@ -43,6 +43,7 @@ fn nearest_index(site: Site, distances: [Size?], start: Size) -> Size? {
   loop {
     if site.index_page(folder) is some(page)
         and distances[page] is not none
+        and not site.skipped.has(page)
         and not site.pages[page].has_alias_elsewhere {
       return page
     }

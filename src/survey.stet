@@ -49,7 +49,7 @@ pub spec fn entries_lead_on(site: Site, list: [Cluster], front: Visit) -> Bool {
 
 pub data Survey {
   front: Text,
-  distances: List<Size?>,   // for each page, or none if it's stranded
+  distances: List<Size?>,   // for each page, even a skipped one, or none if it's stranded
   clusters: List<Cluster>,  // the largest first
   broken_links: List<BrokenLink>,
 }
@@ -196,6 +196,7 @@ fn find_front(site: Site, edit places: Places, path: Str) -> Address fails NoFro
 
   :page(address) = destination else fail NoFrontPage { reason: "it isn't Markdown or HTML" }
   if places.is_cut_off(address.place) { fail NoFrontPage { reason: "it goes round a loop twice" } }
+  if site.skipped.has(address.page) { fail NoFrontPage { reason: "it's skipped" } }
   address
 }
 
@@ -221,10 +222,11 @@ fn group_dead_ends(
     }
 
     if later[dead_end.node] is none { continue }
+    page = found.web.nodes[dead_end.node].page
+    if site.skipped.has(page) { continue }
     path = places.path_of(found.addresses[dead_end.node])
     match dead_end.link {
       :written(position) => {
-        page = found.web.nodes[dead_end.node].page
         link = site.pages[page].links[position]
         failure = Failure { page, line: link.line, target: link.target, fault: dead_end.fault }
         edit shown = written.get_or_insert(failure, Set())
