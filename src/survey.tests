@@ -1,8 +1,8 @@
 import ./samples { redirect, site_of }
 
 // Shows each cluster as its entry page and then its other pages.
-fn clusters_of(entries: [Str]) -> List<Text> {
-  site = site_of(entries)
+fn clusters_of(entries: [Str], skip: [Str] = []) -> List<Text> {
+  site = site_of(entries, skip: skip)
   survey(site, ".").clusters.map(cluster => {
     pages = [cluster.suggestion.entry] + cluster.members.after_entry
     pages.map(page => site.pages[page].path).join(" ")
@@ -132,6 +132,60 @@ test "a stranded page's addresses count, and so do those of a link that's only t
   ])
   expect survey(site, ".", 7).clusters.map(cluster => cluster.suggestion.target) == ["e.md"]
   expect survey(site, ".", 6) fails TooManyAddresses { .. }
+}
+
+test "a reader can pass through a skipped page, but only if it's reached" {
+  entries = ["index.md: [](x/a.md)", "x/a.md: [](../a.md)", "x/b.md: [](../b.md)", "a.md", "b.md"]
+  expect survey(site_of(entries, skip: ["x"]), ".").distances == [2, none, 0, 1, none]
+  expect clusters_of(entries, ["x"]) == ["b.md"]
+}
+
+test "an entry may lead to its other pages through a skipped one" {
+  expect clusters_of(["index.md", "a.md", "x.md: [](a.md)", "z.md: [](x.md)"], ["x.md"])
+    == ["z.md a.md"]
+}
+
+test "a skipped index isn't its ring's entry" {
+  expect clusters_of(["index.md", "a.md: [](x/)", "x/index.md: [](../a.md)"], ["x"]) == ["a.md"]
+}
+
+test "a link isn't kept for the skipped page that it leads to from another address" {
+  entries = ["index.md: [](x/)", "x/index.md -> ../index.md", "a.md", "x/a.md"]
+  expect survey(site_of(entries, skip: ["x"]), ".").clusters.map(cluster => cluster.members)
+    == [Members {}]
+
+  // The link to y/b.md leads to x/y/b.md as well, and from there to a.md.
+  more = entries[..] + ["y/b.md", "x/y/b.md: [](../../a.md)"]
+  expect clusters_of(more, ["x"]) == ["y/b.md"]
+}
+
+test "a page is skipped by the path that it's listed by, at whichever address it's reached" {
+  entries = ["index.md: [](latest/a.md)", "latest -> v2", "v2/a.md: [](gone.md)", "v2/b.md"]
+  expect survey(site_of(entries, skip: ["latest"]), ".") == survey(site_of(entries), ".")
+  site = site_of(entries, skip: ["v2"])
+  expect survey(site, ".").is_clean(site)
+}
+
+test "the front page is judged by the page where the survey starts" {
+  entries = [each("index.md -> v2/a.md", "index.md: {redirect("v2/a.md")}"), "v2/a.md"]
+  expect survey(site_of(entries.map(entry => entry[..]), skip: ["index.md"]), ".").distances == [0]
+  expect survey(site_of(entries.map(entry => entry[..]), skip: ["v2"]), ".") fails NoFrontPage {
+    ..,
+  }
+}
+
+test "a redirect and a page that can't be read aren't skipped" {
+  entries = ["index.md: [](x/a.md) [](x/b.md)", "x/a.md: denied", "x/b.md: {redirect("gone.md")}"]
+  site = site_of(entries.map(entry => entry[..]), skip: ["x"])
+  expect site.unread.map(item => item.path) == ["x/a.md"]
+  expect survey(site, ".").broken_links.map(link => link.failure.fault)
+    == [:unreadable, :dead_redirect]
+}
+
+test "a skipped page's addresses count if they're reached, but no link to it is tried" {
+  site = site_of(["index.md: [](x/a.md)", "x/a.md", "x/b.md"], skip: ["x"])
+  expect survey(site, ".", 2).is_clean(site)
+  expect survey(site, ".", 1) fails TooManyAddresses { .. }
 }
 
 // Whether the suggested links reach every page is only checked as the program runs, by a panic.

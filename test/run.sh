@@ -27,6 +27,10 @@ ln -s docs link-to-docs
 expect_exit 0 link-to-docs
 expect_text out '1  caf\xe9.md'
 
+# A pattern needn't be UTF-8 either.
+expect_exit 0 docs --skip "$(printf '*\351').md"
+expect_text out '3 pages, 0 stranded'
+
 # A pipe doesn't hang the survey, and a page outside isn't read.
 mkfifo docs/pipe.md
 echo '[x](private-link)' > private.md
