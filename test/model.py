@@ -32,6 +32,9 @@ FROM_ROOT = r"(?i)(https?:)?/"
 # climbing out isn't one of them, and compare_with_plain() names six more kinds.
 FEATURE_COUNTS = {False: 22, True: 27}
 
+# With --skip, only the kinds that skipped_features() names are counted, and a skipped front page.
+SKIP_FEATURE_COUNT = 7
+
 
 class Cluster(NamedTuple):
     source: str
@@ -55,6 +58,7 @@ def run_program(site, front, suggestions=()):
     trees.write_pages(site, suggestions)
     options = [] if front == "." else ["--front", front]
     options += ["--site", site.published.option] if site.published else []
+    options += [word for pattern in site.skip for word in ("--skip", pattern)]
     return subprocess.run([os.environ["PROGRAM"], site.top, *options], capture_output=True)
 
 
@@ -79,7 +83,8 @@ def survey(site, front, suggestions=()):
     rows = items(r"  ([ \d-]{2,}?)  (.+)\n", sections["Clicks from the front page"])
     distances = {name(page): int(clicks) for clicks, page in rows if clicks != " -"}
     stranded = [name(page) for clicks, page in rows if clicks == " -"]
-    assert sorted(list(distances) + stranded) == list(site.links) and len(rows) == len(site.links)
+    assert sorted(list(distances) + stranded) == list(site.listed(site.links))
+    assert len(rows) == len(site.listed(site.links))
     counts, front_address = heading.split(". The front page is ")
     assert re.fullmatch(rf"{len(rows)} pages?, {len(stranded)} stranded", counts)
 
@@ -91,6 +96,7 @@ def survey(site, front, suggestions=()):
         clusters.append(Cluster(name(source), url, name(entry), pages, also, addresses))
     listed = [page for one in clusters for page in [one.entry] + one.pages + one.bypassing]
     assert sorted(listed) == sorted(stranded)
+    assert not any(site.is_skipped(cluster.source) for cluster in clusters)
 
     broken, from_root = [], []
     for page, line, url, fault, addresses in items(BROKEN_LINK, sections["Broken links"]):
@@ -118,24 +124,25 @@ def with_links(site, suggestions):
 
 
 def check_distances(site, links, start, distances):
-    assert distances == browse(site, links, [start]).distances
+    assert distances == site.listed(browse(site, links, [start]).distances)
 
     # Loops or none, a real reader gets there in time, and one who avoids loops is no quicker.
     real = browse(site, links, [start], "follow", max(distances.values())).distances
     assert all(real[page] <= clicks for page, clicks in distances.items())
-    unlooped = browse(site, links, [start], "avoid").distances
+    unlooped = site.listed(browse(site, links, [start], "avoid").distances)
     assert all(distances[page] <= clicks for page, clicks in unlooped.items())
 
 
 def check_suggestions(site, front, start, suggestions):
     """Both the reader and the program find that the links are enough, and that each is needed."""
     mended = survey(site, front, suggestions)
-    assert len(mended.distances) == len(site.links) and not mended.clusters
+    count = len(site.listed(site.links))
+    assert len(mended.distances) == count and not mended.clusters
     check_distances(site, with_links(site, suggestions), start, mended.distances)
     for at in range(len(suggestions)):
         fewer = suggestions[:at] + suggestions[at + 1 :]
-        assert len(browse(site, with_links(site, fewer), [start]).distances) < len(site.links)
-        assert len(survey(site, front, fewer).distances) < len(site.links)
+        assert len(site.listed(browse(site, with_links(site, fewer), [start]).distances)) < count
+        assert len(survey(site, front, fewer).distances) < count
 
 
 def check_clusters(site, mended, start, clusters):
@@ -157,13 +164,13 @@ def check_broken_links(site, mended, start, report):
         return {
             (page, link.line, link.url, fault, folder, link.line and (page, folder) in today)
             for page, link, fault, folder in browse(site, mended, [start], loops).broken
-            if not link.path.startswith("/")
+            if not link.path.startswith("/") and not site.is_skipped(page)
         }
 
     from_root = {
         (page, link.line, link.url, fault)
         for page, link, fault, _ in browse(site, mended, [start]).broken
-        if link.path.startswith("/")
+        if link.path.startswith("/") and not site.is_skipped(page)
     }
     assert sorted(report.broken_from_root) == sorted(from_root)
 
@@ -196,7 +203,7 @@ def compare_with_plain(site, front, distances, clicks):
     plain.published = None
     if front_page(plain, front):
         before = survey(plain, front).distances
-        assert before == browse(plain, site.links, [front_page(plain, front)]).distances
+        assert before == site.listed(browse(plain, site.links, [front_page(plain, front)]).distances)
         assert all(distances[page] <= count for page, count in before.items())
 
     features = set()
@@ -211,12 +218,32 @@ def compare_with_plain(site, front, distances, clicks):
     return features
 
 
+def skipped_features(site, mended, start, report):
+    today = browse(site, site.links, [start])
+    skipped = {page for page in site.links if site.is_skipped(page)}
+    unlinked = {page: [] if page in skipped else links for page, links in mended.items()}
+    reached = browse(site, unlinked, [start]).distances
+    entries = [cluster.entry for cluster in report.clusters]
+    indexes = {site.request(entry, ".").page for entry in entries}
+    features = {
+        "nothing skipped": not skipped,
+        "a skipped page that's stranded": skipped - set(today.distances),
+        "a skipped page that's reached": skipped & set(today.distances),
+        "a page that's only behind a skipped one": set(site.links) - skipped - set(reached),
+        "a broken link on a skipped page": skipped & {page for page, *_ in today.broken},
+        "a skipped index that's passed over": skipped & indexes & set(today.distances),
+    }
+    return {feature for feature in features if features[feature]}
+
+
 def check(site, front):
     """Returns what the tree had to try."""
     start = front_page(site, front)
-    if not start:
+    if not start or site.is_skipped(start.page):
         run = run_program(site, front)
         assert run.returncode == 2 and not run.stdout and b"no front page" in run.stderr
+        if site.skip:
+            return {"a skipped front page"} if start else set()
         return {"no front page"}
 
     report = survey(site, front)
@@ -250,22 +277,34 @@ def check(site, front):
     tried = {feature for feature in features if features[feature]} | {x[3] for x in report.broken}
     if site.published:
         tried |= compare_with_plain(site, front, report.distances, clicks)
-    return tried
+    return skipped_features(site, mended, start, report) if site.skip else tried
 
 
-def check_trees(count, is_published):
+def draw_patterns(rng, site, front):
+    """Most pages are stranded, so those that a reader can click to are drawn more often."""
+    start = front_page(site, front)
+    reached = list(browse(site, site.links, [start]).distances)[1:] if start else []
+    paths = list(site.texts) + reached * 10
+    return [trees.draw_pattern(rng, paths) for _ in range(rng.randint(1, 3))]
+
+
+def check_trees(count, is_published, is_skipping=False):
     tried = collections.Counter()
     for seed in range(count):
-        base = f"{'published' if is_published else 'tree'}-{seed}"
+        base = f"{'published' if is_published else 'tree'}{'-skip' if is_skipping else ''}-{seed}"
         try:
-            site, front = trees.draw(random.Random(seed), os.path.abspath(base), is_published)
+            rng = random.Random(seed)
+            site, front = trees.draw(rng, os.path.abspath(base), is_published)
+            if is_skipping:
+                site.skip = draw_patterns(rng, site, front)
             tried.update(check(site, front))
         except Exception:
             print(f"{base} failed")
             raise
 
     print(dict(tried))
-    assert len(tried) == FEATURE_COUNTS[is_published], "a case never came up"
+    expected = SKIP_FEATURE_COUNT if is_skipping else FEATURE_COUNTS[is_published]
+    assert len(tried) == expected, "a case never came up"
     assert min(tried.values()) >= count / 100, "a case is too rare"
 
 
@@ -273,6 +312,8 @@ def main():
     count = int(sys.argv[1]) if len(sys.argv) > 1 else 500
     check_trees(count, is_published=False)
     check_trees(count, is_published=True)
+    check_trees(count, is_published=False, is_skipping=True)
+    check_trees(count, is_published=True, is_skipping=True)
 
 
 main()

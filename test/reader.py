@@ -6,6 +6,7 @@ import errno
 import functools
 import os
 import posixpath
+import re
 import stat
 from typing import NamedTuple
 
@@ -79,6 +80,16 @@ class Site:
         self.links = {page: [] for page in sorted(self.pages.values())}
         self.texts = {page: "" for page in self.links}
         self.redirects = {}  # the path that each one's target means, or None if that's ignored
+        self.skip = []  # the patterns of --skip
+
+    def is_skipped(self, page):
+        paths = [page[: end.start()] for end in re.finditer(r"/|\Z", page)]
+        patterns = [re.escape(text.removesuffix("/")).replace(r"\*", "[^/]*") for text in self.skip]
+        return any(re.fullmatch(pattern, path) for pattern in patterns for path in paths)
+
+    def listed(self, by_page):
+        """Leaves out the skipped pages."""
+        return {page: value for page, value in by_page.items() if not self.is_skipped(page)}
 
     @functools.cache
     def look_up(self, path):

@@ -170,6 +170,16 @@ def draw(rng, base, is_published=False):
     return site, "." if rng.random() < 0.6 else random_path(index)
 
 
+def draw_pattern(rng, paths):
+    """Returns one of the paths, or that of a folder above it, in which some names may have a star."""
+    names = rng.choice(paths).split("/")
+    names = names[: rng.choice([len(names), rng.randint(1, len(names))])]
+    for at, name in enumerate(names):
+        start, end = sorted(rng.choices(range(len(name) + 1), k=2))
+        names[at] = rng.choice([name, name, f"{name[:start]}*{name[end:]}"])
+    return "/".join(names) + rng.choice(["", "", "/"])
+
+
 def is_markdown(page):
     return not page.lower().endswith((".html", ".htm"))
 
