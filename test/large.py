@@ -33,6 +33,11 @@ def many_pages(folders):
     assert report.startswith(f"{folders * 100 + 1:,} pages, {folders * 50:,} stranded")
     assert report.count("link to") == folders * 5 and "100  v1/0/99.md" in report
 
+    # The reachable folders are now only reached through skipped pages, and each ring loses a page.
+    report = survey("many", "--skip", "v1/*/*0.md")
+    assert report.startswith(f"{folders * 90 + 1:,} pages, {folders * 45:,} stranded")
+    assert report.count("link to") == folders * 5 and "100  v1/0/99.md" in report
+
 
 def published_pages(count):
     """Each section's page stands in for its folder, and no link names a file."""
@@ -93,7 +98,7 @@ def mutual_links(count):
     assert survey("mutual").startswith(f"{count + 1} pages, 0 stranded")
 
 
-def grows_evenly(name, write_section):
+def grows_evenly(name, write_section, *options):
     """Eight times the sections should take about eight times the work, and not 64 times."""
     seconds = []
     for count in 1000, 8000:
@@ -103,7 +108,7 @@ def grows_evenly(name, write_section):
         for section in range(count):
             write_section(top, section)
         before = resource.getrusage(resource.RUSAGE_CHILDREN).ru_utime
-        survey(top)
+        survey(top, *options)
         seconds.append(resource.getrusage(resource.RUSAGE_CHILDREN).ru_utime - before)
     assert seconds[1] < 1 + 20 * seconds[0], seconds
 
@@ -154,3 +159,5 @@ unclosed_markup()
 grows_evenly("drawn", drawn)
 grows_evenly("mirrored", mirrored)
 grows_evenly("translated", half_translated)
+grows_evenly("drawn-skip", drawn, "--skip", "fr/*/a.md", "--skip", "*/b.md")
+grows_evenly("mirrored-skip", mirrored, "--skip", "de/a*")

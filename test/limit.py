@@ -70,6 +70,9 @@ def at_the_limit():
     write("edge/index.md", aliases + "[x](/v/0)")
     expect_refusal("edge", r"\w+/1999\.md", "--site", "/")
 
+    # A skipped page's links are still followed, so its addresses count.
+    expect_refusal("edge", r"\w+/1999\.md", "--site", "/", "--skip", "v")
+
 
 sections()
 at_the_limit()
