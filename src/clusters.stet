@@ -163,10 +163,13 @@ pub fn members(web: Web, entries: Set<Size>) -> Map<Size, Members> {
     every page in found.after_entry { follows_entry(web, entries, entry, page) }
   }
 
-  // Each stranded page that isn't an entry is listed once, and no other page is.
+  // Each stranded page that isn't an entry or skipped is listed once, and no other page is.
   claim every page in 0..web.page_count {
-    result.values().sum(found => found.count_of(page))
-      == Int(not entries.has(page) and not pruning.is_reachable(web, Set(), page))
+    result.values().sum(found => found.count_of(page)) == Int(
+      not entries.has(page)
+        and not web.skipped.has(page)
+        and not pruning.is_reachable(web, Set(), page)
+    )
   }
 
   var owners = List<Owner?>.filled(web.page_count, none)
@@ -199,8 +202,12 @@ pub fn members(web: Web, entries: Set<Size>) -> Map<Size, Members> {
     }
 
     invariant every other in 0..web.page_count {
-      clusters.values().sum(found => found.count_of(other))
-        == Int(other < page and not entries.has(other) and distances[other] is none)
+      clusters.values().sum(found => found.count_of(other)) == Int(
+        other < page
+          and not entries.has(other)
+          and not web.skipped.has(other)
+          and distances[other] is none
+      )
     }
 
     if distance is not none or entries.has(page) or web.skipped.has(page) { continue }

@@ -53,6 +53,7 @@ pub spec fn click(
 pub spec fn Crawl.is_faithful(self, site: Site, offered: Map<Size, Suggestion>) -> Bool {
   @visits.size == @web.nodes.size
     and @web.page_count == site.pages.size
+    and identical(@web.skipped, site.skipped)
     and are_explored(site, offered, @visits, @web.nodes, @dead_ends)
     and are_broken(site, offered, @visits, @dead_ends)
 }

@@ -8,7 +8,7 @@ pub spec fn is_reachable(web: Web, added: Set<Size>, page: Int) -> Bool {
 }
 
 pub spec fn reaches_every_page(web: Web, added: Set<Size>) -> Bool {
-  every page in 0..web.page_count { is_reachable(web, added, page) }
+  every page in 0..web.page_count { web.skipped.has(page) or is_reachable(web, added, page) }
 }
 
 // Whether some page is stranded without this suggestion, whichever others in `added` are taken up.

@@ -110,6 +110,10 @@ fn broken_lines(site: Site, survey: Survey) -> List<Text> {
 
 // The nearest pages come first, and the stranded ones last.
 fn listed_pages(site: Site, survey: Survey) -> List<Size> {
+  claim every page in 0..site.pages.size {
+    result.count_of(page) == Int(not site.skipped.has(page))
+  }
+
   var pages = List.filled_by(site.pages.size, page => Size(page))
   pages.retain(page => not site.skipped.has(page))
   pages.sort_by(page => (survey.distances[page] is none, survey.distances[page] else 0))

@@ -23,6 +23,11 @@ pub fn for_stranded_pages(
     suggestion.entry == entry and entry < distances.size and distances[entry] is none
   }
 
+  claim every entry, suggestion in result {
+    not site.skipped.has(entry)
+      and (suggestion.source == front_page or not site.skipped.has(suggestion.source))
+  }
+
   var suggestions = Map<Size, Suggestion>()
   for entry, page in site.pages {
     if distances[entry] is not none or site.skipped.has(entry) { continue }
@@ -39,6 +44,8 @@ pub fn for_stranded_pages(
 // Returns the reachable index page of this folder or of the nearest one above it. A link that goes
 // down from there works at each of that page's addresses, unless it's also in another folder.
 fn nearest_index(site: Site, distances: [Size?], start: Size) -> Size? {
+  claim if result is some(page) { not site.skipped.has(page) }
+
   var folder = start
   loop {
     if site.index_page(folder) is some(page)

@@ -67,7 +67,8 @@ pub fn survey(site: Site, front_path: Str, max_addresses: Size = address_limit) 
       and entries_lead_on(site, result.clusters, start)
       and every failure: Failure {
         is_listed(result.broken_links, failure)
-          == tours.is_broken(site, links_of(result.clusters), start, failure)
+          == (not site.skipped.has(failure.page)
+            and tours.is_broken(site, links_of(result.clusters), start, failure))
       }
   }
 
@@ -80,11 +81,20 @@ pub fn survey(site: Site, front_path: Str, max_addresses: Size = address_limit) 
     }
   }
 
-  // Each stranded page is listed once, and no other page is.
+  // Each stranded page that isn't skipped is listed once, and no other page is.
   claim if succeeds {
     every page, distance in result.distances {
-      result.clusters.sum(cluster => cluster.count_of(page)) == Int(distance is none)
+      result.clusters.sum(cluster => cluster.count_of(page))
+        == Int(distance is none and not site.skipped.has(page))
     }
+  }
+
+  // No one is told to write on a skipped page, to link to one, or to mend a link on one.
+  claim if succeeds {
+    (every cluster in result.clusters {
+      not site.skipped.has(cluster.suggestion.source)
+        and not site.skipped.has(cluster.suggestion.entry)
+    }) and every link in result.broken_links { not site.skipped.has(link.failure.page) }
   }
 
   var places = Places.new()
@@ -106,6 +116,7 @@ pub fn survey(site: Site, front_path: Str, max_addresses: Size = address_limit) 
   proof same_failures(site, offered, found, entries, links_of(all_clusters))
   proof has_every_address(site, offered, found, entries, links_of(all_clusters), max_addresses)
   proof same_stranded_pages(site, offered, found, distances)
+  prove every entry in entries { offered.has(entry) }
   Survey { front: front_address, distances, clusters: all_clusters, broken_links }
 }
 
@@ -141,13 +152,14 @@ fn list_clusters(
   list
 }
 
-// Where readers start, unless the path climbs out, leads to no page, or goes round a loop twice.
+// Where readers start, unless the path climbs out, leads to no page or to a skipped one, or goes
+// round a loop twice.
 pub spec fn front_visit(site: Site, path: Str) -> Visit? {
   if path.size > Size.max_items() { return none }
   way = try route_to(path)
   if way.climbs > 0 { return none }
   :page(visit) = reader.follow(site, :top, way) else return none
-  if visit.trail.is_cut_off() { none } else { visit }
+  if visit.trail.is_cut_off() or site.skipped.has(visit.page) { none } else { visit }
 }
 
 fn route_to(path: Str) -> Route? { Route.parse(route.link_between("", path)) }
@@ -210,7 +222,8 @@ fn group_dead_ends(
 ) -> (List<BrokenLink>, Map<Size, List<Text>>) {
   claim every failure: Failure {
     is_listed(result.0, failure)
-      == has_dead_end(site, found, entries, found.dead_ends.size, failure)
+      == (not site.skipped.has(failure.page)
+        and has_dead_end(site, found, entries, found.dead_ends.size, failure))
   }
 
   today = found.web.node_distances(Set())
@@ -218,7 +231,9 @@ fn group_dead_ends(
   var written = Map<Failure, Set<ShownAddress>>(), suggested = Map<Size, List<Text>>()
   for done, dead_end in found.dead_ends {
     invariant every failure: Failure {
-      written.has(failure) == has_dead_end(site, found, entries, done, failure)
+      written.has(failure)
+        == (not site.skipped.has(failure.page)
+          and has_dead_end(site, found, entries, done, failure))
     }
 
     if later[dead_end.node] is none { continue }

@@ -67,9 +67,10 @@ pub spec fn reaches_page(
   }
 }
 
+// A skipped page needn't be reached.
 pub spec fn reaches_every_page(site: Site, added: [Suggestion], front: Visit) -> Bool {
   every page in 0..site.pages.size {
-    any clicks: Size { reaches_page(site, added, front, page, clicks) }
+    site.skipped.has(page) or any clicks: Size { reaches_page(site, added, front, page, clicks) }
   }
 }
 
@@ -80,7 +81,8 @@ pub spec fn has_more_addresses(site: Site, added: [Suggestion], front: Visit, li
   }
 }
 
-// The same, once some links are tried. There's at most one for each stranded page, and no other.
+// The same, once some links are tried. There's at most one for each stranded page that isn't
+// skipped, and no other.
 pub spec fn may_have_more_addresses(site: Site, front: Visit, limit: Int) -> Bool {
   any tried: [Suggestion] {
     are_for_stranded_pages(site, tried, front) and has_more_addresses(site, tried, front, limit)
@@ -90,6 +92,7 @@ pub spec fn may_have_more_addresses(site: Site, front: Visit, limit: Int) -> Boo
 pub spec fn are_for_stranded_pages(site: Site, tried: [Suggestion], front: Visit) -> Bool {
   tried.all_distinct(link => link.entry) and every link in tried {
     link.entry < site.pages.size
+      and not site.skipped.has(link.entry)
       and every clicks: Size { not reaches_page(site, [], front, link.entry, clicks) }
   }
 }

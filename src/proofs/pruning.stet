@@ -31,7 +31,7 @@ proof fn page_is_cut_off(
   page: Size,
   suggestion: Size,
 ) {
-  require are_settled(web, added, ways, []), page < web.page_count
+  require are_settled(web, added, ways, []), page < web.page_count, not web.skipped.has(page)
   require every node, way in ways {
     if web.nodes[node].page == page { WayIn.only(suggestion).covers(way) }
   }

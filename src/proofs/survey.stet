@@ -514,6 +514,7 @@ proof fn only_tries_stranded_pages(
     suggestion.entry == entry and entry < distances.size and distances[entry] is none
   }
 
+  require every entry, _ in offered { not site.skipped.has(entry) }
   claim tours.are_for_stranded_pages(site, offered.values(), front)
 }
 
