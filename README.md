@@ -72,6 +72,21 @@ fetched.
 - `install.html` finds install.md, and `faq` or `faq/` finds faq.html or faq.md, unless a file or a
   folder with an index has that very name. `_index.md` can be a folder's index.
 
+## Skipping pages
+To keep drafts and generated pages out of the report, give `--skip` for each, with or without
+`--site`. Quote a pattern that has a `*`, so that the shell leaves it alone.
+
+    out/stranded docs --skip drafts --skip node_modules --skip 'api/*.md'
+
+- A pattern is a path relative to FOLDER, in which `*` stands for any characters within one name.
+  It's matched with the path that the report lists a page by, and with the folders above it. So
+  `drafts` covers drafts/old/a.md, but not drafts.md or guide/drafts/a.md.
+- A skipped page isn't counted or listed, no suggested link goes on it or to it, and its broken
+  links aren't reported. It can't be the front page.
+- A reader can still click through it, so a page that a reachable draft links to isn't stranded. For
+  the same reason skipped pages are still read, and their addresses count toward the limit.
+- A link to a missing file is still broken, whatever its path, and "Not read" lists all that it did.
+
 ## Site generators
 No site generator is assumed, so **some generators' links are misjudged, with no warning,** even with
 `--site`. If yours writes any of these, survey the HTML that it builds, though that won't help with
@@ -95,39 +110,43 @@ No site generator is assumed, so **some generators' links are misjudged, with no
   another tag of a Markdown page.
 
 ## What's proved, and what's tested
-The proofs begin once the folder has been read, with its names, its pages, the links found on each
-and its redirects' targets. They're about a reader who clicks those links from address to address,
-goes through up to 20 redirects in a click, and cuts loops off as NOTES.md says. After two laps of a
-loop, that reader skips a link that climbs back out of it, which a browser would follow.
-src/reader.stet and src/tours.stet define that reader. For any tree, with or without `--site`, it's
-**proved** that:
+The proofs begin once the folder has been read, with its names, its pages, the links found on each,
+its redirects' targets and which pages are skipped. They're about a reader who clicks those links
+from address to address, on skipped pages too, goes through up to 20 redirects in a click, and cuts
+loops off as NOTES.md says. After two laps of a loop, that reader passes over a link that climbs
+back out of it, which a browser would follow. src/reader.stet and src/tours.stet define that reader.
+For any tree, with or without `--site` and `--skip`, it's **proved** that:
 - A page's distance is the fewest clicks that take the reader to it, and it has none only if no
   clicks do.
-- Leaving out any one of the suggested links leaves some page stranded.
-- Each stranded page is under exactly one suggested link, and no other page is. The reader can go on
-  from an entry to each page that's marked `then`, by links that are there today.
-- A link is listed as broken, with a reason, just when it fails for that reason at an address that
-  the reader can reach once the suggested links are added.
+- Leaving out any one of the suggested links strands some page that isn't skipped.
+- Each stranded page that isn't skipped is under exactly one suggested link, and no other page is.
+  The reader can go on from an entry to each page that's marked `then`, by links that are there now.
+- No suggested link goes on a skipped page, or has one as its entry. The front page isn't skipped.
+- A link is listed as broken, with a reason, just when its page isn't skipped, and it fails for that
+  reason at an address that the reader can reach once the suggested links are added.
+- The list from which pages are counted and given their distances has each page once, unless it's
+  skipped, and then not at all. Printing that list is only tested.
 - A link that leads to a page without `--site` leads to the same page with it, so from the same
   front page none is stranded or farther away. That the folder is read as the same files and pages
   either way, with no link or redirect lost, is only tested.
 - The survey ends, whatever circles the redirects or the symbolic links make.
 - There's no report if the reader can come to more addresses than the limit, once the suggested
   links are added. A tree is refused for its size only if the reader can come to more than the limit
-  today, or with at most one link added for each stranded page.
+  today, or with at most one link added for each stranded page that isn't skipped.
 - The report has a line for each suggested link, which ends with the very text that the survey
   tried.
 
-That the suggested links reach every readable page is **checked on every run**, by a check that's
-proved right for that reader. The program would stop rather than print links that don't. That it
-never has to stop is only tested. The compiler checks that it only reads files, and the runtime
-keeps it inside FOLDER.
+That the suggested links reach every readable page that isn't skipped is **checked on every run**,
+by a check that's proved right for that reader. The program would stop rather than print links that
+don't. That it never has to stop is only tested. The compiler checks that it only reads files, and
+the runtime keeps it inside FOLDER.
 
 The rest is **only tested**:
 - What the proofs begin with: listing the folder, telling which files are pages, which are
   redirects and which can't be read, decoding them, finding links, frames and a redirect's target,
   skipping code examples, and undoing a link's escapes. Likewise, reading the address of `--site`,
-  and telling which links from the root lie in it.
+  telling which links from the root lie in it, reading the patterns of `--skip`, and telling which
+  pages they cover.
 - Where a symbolic link leads, which file is a folder's index, and which is found by a published
   name. The reader in the proofs takes those from the program, so a mistake there would be in both.
 - Which page is chosen as an entry, which page gets the link, and that each link leads to the entry
@@ -138,7 +157,7 @@ The rest is **only tested**:
   and order, and the exit code.
 
 test/model.py covers most of those by comparing the report with a slow reader's findings, on random
-trees of real files, with and without loops, redirects and `--site`. It also writes in the suggested
-links, and leaves each one out in turn. test/large.py checks that the time grows in step with the
-pages, on a few kinds of tree, and test/limit.py runs trees on both sides of the limit. Memory was
-measured by hand. Failures of permission are tested on a simulated disk only.
+trees of real files, with and without loops, redirects, `--site` and `--skip`. It also writes in the
+suggested links, and leaves each one out in turn. test/large.py checks that the time grows in step
+with the pages, on a few kinds of tree, and test/limit.py runs trees on both sides of the limit.
+Memory was measured by hand. Failures of permission are tested on a simulated disk only.
