@@ -85,7 +85,7 @@ To keep drafts and generated pages out of the report, give `--skip` for each, wi
   links aren't reported. It can't be the front page.
 - A reader can still click through it, so a page that a reachable draft links to isn't stranded. For
   the same reason skipped pages are still read, and their addresses count toward the limit.
-- A link to a missing file is still broken, whatever its path, and "Not read" lists all that it did.
+- A link to a missing file is still broken, whatever its path, and nothing is left out of "Not read".
 
 ## Site generators
 No site generator is assumed, so **some generators' links are misjudged, with no warning,** even with
