@@ -81,8 +81,8 @@ To keep drafts and generated pages out of the report, give `--skip` for each, wi
 - A pattern is a path relative to FOLDER, in which `*` stands for any characters within one name.
   It's matched with the path that the report lists a page by, and with the folders above it. So
   `drafts` covers drafts/old/a.md, but not drafts.md or guide/drafts/a.md.
-- A skipped page isn't counted or listed, no suggested link goes on it or to it, and its broken
-  links aren't reported. It can't be the front page.
+- A skipped page isn't counted or listed, no suggested link goes on it or has it as its entry, and
+  its broken links aren't reported. It can't be the front page.
 - A reader can still click through it, so a page that a reachable draft links to isn't stranded. For
   the same reason skipped pages are still read, and their addresses count toward the limit.
 - A link to a missing file is still broken, whatever its path, and nothing is left out of "Not read".
@@ -110,51 +110,57 @@ No site generator is assumed, so **some generators' links are misjudged, with no
   another tag of a Markdown page.
 
 ## What's proved, and what's tested
-The proofs begin once the folder has been read, with its names, its pages, the links found on each,
-its redirects' targets and which pages are skipped. They're about a reader who clicks those links
-from address to address, on skipped pages too, goes through up to 20 redirects in a click, and cuts
-loops off as NOTES.md says. After two laps of a loop, that reader passes over a link that climbs
-back out of it, which a browser would follow. src/reader.stet and src/tours.stet define that reader.
+The proofs cover the middle of the job. Reading the folder comes before them and printing the report
+comes after, and both are only tested, apart from the last rule below. They say nothing about a run
+that crashes or runs out of memory, or about how long a run takes.
+
+They're about an imagined reader, who is defined in src/reader.stet and src/tours.stet. That reader
+clicks the links that the program found, on skipped pages too, and goes through up to 20 redirects
+in a click. Unlike a browser, the reader passes over a link that climbs back out of a loop of
+symbolic links after two laps. NOTES.md has an example.
+
 For any tree, with or without `--site` and `--skip`, it's **proved** that:
 - A page's distance is the fewest clicks that take the reader to it, and it has none only if no
   clicks do.
+- The list of distances has each page once, unless it's skipped, and then not at all.
 - Leaving out any one of the suggested links strands some page that isn't skipped.
-- Each stranded page that isn't skipped is under exactly one suggested link, and no other page is.
-  The reader can go on from an entry to each page that's marked `then`, by links that are there now.
-- No suggested link goes on a skipped page, or has one as its entry. The front page isn't skipped.
-- A link is listed as broken, with a reason, just when its page isn't skipped, and it fails for that
-  reason at an address that the reader can reach once the suggested links are added.
-- The list from which pages are counted and given their distances has each page once, unless it's
-  skipped, and then not at all. Printing that list is only tested.
+- Only stranded pages that aren't skipped are under the suggested links, and none is there twice.
+- The reader can go on from an entry to each page that's marked `then`, by links that are there now.
+- The front page isn't skipped, and no suggested link goes on a skipped page or has one as its
+  entry. But if the link's page has several addresses, it may lead to a skipped page from another.
+- A link is listed as broken if it fails at any address that the reader can reach once the suggested
+  links are added, unless its page is skipped. No other link is, and the reason given is right.
 - A link that leads to a page without `--site` leads to the same page with it, so from the same
-  front page none is stranded or farther away. That the folder is read as the same files and pages
-  either way, with no link or redirect lost, is only tested.
+  front page none is stranded or farther away.
 - The survey ends, whatever circles the redirects or the symbolic links make.
 - There's no report if the reader can come to more addresses than the limit, once the suggested
-  links are added. A tree is refused for its size only if the reader can come to more than the limit
-  today, or with at most one link added for each stranded page that isn't skipped.
-- The report has a line for each suggested link, which ends with the very text that the survey
-  tried.
+  links are added.
+- A tree is refused for its size only if the reader can pass the limit today, or with at most one
+  link added for each stranded page that isn't skipped. Those needn't be the suggested links.
+- The report has a line for each suggested link, spelled just as the survey tried it.
 
-That the suggested links reach every readable page that isn't skipped is **checked on every run**,
-by a check that's proved right for that reader. The program would stop rather than print links that
-don't. That it never has to stop is only tested. The compiler checks that it only reads files, and
-the runtime keeps it inside FOLDER.
+It's **checked on every run** that the suggested links reach every readable page that isn't skipped,
+and so that each stranded one is under some link. The check is proved right for that reader, and the
+program would stop rather than print links that fail it. That it never has to stop is only tested.
+
+The compiler checks that the program changes no file, and the runtime keeps it inside FOLDER.
 
 The rest is **only tested**:
-- What the proofs begin with: listing the folder, telling which files are pages, which are
-  redirects and which can't be read, decoding them, finding links, frames and a redirect's target,
-  skipping code examples, and undoing a link's escapes. Likewise, reading the address of `--site`,
-  telling which links from the root lie in it, reading the patterns of `--skip`, and telling which
-  pages they cover.
+- Reading the folder: listing it, decoding its files, and telling which are pages, which are
+  redirects and which can't be read.
+- Finding links, frames and a redirect's target, and leaving out code examples.
+- Reading a link: whether it's relative or lies in the site's path, and what its dots, escapes,
+  query and fragment mean.
+- Reading `--front`, `--site` and `--skip`, and telling which pages a pattern covers.
+- That `--site` finds the same files and pages as a run without it, and loses no link or redirect.
 - Where a symbolic link leads, which file is a folder's index, and which is found by a published
   name. The reader in the proofs takes those from the program, so a mistake there would be in both.
 - Which page is chosen as an entry, which page gets the link, and that each link leads to the entry
   that's listed under it. Likewise, which pages are marked `also`, and which link they're under.
 - That the limit is 5,000,000, which link is tried for a stranded page, and the address that a
   refusal gives.
-- The addresses that are printed under a broken or a suggested link, the rest of the report's text
-  and order, and the exit code.
+- Printing the report, with its totals, its order and the addresses under a broken or a suggested
+  link, and choosing the exit code.
 
 test/model.py covers most of those by comparing the report with a slow reader's findings, on random
 trees of real files, with and without loops, redirects, `--site` and `--skip`. It also writes in the
