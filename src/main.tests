@@ -871,3 +871,69 @@ test "a pattern that isn't a plain relative path is a wrong option" with scenari
     }
   })
 }
+
+test "a page that reloads itself by its own name is no redirect" with scenarios {
+  files: [(Str, [u8])] = [
+    ("docs/index.html", `<a href="status.html">Status</a>`),
+    (
+      "docs/status.html",
+      """
+        <meta http-equiv="refresh" content="60; url=status.html">
+        <a href="log.html">Log</a>
+        """,
+    ),
+    ("docs/log.html", "<h1>Log</h1>"),
+  ]
+  expected = """
+    3 pages, 0 stranded. The front page is index.html
+
+    Clicks from the front page
+       0  index.html
+       1  status.html
+       2  log.html
+
+    """
+  expect_report(files, 0, expected)
+}
+
+test "nor is one that comes back another way, but a circle of two is broken" with scenarios {
+  files: [(Str, [u8])] = [
+    (
+      "docs/index.html",
+      """
+        <meta http-equiv="refresh" content="300; url=./?again=1">
+        <a href="a.html">A</a>
+        """,
+    ),
+    ("docs/a.html", `<meta http-equiv="refresh" content="0; url=b.html">`),
+    ("docs/b.html", `<meta http-equiv="refresh" content="0; url=a.html">`),
+    (
+      "docs/ci/live.html",
+      """
+        <meta http-equiv="refresh" content="5; url=../ci/live.html#end">
+        <a href="runs.md">Runs</a>
+        <a href="gone.md">Gone</a>
+        """,
+    ),
+    ("docs/ci/runs.md", "# Runs"),
+  ]
+  expected = """
+    3 pages, 2 stranded. The front page is index.html
+
+    Links to add
+      In index.html, link to ci/live.html
+        entry  ci/live.html
+        then   ci/runs.md
+
+    Broken links
+      ci/live.html:3: gone.md: there's no such file or folder
+      index.html:2: a.html: its redirect leads nowhere
+
+    Clicks from the front page
+       0  index.html
+       -  ci/live.html
+       -  ci/runs.md
+
+    """
+  expect_report(files, 1, expected)
+}
