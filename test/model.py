@@ -6,7 +6,6 @@ itself wrong, the report is also compared with a reader who never cuts a loop of
 never enters one.
 """
 import collections
-import copy
 import os
 import posixpath
 import random
@@ -28,9 +27,9 @@ BROKEN_LINK = rf"  ({NAME}):(\d+): (\S+): (.*)\n((?:    when read at .*\n)*)"
 ADDRESS = rf"    when read at ({NAME})(, once the links above are added)?\n"
 FROM_ROOT = r"(?i)(https?:)?/"
 
-# check() names 13 kinds of tree, and there are nine reasons for a link to be broken. With --site,
+# check() names 15 kinds of tree, and there are nine reasons for a link to be broken. With --site,
 # climbing out isn't one of them, and compare_with_plain() names six more kinds.
-FEATURE_COUNTS = {False: 22, True: 27}
+FEATURE_COUNTS = {False: 24, True: 29}
 
 # With --skip, only the kinds that skipped_features() names are counted, and a skipped front page.
 SKIP_FEATURE_COUNT = 7
@@ -199,8 +198,7 @@ def front_page(site, front):
 
 def compare_with_plain(site, front, distances, clicks):
     """--site puts no page farther away. Returns the kinds of link that it made a difference to."""
-    plain = copy.copy(site)
-    plain.published = None
+    plain = site.without_site()
     if front_page(plain, front):
         before = survey(plain, front).distances
         assert before == site.listed(browse(plain, site.links, [front_page(plain, front)]).distances)
@@ -270,6 +268,12 @@ def check(site, front):
         "a redirect to a page": redirects,
         "a redirect at another address": any(one.address != one.page for one in redirects),
         "two redirects in a row": any(target.page in site.redirects for target in targets),
+        "a page that reloads itself": site.reloads,
+        "a reload that leads elsewhere from another address": any(
+            site.request(visit.address, site.reloads[visit.page]).page != visit.page
+            for visit in visits
+            if visit.page in site.reloads
+        ),
         "an escaped suggestion": any("%" in url for _, url in suggestions),
         "a page that bypasses its entry": any(one.bypassing for one in report.clusters),
         "a suggestion that fails somewhere": any(one.broken_at for one in report.clusters),

@@ -2,6 +2,7 @@
 
 It joins each link to its address as text, and asks Linux what is there.
 """
+import copy
 import errno
 import functools
 import os
@@ -80,7 +81,13 @@ class Site:
         self.links = {page: [] for page in sorted(self.pages.values())}
         self.texts = {page: "" for page in self.links}
         self.redirects = {}  # the path that each one's target means, or None if that's ignored
+        self.reloads = {}  # the same, for the pages whose refresh leads back to them
         self.skip = []  # the patterns of --skip
+
+    def without_site(self):
+        plain = copy.copy(self)
+        plain.published = None
+        return plain
 
     def is_skipped(self, page):
         paths = [page[: end.start()] for end in re.finditer(r"/|\Z", page)]

@@ -150,12 +150,23 @@ def draw(rng, base, is_published=False):
                 break
         return path
 
+    def path_back(page):
+        """Returns a path that leads to the page, or nearly, by any of its names."""
+        tries = [random_path(page) for _ in range(10)]
+        found = [path for path in tries if site.request(page, path).page == page]
+        own = posixpath.basename(page)
+        return rng.choice(found + [own, f"{own}/", "../" * rng.randint(0, 2) + page])
+
+    paths = [posixpath.join(top, folder, name) for folder in folders for name in file_names]
+    aliased = {os.path.realpath(path) for path in paths if os.path.islink(path)}
     share_of_redirects = rng.choice([0, 0.15, 0.4])
     for page in site.links:
         if rng.random() < 0.3:
             add_false_meta(rng, site, page, random_path(page))
         if rng.random() < share_of_redirects:
-            add_redirect(rng, site, page, random_path(page))
+            add_refresh(rng, site, page, random_path(page))
+        elif rng.random() < (0.5 if f"{top}/{page}" in aliased else 0.1):
+            add_refresh(rng, site, page, path_back(page))
         elif rng.random() < 0.1:
             add_text(site, page, meta(rng, rng.choice(RELOADS)) + meta(rng, "0; URL"), "gone.md")
 
@@ -233,12 +244,15 @@ def meta(rng, content):
     return rng.choice(METAS).replace("TEXT", html.escape(content))
 
 
-def add_redirect(rng, site, page, path):
+def add_refresh(rng, site, page, path):
     is_internal = rng.random() < 0.9
     url = spell(rng, site, path, True) if is_internal else rng.choice(leaving(site))
     later = meta(rng, rng.choice(RELOADS + ["0; gone.md"])) if rng.random() < 0.3 else ""
     add_text(site, page, meta(rng, rng.choice(REFRESHES)) + later, html.escape(url))
-    site.redirects[page] = path if is_internal else None
+    if is_internal and site.without_site().request(page, path).page == page:
+        site.reloads[page] = path
+    else:
+        site.redirects[page] = path if is_internal else None
 
 
 def add_false_meta(rng, site, page, path):
