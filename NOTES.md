@@ -25,6 +25,7 @@
 11. A skipped page is never counted, listed as a page, or given a suggested link, and nothing
     written on it is called broken.
 12. `--skip` changes no other page's distance. Without it, no page is skipped.
+13. A page whose relative refresh only reloads it is never a redirect.
 
 ## Other rules
 ### Pages
@@ -126,6 +127,9 @@ These hold for links, frames and redirects' targets alike.
   and comments. That's read as a browser does, with any delay, and counts inside `<noscript>` too.
 - The first refresh decides, and one that a browser passes over, such as `content="url=a.md"` with
   no delay, isn't one. If it has no target, or only a query or a fragment, the file is a page.
+- So it is, at every address, if the target leads straight back to the file, by any of its names.
+  That's judged from the path that the report lists it by, and always as without `--site`. The
+  refresh isn't a link. A circle of two or more files is broken.
 - A redirect isn't counted or listed, no suggested link goes on it or to it, and its other links
   don't count. It can be its folder's index, and then no page is.
 - A link that arrives at a redirect goes on to the target, which is judged like any link, from the

@@ -334,7 +334,8 @@ test "twenty redirects in a row are followed, and no more" with scenarios {
 
 test "a redirect that ends at no page is no front page" with scenarios {
   with_docs(() => {
-    for target in ["gone.md", "start.html", "logo.png", "https://host/"] {
+    write_file("docs/back.html", redirect("start.html"))
+    for target in ["gone.md", "back.html", "logo.png", "https://host/"] {
       write_file("docs/start.html", redirect(target))
       result = run_command("docs --front start.html")
       expect result.exit_code == 2 and result.stdout == ""

@@ -81,7 +81,7 @@ pub fn Site.load(
 
     written = links_in(bytes, format_of(home) else panic("a home has a page's name"))
     if written.first_where(link => link.is_refresh) is some(refresh)
-        and not route.stays_on_page(refresh.target) {
+        and not leads_back(tree, number, home, refresh.target) {
       contents[number] = :document(:redirect(redirects.size))
       redirects.push(route_of(refresh.target, address))
       continue
@@ -138,6 +138,23 @@ fn links_in(bytes: [u8], format: Format) -> List<Link> {
     :markdown => markdown.links_in(source)
     :html => links.in_html(source)
   }
+}
+
+// Whether a link that's read at the file's home leads straight back to the file. That's judged as
+// without --site, so that the option can't change which files are pages.
+fn leads_back(tree: Tree, file: Size, home: File, target: Str) -> Bool {
+  way = Route.parse(target) else return route.stays_on_page(target)
+  var folder = home.folder
+  for _ in 0..way.climbs { folder = tree.folders[folder].parent else return false }
+  for at, name in way.names {
+    found = tree.look_up(folder, name) catch _ { return false }
+    match found {
+      :folder(inner) => folder = inner
+      :file(other) => return other == file and at == way.names.size - 1 and not way.must_be_folder
+    }
+  }
+
+  first_file(tree, folder, index_names) is some((_, index)) and index == file
 }
 
 fn internal_links(written: [Link], address: SiteAddress?) -> List<InternalLink> {
@@ -209,10 +226,14 @@ pub fn Site.lacks_index(self, folder: Size) -> Bool {
 // index. Returns its name, which is in the same folder as that one, and its number.
 pub fn Site.stand_in_for(self, folder: Size, name: Str) -> (Text, Size)? {
   if @address is none or not @is_vacant(folder, name) { return none }
+  first_file(@tree, folder, names_published_as(name))
+}
 
-  for other in names_published_as(name) {
-    target = @tree.look_up(folder, other) catch _ { continue }
-    if target is :file(file) { return (other, file) }
+// Returns the first of the names that stands for a file in the folder, and that file's number.
+fn first_file(tree: Tree, folder: Size, names: [Text]) -> (Text, Size)? {
+  for name in names {
+    target = tree.look_up(folder, name) catch _ { continue }
+    if target is :file(file) { return (name, file) }
   }
 
   none

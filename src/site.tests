@@ -1,4 +1,4 @@
-import ./samples { site_of }
+import ./samples { redirect, site_of }
 import ./tree { top_folder }
 
 fn summary(site: Site) -> List<Text> {
@@ -65,4 +65,19 @@ test "a stand-in is the first of the other names that is a file" {
 test "nothing stands in for what's there, even if that leads nowhere" {
   entry = each("a", "a -> gone", "a/README.md", "a/index.md: denied", "a/index.md -> /b.md")
   expect stand_in("a", [entry, "a.md"]) is none
+}
+
+// Whether a/index.md is a page, if it has a refresh with this target.
+fn is_page(target: Str, published_at: Str?) -> Bool {
+  refreshing = "a/index.md: {redirect(target)}"
+  site = site_of([refreshing, "a/README.md", "a/l -> .", "b.md -> a/index.md"], published_at)
+  site.pages.any(page => page.path == "a/index.md")
+}
+
+test "a refresh only reloads its file if it leads there from its own path, as without --site" {
+  published_at: Str? = each(none, "/docs/")
+  expect is_page(each("index.md", ".", "../a", "l/l/l/", "../b.md", "x/../?y"), published_at)
+  for target in ["README.md", "a/", "index.md/", "index.md/x", "index", "/docs/a", "../../docs/a"] {
+    expect not is_page(target, published_at)
+  }
 }

@@ -111,7 +111,12 @@ test "a redirect's target is judged from the address at which the redirect was r
 }
 
 test "a redirect that goes round a loop of symbolic links leads nowhere" {
-  site = site_of(["index.md: [](a.md)", "a.md: {redirect("l/a.md")}", "l -> ."])
+  site = site_of([
+    "index.md: [](a.md)",
+    "a.md: {redirect("l/b.md")}",
+    "b.md: {redirect("l/a.md")}",
+    "l -> .",
+  ])
   expect survey(site, ".").broken_links.map(link => link.failure.fault) == [:dead_redirect]
 }
 
