@@ -938,3 +938,78 @@ test "nor is one that comes back another way, but a circle of two is broken" wit
     """
   expect_report(files, 1, expected)
 }
+
+test "a refresh in noscript is one of its page's links" with scenarios {
+  files: [(Str, [u8])] = [
+    (
+      "docs/index.html",
+      """
+        <noscript><meta http-equiv="refresh" content="0; url=plain.html"></noscript>
+        <a href="app.html">App</a>
+        """,
+    ),
+    ("docs/plain.html", "<h1>Plain</h1>"),
+    (
+      "docs/app.html",
+      """
+        <noscript><meta http-equiv="refresh" content="0; url=gone.html"></noscript>
+        <a href="https://example.org/">Us</a>
+        """,
+    ),
+  ]
+  expected = """
+    3 pages, 0 stranded. The front page is index.html
+
+    Broken links
+      app.html:1: gone.html: there's no such file or folder
+
+    Clicks from the front page
+       0  index.html
+       1  app.html
+       1  plain.html
+
+    """
+  expect_report(files, 1, expected)
+}
+
+test "a stub whose only link is its refresh's target is still a redirect" with scenarios {
+  files: [(Str, [u8])] = [
+    (
+      "docs/index.html",
+      """
+        <noscript><meta http-equiv="refresh" content="1; url=v2/"></noscript>
+        <script>location.replace("v2/")</script>
+        Redirecting to <a href="v2/">v2</a>
+        """,
+    ),
+    ("docs/v2/index.html", `<a href="old.html">Old</a>`),
+    (
+      "docs/v2/old.html",
+      """
+        <noscript>Please wait</noscript>
+        <meta http-equiv="refresh" content="0; url=new.html">
+        <a href="gone.html">Gone</a>
+        """,
+    ),
+    (
+      "docs/v2/new.html",
+      """
+        <noscript><meta http-equiv="refresh" content="0; url=plain.html"></noscript>
+        <a href="/docs/v2/tips.html">Tips</a>
+        """,
+    ),
+    ("docs/v2/plain.html", "<h1>Plain</h1>"),
+    ("docs/v2/tips.md", "# Tips"),
+  ]
+  expected = """
+    4 pages, 0 stranded. The front page is v2/index.html
+
+    Clicks from the front page
+       0  v2/index.html
+       1  v2/new.html
+       2  v2/plain.html
+       2  v2/tips.md
+
+    """
+  expect_report(files, 0, expected, "--site /docs/")
+}
