@@ -27,9 +27,9 @@ BROKEN_LINK = rf"  ({NAME}):(\d+): (\S+): (.*)\n((?:    when read at .*\n)*)"
 ADDRESS = rf"    when read at ({NAME})(, once the links above are added)?\n"
 FROM_ROOT = r"(?i)(https?:)?/"
 
-# check() names 15 kinds of tree, and there are nine reasons for a link to be broken. With --site,
+# check() names 17 kinds of tree, and there are nine reasons for a link to be broken. With --site,
 # climbing out isn't one of them, and compare_with_plain() names six more kinds.
-FEATURE_COUNTS = {False: 24, True: 29}
+FEATURE_COUNTS = {False: 26, True: 31}
 
 # With --skip, only the kinds that skipped_features() names are counted, and a skipped front page.
 SKIP_FEATURE_COUNT = 7
@@ -274,6 +274,8 @@ def check(site, front):
             for visit in visits
             if visit.page in site.reloads
         ),
+        "a page with a refresh in noscript": any(one.page in site.fallbacks for one in visits),
+        "a redirect in noscript": any(one.page in site.fallbacks for one in redirects),
         "an escaped suggestion": any("%" in url for _, url in suggestions),
         "a page that bypasses its entry": any(one.bypassing for one in report.clusters),
         "a suggestion that fails somewhere": any(one.broken_at for one in report.clusters),

@@ -82,6 +82,8 @@ class Site:
         self.texts = {page: "" for page in self.links}
         self.redirects = {}  # the path that each one's target means, or None if that's ignored
         self.reloads = {}  # the same, for the pages whose refresh leads back to them
+        self.spellings = {page: set() for page in self.links}  # of all links, even ignored ones
+        self.fallbacks = {}  # the refreshes in <noscript> that decide, as Links
         self.skip = []  # the patterns of --skip
 
     def without_site(self):

@@ -58,6 +58,11 @@ MARKDOWN_DECOYS = [
 REFRESHES = ["0; url=URL", "5;uRL='URL'", ' 1.5 , Url = "URL" x', "0; URL", ".5,'URL", "300 url=URL "]
 METAS = ['<meta http-equiv="refresh" content="TEXT">', '<head><META CONTENT="TEXT" HTTP-EQUIV=Refresh />']
 
+# In the first of these lists META is inside <noscript>, and in the second it isn't.
+NOSCRIPTS = ["<noscript>META</noscript>", "<div><NOSCRIPT class=x>\n\n<p>META</p>\n\n</noscript></div>"]
+NOT_NOSCRIPTS = ["META"] * 6 + ["<noscript>x</NOSCRIPT>META", "<p>META<noscript></noscript>"]
+NOT_NOSCRIPTS += ["<p><!-- <noscript> -->META", "<pre><noscript></pre>META"]
+
 # These stay on their page, and decide that it's an ordinary one.
 RELOADS = ["300", "0;", "0; url=", "0; url=''", "0; url=#top", "0; ' ?page=2'"]
 
@@ -98,9 +103,9 @@ def draw(rng, base, is_published=False):
     os.mkdir(f"{base}/outside")
     with open(f"{base}/outside/index.md", "w") as file:
         file.write("[x](private.md)")
-    if rng.random() < 0.2:
+    if rng.random() < 0.4:
         os.mkfifo(f"{top}/{a}/pipe.md")  # Even root can't read this as a page.
-        rare_names.append("pipe.md")
+        rare_names += ["pipe.md"] * 2
 
     targets = [path for path in files if not path.endswith(".txt")] + [index] * 4
     for _ in range(rng.randint(0, 10)):
@@ -171,9 +176,17 @@ def draw(rng, base, is_published=False):
             add_text(site, page, meta(rng, rng.choice(RELOADS)) + meta(rng, "0; URL"), "gone.md")
 
     for page in site.links:
+        if page in site.fallbacks and rng.random() < 0.5:
+            add_stub_text(rng, site, page, random_path(page))
+            continue
         for _ in range(rng.randint(0, 3)):
             add_decoy(rng, site, page, random_path(page))
             add_link(rng, site, page, random_path(page))
+
+    for page, refresh in site.fallbacks.items():
+        if site.spellings[page] - {refresh.url}:
+            del site.redirects[page]
+            site.links[page] += [refresh] if refresh.path else []
 
     for redirect in site.redirects:
         del site.links[redirect]
@@ -225,6 +238,7 @@ def add_link(rng, site, page, path):
     else:
         template, escaped = rng.choice(HTML_LINKS), html.escape(url)
     shown = url.replace("\\", "/")
+    site.spellings[page].add(shown)
     site.links[page].append(Link(path, shown, add_text(site, page, template, escaped)))
 
 
@@ -234,10 +248,21 @@ def leaving(site):
 
 def add_decoy(rng, site, page, path):
     if rng.random() < 0.2:
-        add_text(site, page, HTML_LINKS[0], rng.choice(leaving(site) + STAYING))
+        url = rng.choice(leaving(site) + STAYING)
+        site.spellings[page].add(url.replace("\\", "/"))
+        add_text(site, page, HTML_LINKS[0], url)
     else:
         templates = HTML_DECOYS + (MARKDOWN_DECOYS if is_markdown(page) else [])
         add_text(site, page, rng.choice(templates), encode(rng.choice([path, "gone.md"])))
+
+
+def add_stub_text(rng, site, page, path):
+    """Adds a decoy, and perhaps a link that's spelled just as the page's refresh is."""
+    add_decoy(rng, site, page, path)
+    refresh = site.fallbacks[page]
+    if rng.random() < 0.5:
+        line = add_text(site, page, rng.choice(HTML_LINKS), html.escape(refresh.url))
+        site.links[page] += [refresh._replace(line=line)] if refresh.path else []
 
 
 def meta(rng, content):
@@ -248,11 +273,16 @@ def add_refresh(rng, site, page, path):
     is_internal = rng.random() < 0.9
     url = spell(rng, site, path, True) if is_internal else rng.choice(leaving(site))
     later = meta(rng, rng.choice(RELOADS + ["0; gone.md"])) if rng.random() < 0.3 else ""
-    add_text(site, page, meta(rng, rng.choice(REFRESHES)) + later, html.escape(url))
+    is_fallback = rng.random() < 0.25
+    wrapper = rng.choice(NOSCRIPTS if is_fallback else NOT_NOSCRIPTS)
+    template = wrapper.replace("META", meta(rng, rng.choice(REFRESHES)) + later)
+    line = add_text(site, page, template, html.escape(url))
     if is_internal and site.without_site().request(page, path).page == page:
         site.reloads[page] = path
     else:
         site.redirects[page] = path if is_internal else None
+        if is_fallback:
+            site.fallbacks[page] = Link(site.redirects[page], url.replace("\\", "/"), line)
 
 
 def add_false_meta(rng, site, page, path):
