@@ -124,12 +124,17 @@ These hold for links, frames and redirects' targets alike.
 
 ### Redirects
 - A redirect is a Markdown or HTML file with `<meta http-equiv="refresh">` outside its code examples
-  and comments. That's read as a browser does, with any delay, and counts inside `<noscript>` too.
+  and comments. That's read as a browser does, with any delay.
 - The first refresh decides, and one that a browser passes over, such as `content="url=a.md"` with
   no delay, isn't one. If it has no target, or only a query or a fragment, the file is a page.
 - So it is, at every address, if the target leads straight back to the file, by any of its names.
   That's judged from the path that the report lists it by, and always as without `--site`. The
-  refresh isn't a link. A circle of two or more files is broken.
+  refresh isn't a link, even inside `<noscript>`. A circle of two or more files is broken.
+- Otherwise, if the first refresh is inside `<noscript>`, and the file has any link that's spelled
+  differently from its target, the file is a page, and that refresh is a link of one click.
+  - An ignored link will do, such as `#top`, but not a later refresh or a link in a code example.
+  - Spellings are compared as the report would write them, without the spaces around them.
+  - A `<noscript>` lasts until the next `</noscript>`, or else to the end of the page.
 - A redirect isn't counted or listed, no suggested link goes on it or to it, and its other links
   don't count. It can be its folder's index, and then no page is.
 - A link that arrives at a redirect goes on to the target, which is judged like any link, from the

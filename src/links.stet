@@ -4,14 +4,22 @@ import html
 import ./refresh
 
 // `target` is the link's URL, with the escapes of the page's own format undone.
-pub data Link { line: Size, target: Text, is_refresh: Bool = false }
+pub data Link {
+  line: Size,
+  target: Text,
+  is_refresh: Bool = false,
+  is_fallback: Bool = false,  // it's a refresh inside <noscript>
+}
+
+// How things stood at a code example's start tag.
+type Mark { link_count: Size, is_in_noscript: Bool }
 
 // A code example's links are dropped at its end tag. So a tag that's never closed, because it was
 // forgotten or is only mentioned, hides nothing.
 pub type Collector {
   pub links: List<Link> = [],
-  // for each name, how many links had been found before each of its open tags
-  open_code_tags: Map<Text, List<Size>> = Map(),
+  is_in_noscript: Bool = false,
+  open_code_tags: Map<Text, List<Mark>> = Map(),  // by name
 }
 
 pub fn Collector.new() -> Collector { Collector {} }
@@ -37,22 +45,30 @@ fn Collector.open(edit self, tag: html.Tag, line: Size) {
     "frame" | "iframe" => @add(tag.get("src") else return, line)
     "meta" if tag.get("http-equiv")?.equals_no_case_ascii("refresh") == true => {
       content = tag.get("content") else return
-      @add(refresh.target_in(content) else return, line, is_refresh: true)
+      target = refresh.target_in(content) else return
+      @add(target.trim(), line, is_refresh: true)
     }
-    "pre" | "code" | "samp" if not tag.is_self_closing =>
-      @open_code_tags.get_or_insert(tag.name, []).push(@links.size)
+    "noscript" => @is_in_noscript = true
+    "pre" | "code" | "samp" if not tag.is_self_closing => {
+      mark = Mark { link_count: @links.size, is_in_noscript: @is_in_noscript }
+      @open_code_tags.get_or_insert(tag.name, []).push(mark)
+    }
     else => {}
   }
 }
 
 // A browser takes a backslash for a slash. In Markdown's own links, it's escaped first.
 fn Collector.add(edit self, url: Str, line: Size, is_refresh: Bool = false) {
-  @links.push(Link { line, target: url.replace("\\", "/"), is_refresh })
+  is_fallback = is_refresh and @is_in_noscript
+  @links.push(Link { line, target: url.replace("\\", "/"), is_refresh, is_fallback })
 }
 
 fn Collector.close(edit self, name: Str) {
+  if name == "noscript" { @is_in_noscript = false }
   edit open = @open_code_tags.get(name) else return
-  if open.pop() is some(links_before) { @links.truncate(links_before) }
+  mark = open.pop() else return
+  @links.truncate(mark.link_count)
+  @is_in_noscript = mark.is_in_noscript
 }
 
 pub fn in_html(source: Str) -> List<Link> {

@@ -79,12 +79,16 @@ pub fn Site.load(
       continue
     }
 
-    written = links_in(bytes, format_of(home) else panic("a home has a page's name"))
-    if written.first_where(link => link.is_refresh) is some(refresh)
-        and not leads_back(tree, number, home, refresh.target) {
-      contents[number] = :document(:redirect(redirects.size))
-      redirects.push(route_of(refresh.target, address))
-      continue
+    var written = links_in(bytes, format_of(home) else panic("a home has a page's name"))
+    if written.find_where(link => link.is_refresh) is some(first)
+        and not leads_back(tree, number, home, written[first].target) {
+      if is_stub(written, written[first]) {
+        contents[number] = :document(:redirect(redirects.size))
+        redirects.push(route_of(written[first].target, address))
+        continue
+      }
+
+      written[first].is_refresh = false  // It counts as one of the page's links.
     }
 
     has_alias_elsewhere = names[number].any(name => name.folder != home.folder)
@@ -155,6 +159,13 @@ fn leads_back(tree: Tree, file: Size, home: File, target: Str) -> Bool {
   }
 
   first_file(tree, folder, index_names) is some((_, index)) and index == file
+}
+
+// Whether the file is only there for its refresh. One inside <noscript> is just for the readers who
+// have no scripts, so any other link shows that the rest are meant to stay.
+fn is_stub(written: [Link], refresh: Link) -> Bool {
+  not refresh.is_fallback
+    or written.all(link => link.is_refresh or link.target.trim() == refresh.target)
 }
 
 fn internal_links(written: [Link], address: SiteAddress?) -> List<InternalLink> {

@@ -81,3 +81,14 @@ test "a refresh only reloads its file if it leads there from its own path, as wi
     expect not is_page(target, published_at)
   }
 }
+
+test "a refresh in noscript is a link if any other is spelled differently, even an ignored one" {
+  fallback = "a.md: <noscript>{redirect("b/")}{redirect("c/")}</noscript>\n\n"
+  expect summary(site_of([fallback + "[x](./b/)"])) == ["a.md: b/ ./b/"]
+  expect summary(site_of([fallback + each("[x]()", "[x](#top)", "<ab:c>")])) == ["a.md: b/"]
+  expect summary(site_of([fallback + each("", "[x](b/)", "<a href=' b/'>", "`[x](c/)`")])) == []
+}
+
+test "a refresh in noscript that only reloads its page is no link" {
+  expect summary(site_of(["a.md: <noscript>{redirect("a.md")}</noscript> [x](b)"])) == ["a.md: b"]
+}
