@@ -1013,3 +1013,40 @@ test "a stub whose only link is its refresh's target is still a redirect" with s
     """
   expect_report(files, 0, expected, "--site /docs/")
 }
+
+test "each row of a table is read by itself" with scenarios {
+  files: [(Str, [u8])] = [
+    (
+      "docs/index.md",
+      """
+        | Key | See |
+        |-|-|
+        | ` | [b](b.md) |
+        | Ctrl+` | [Gone](gone.md) |
+        | `a | [x](x.md)` | Pipe |
+
+        Not a table: `a |
+        [x](x.md) | b`
+        """,
+    ),
+    ("docs/b.md", "# B"),
+    ("docs/x.md", "# X"),
+  ]
+  expected = """
+    3 pages, 1 stranded. The front page is index.md
+
+    Links to add
+      In index.md, link to x.md
+        entry  x.md
+
+    Broken links
+      index.md:4: gone.md: there's no such file or folder
+
+    Clicks from the front page
+       0  index.md
+       1  b.md
+       -  x.md
+
+    """
+  expect_report(files, 1, expected)
+}
