@@ -184,3 +184,39 @@ test "a comment in a block of HTML hides its own lines, and no others" (
 
   expect targets(nested(body, nestings)) == expected.join(" ")
 }
+
+// Each of these would change how the later rows are read, if they were all one paragraph.
+const loose_ends: List<Text> = ["x", "`", "``", "x <!--", "x -->", "![", "](hidden)", `\|`, "` | `"]
+
+table Edges | start: Str | end: Str {
+  both      | "| "       | " |"
+  left      | "|"        | ""
+  neither   | "x "       | ""
+}
+
+table Alignment | mark: Str {
+  plain         | "-"
+  left          | ":--"
+  right         | "---:"
+  center        | ":-:"
+}
+
+test "a table has the links that its rows have by themselves, each at its own line" (
+  rows: List<(Edges, u8, u8)>,
+  alignment: Alignment,
+  nestings: List<Nesting>,
+) {
+  var lines: List<Text> = ["Some `` text", "`[x](code)` | [a](2) \\| ``"]
+  lines.push("|{alignment.mark} | {alignment.mark}")
+  var expected: List<Link> = [Link { line: 2, target: "2" }]
+  for (edges, before, after) in rows {
+    line = lines.size + 1
+    first = loose_ends[Int(before) % loose_ends.size]
+    last = loose_ends[Int(after) % loose_ends.size]
+    row = "{edges.start}{first} | [a]({line}) | {last}{edges.end}"
+    lines.push(row)
+    for link in links_in(row) { expected.push(Link { ..link, line }) }
+  }
+
+  expect links_in(nested(lines.join("\n"), nestings)) == expected
+}
