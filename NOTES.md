@@ -48,6 +48,8 @@
 - Markdown is read as CommonMark, with footnotes, and without its front matter. Inline links,
   references that are used, the `href` of `<a>` and `<area>`, and the `src` of `<frame>` and
   `<iframe>` count, each as one click. Images and comments don't.
+- In a table, as GitHub defines one, each row is read by itself, and isn't split into cells. So a
+  code span may cross a `|`, but not the end of a row.
 - A Markdown autolink, such as `<https://example.org/docs/a>`, counts like any link with a host. A
   bare URL doesn't.
 - A comment in a block of HTML may have blank lines, as long as the page closes it.

@@ -98,7 +98,7 @@ No site generator is assumed, so **some generators' links are misjudged, with no
 - **Not followed,** so a page may be called stranded: a link that's indented after MkDocs's
   `!!! note` and a blank line, one from the root that leaves out the site's path for Docusaurus or
   VitePress to add, a bare URL in Markdown, one inside `<code>` as in Javadoc, and one in a Markdown
-  table between two rows' stray backticks.
+  table between two stray backticks in its own row.
 - **Not followed, or called broken:** a link that a template writes, such as Jekyll's `{% link %}`
   and `{{ site.baseurl }}`, or Hugo's `{{< ref >}}`.
 - **Called broken:** a link that relies on `<base>`, and one to an address that isn't its file's

@@ -17,7 +17,7 @@ pub fn links_in(source: Str) -> List<Link> {
   for block in blocks {
     match block.kind {
       :html => collector.read_html(block.text, block.line)
-      :paragraph | :heading => read_prose(block, definitions, edit collector)
+      :paragraph | :heading | :row => read_prose(block, definitions, edit collector)
     }
   }
 

@@ -1,8 +1,8 @@
-// Splits Markdown into blocks as CommonMark does, and drops the code blocks. Quotes and list items
-// have to be tracked, since they decide whether an indented line is code.
+// Splits Markdown into blocks as CommonMark does, with GitHub's tables, and drops the code blocks.
+// Quotes and list items have to be tracked, since they decide whether an indented line is code.
 import ./markdown_html { Ending }
 
-pub type Kind = paragraph | heading | html
+pub type Kind = paragraph | heading | row | html
 
 // `text` has a line for each line of the source, without the markers of quotes and lists.
 pub data Block { kind: Kind, line: Size, text: Text }
@@ -14,7 +14,7 @@ const digits = ascii_set("0123456789")
 type Container = quote | item(width: Size)
 
 // What the next line may continue.
-type Leaf = nothing | paragraph | fence(marker: u8, size: Size) | html(Ending)
+type Leaf = nothing | paragraph | table | fence(marker: u8, size: Size) | html(Ending)
 
 // A line whose tabs are expanded. The markers before `at` have been read, and `start` is the first
 // thing after those that isn't a space.
@@ -105,7 +105,7 @@ fn Splitter.continue_containers(self, edit line: Line) -> Size {
 // Returns whether the line belongs to an open fence or HTML block.
 fn Splitter.continue_verbatim(edit self, line: Line) -> Bool {
   match @leaf {
-    :nothing | :paragraph => return false
+    :nothing | :paragraph | :table => return false
     :fence(marker, size) => {
       is_closed = line.indent() < code_indent and line.is_run_of(marker) and line.run_size() >= size
       if is_closed { @leaf = :nothing }
@@ -181,6 +181,10 @@ fn Splitter.read_leaf(edit self, line: Line, depth: Size) {
   } else if markdown_html.block_ending(line.rest(), @leaf is :paragraph) is some(ending) {
     @begin(:html, line, depth)
     if not @ends_html(line, ending) { @leaf = :html(ending) }
+  } else if @is_in_paragraph(depth) and is_delimiter_row(line.rest(), @last_line()) {
+    @begin_table(line.number - 1)
+  } else if @leaf is :table and depth == @containers.size and not cells(line.rest()).is_empty() {
+    @blocks.push(Block { kind: :row, line: line.number, text: line.rest() })
   } else if @leaf is :paragraph {
     @append(line)  // A paragraph goes on even if its containers' markers are left out.
   } else {
@@ -207,6 +211,36 @@ fn Splitter.begin(edit self, kind: Kind, line: Line, depth: Size) {
 }
 
 fn Splitter.append(edit self, line: Line) { @blocks[@blocks.size - 1].text.add("\n{line.rest()}") }
+
+fn Splitter.last_line(self) -> Str {
+  text = @blocks[@blocks.size - 1].text[..]
+  text.cut_last('\n').1 else text
+}
+
+// The open paragraph's last line, which has this number, becomes a table's first row.
+fn Splitter.begin_table(edit self, number: Size) {
+  paragraph = @blocks.pop() else panic("a paragraph is open")
+  (above, header) = paragraph.text.cut_last('\n')
+  if header is not none { @blocks.push(Block { ..paragraph, text: above }) }
+  @blocks.push(Block { kind: :row, line: number, text: header else above })
+  @leaf = :table
+}
+
+// Whether it has a cell of dashes, perhaps between colons, for each of the header's cells.
+fn is_delimiter_row(row: Str, header: Str) -> Bool {
+  if row[0] is not ('|' | ':' | '-') { return false }
+  marks = cells(row).map(cell => copy cell.trim().trim_prefix(":").trim_suffix(":"))
+  not marks.is_empty()
+    and marks.all(mark => not mark.is_empty() and mark.skip(0, "-") == mark.size)
+    and marks.size == cells(header).size
+}
+
+// Splits a row at the pipes that aren't escaped. Those at its ends may be left out.
+fn cells(row: Str) -> List<Text> {
+  var found = row.trim().trim_prefix("|").replace(`\|`, `\`).split('|').map(cell => copy cell)
+  if found.last() == "" { _ = found.pop() }
+  found
+}
 
 fn Line.new(number: Size, source: Str) -> Line {
   var text = ""

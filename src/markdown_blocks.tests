@@ -56,6 +56,25 @@ test "only a comment that's open, and is closed later, keeps a block of HTML goi
   expect kept("> <p><!--\n<p>\n\na -->") == "<p><!--|<p>\n|a -->"
 }
 
+test "a table needs a row of dashes, with as many cells as the line above" {
+  expect kept("a\nb | c\n|:-|-:|\nd\ne") == "a|b | c|d|e"
+  expect kept("| a \\| b |\n:-:\nc") == "| a \\| b ||c"
+  for row in ["|-|", "-|-|-", "-||", "|:|-|", "|- -|-|", "|-|x|", "|"] {
+    expect kept("a | b\n{row}\nc") == "a | b\n{row}\nc"
+  }
+
+  expect kept("a | b\n    -|-\nc") == "a | b\n-|-\nc"
+  expect kept("> a | b\n-|-\nc") == "a | b\n-|-\nc"
+}
+
+test "a table ends at a blank line, at any other block, or with its container" {
+  expect kept("a\n|-|\n{each("", "***", "    x", "~~~\nx\n~~~")}\nb\nc") == "a|b\nc"
+  expect kept("a\n|-|\n|\nb") == "a||\nb"
+  expect kept("a\n|-|\n2. b\nc") == "a|b\nc"
+  expect kept("> a\n> |-|\nb\nc") == "a|b\nc"
+  expect kept("a\n|-|\nb\n===\nc") == "a|b|===|c"
+}
+
 test "front matter is dropped, but a rule at the top isn't taken for it" {
   expect kept("---\ntitle: x\n---\na") == "a"
   expect kept("---\nnote: a") == "note: a"
