@@ -220,3 +220,7 @@ test "a table has the links that its rows have by themselves, each at its own li
 
   expect links_in(nested(lines.join("\n"), nestings)) == expected
 }
+
+test "a definition isn't a heading's text" {
+  expect targets("[r]: a.md\n===\n    [b](b.md)") == "b.md"
+}
