@@ -224,3 +224,33 @@ test "a table has the links that its rows have by themselves, each at its own li
 test "a definition isn't a heading's text" {
   expect targets("[r]: a.md\n===\n    [b](b.md)") == "b.md"
 }
+
+table Defining | text: Str {
+  short        | "[r]: a"
+  titled       | "[r]: <a> 'x\ny'"
+  spread       | "[r\ns]:\na\n(x)"
+}
+
+// After definitions alone, each of these lines is prose unless it's a block of its own.
+table Underline | text: Str | is_rule: Bool {
+  equals        | "="       | false
+  long_equals   | "   === " | false
+  dash          | "-"       | false
+  two_dashes    | "--"      | false
+  three_dashes  | "---"     | true
+}
+
+test "a line only underlines prose, and an indented one is code only if no paragraph is open" (
+  first: Defining,
+  others: List<Defining>,
+  has_prose: Bool,
+  underline: Underline,
+  nestings: List<Nesting>,
+) {
+  above = ([first] + others).map(one => "{one.text}\n").join("")
+    + if has_prose { "x\n" } else { "" }
+  is_closed = has_prose or underline.is_rule
+  expect targets(
+    nested("{above}{underline.text}\n    [a](indented)\n[d]: defined\n\n[d]", nestings)
+  ) == if is_closed { "defined" } else { "indented" }
+}
