@@ -1,6 +1,7 @@
 // Splits Markdown into blocks as CommonMark does, with GitHub's tables, and drops the code blocks.
 // Quotes and list items have to be tracked, since they decide whether an indented line is code.
 import ./markdown_html { Ending }
+import ./markdown_syntax
 
 pub type Kind = paragraph | heading | row | html
 
@@ -171,7 +172,7 @@ fn Splitter.read_leaf(edit self, line: Line, depth: Size) {
     @close(depth)
   } else if line.indent() >= code_indent {
     if @leaf is :paragraph { @append(line) } else { @close(depth) }
-  } else if is_underline or line.is_rule() {
+  } else if (is_underline and @has_prose()) or line.is_rule() {
     @close(depth)
   } else if line.opens_fence() {
     @close(depth)
@@ -181,7 +182,9 @@ fn Splitter.read_leaf(edit self, line: Line, depth: Size) {
   } else if markdown_html.block_ending(line.rest(), @leaf is :paragraph) is some(ending) {
     @begin(:html, line, depth)
     if not @ends_html(line, ending) { @leaf = :html(ending) }
-  } else if @is_in_paragraph(depth) and is_delimiter_row(line.rest(), @last_line()) {
+  } else if @is_in_paragraph(depth)
+      and not is_underline
+      and is_delimiter_row(line.rest(), @last_line()) {
     @begin_table(line.number - 1)
   } else if @leaf is :table and depth == @containers.size and not cells(line.rest()).is_empty() {
     @blocks.push(Block { kind: :row, line: line.number, text: line.rest() })
@@ -211,6 +214,14 @@ fn Splitter.begin(edit self, kind: Kind, line: Line, depth: Size) {
 }
 
 fn Splitter.append(edit self, line: Line) { @blocks[@blocks.size - 1].text.add("\n{line.rest()}") }
+
+// Whether the open paragraph has more than definitions, which make no heading.
+fn Splitter.has_prose(self) -> Bool {
+  text = @blocks[@blocks.size - 1].text[..]
+  var at = 0
+  while markdown_syntax.definition(text, at) is some(found) { at = found.end }
+  at < text.size
+}
 
 fn Splitter.last_line(self) -> Str {
   text = @blocks[@blocks.size - 1].text[..]
