@@ -1050,3 +1050,29 @@ test "each row of a table is read by itself" with scenarios {
     """
   expect_report(files, 1, expected)
 }
+
+test "neither === after a definition nor a backtick in an e-mail address hides a link"
+    with scenarios {
+  files: [(Str, [u8])] = [
+    (
+      "docs/index.md",
+      """
+        [r]: a.md
+        ===
+            [b](b.md)
+        """,
+    ),
+    ("docs/b.md", "<a`b@c.de> [c](c.md) `x`"),
+    ("docs/c.md", "# C"),
+  ]
+  expected = """
+    3 pages, 0 stranded. The front page is index.md
+
+    Clicks from the front page
+       0  index.md
+       1  b.md
+       2  c.md
+
+    """
+  expect_report(files, 0, expected)
+}
