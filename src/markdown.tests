@@ -254,3 +254,19 @@ test "a line only underlines prose, and an indented one is code only if no parag
     nested("{above}{underline.text}\n    [a](indented)\n[d]: defined\n\n[d]", nestings)
   ) == if is_closed { "defined" } else { "indented" }
 }
+
+// All that CommonMark allows before the @, including what would begin a comment or the like.
+const mailbox_pieces: List<Text> = ["a", "0", "`", "``", "?", "!", "!--", "#$%&'*+/=^_", "\{|}~.-"]
+
+test "an e-mail autolink is one link, and hides none of the others" (
+  mailboxes: List<(u8, List<u8>)>,
+) {
+  var source = "[`a`](before)", expected = "before"
+  for (first, others) in mailboxes {
+    name = ([first] + others).map(choice => mailbox_pieces[Int(choice) % mailbox_pieces.size])
+    source.add(" <{name.join("")}@b-c.de> [b](between)")
+    expected.add(" mailto:{name.join("")}@b-c.de between")
+  }
+
+  expect targets("{source} `c` ``d`` ?> -->") == expected
+}
