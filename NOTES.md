@@ -51,7 +51,7 @@
 - In a table, as GitHub defines one, each row is read by itself, and isn't split into cells. So a
   code span may cross a `|`, but not the end of a row.
 - A Markdown autolink, such as `<https://example.org/docs/a>`, counts like any link with a host. A
-  bare URL doesn't.
+  bare URL doesn't. One such as `<name@example.org>` is a `mailto:` link, which is ignored.
 - A comment in a block of HTML may have blank lines, as long as the page closes it.
 - Front matter is between `+++` lines, or between `---` lines if it has a setting and no prose.
 - Code examples are fenced and indented blocks, code spans, `<pre>`, `<code>` and `<samp>`. No site

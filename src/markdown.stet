@@ -69,7 +69,7 @@ fn Prose.move_to(edit self, position: Size) {
 fn Prose.read_special(edit self, definitions: Map<Text, Link>, edit collector: Collector) -> Size {
   match @text[@at] {
     '`' => @code_span_end()
-    '<' => @hidden_end() else @read_angle_bracket(edit collector)
+    '<' => @read_autolink(edit collector) else @hidden_end() else @read_tag(edit collector)
     '[' => @open_bracket(@at, collector, is_image: false)
     '!' if @text.get(@at + 1) == '[' => @open_bracket(@at + 1, collector, is_image: true)
     ']' => @close_bracket(definitions, edit collector) else (@at + 1)
@@ -118,13 +118,17 @@ fn Prose.hidden_end(edit self) -> Size? {
   from + (text.bytes[from..].find_bytes(marker) else panic("it ends later")) + marker.size
 }
 
-fn Prose.read_angle_bracket(self, edit collector: Collector) -> Size {
+fn Prose.read_autolink(self, edit collector: Collector) -> Size? {
   rest = @text[@at..]
-  if markdown_html.autolink_size(rest) is some(size) {
-    collector.links.push(Link { line: @line, target: rest[1..size - 1] })
-    return @at + size
-  }
+  url_size = markdown_html.autolink_size(rest)
+  size = try (url_size else markdown_html.email_autolink_size(rest))
+  scheme = if url_size is none { "mailto:" } else { "" }
+  collector.links.push(Link { line: @line, target: scheme + rest[1..size - 1] })
+  @at + size
+}
 
+fn Prose.read_tag(self, edit collector: Collector) -> Size {
+  rest = @text[@at..]
   size = markdown_html.tag_size(rest) else return @at + 1
   collector.read_html(rest[..size], @line)
   @at + size

@@ -85,7 +85,7 @@ test "code is skipped and the links around it are found, however it's nested" (
 const pieces: List<Text> = [
   "[", "]", "(", ")", "![", "]:", "`", "```", "\\", "<", ">", "<a href=", "<!--", "-->", "<pre>",
   "\"", "&", "&amp;", "\n", "\r", "\t", " ", "    ", "- ", "1.", "#", "=", "---", "[^", "a", "é",
-  "<?", "?>", "<!", "<ab:", "<p>", "|", "\n|-\n",
+  "<?", "?>", "<!", "<ab:", "<a@b", "<p>", "|", "\n|-\n",
 ]
 
 test "no page makes the reader panic" (choices: List<u8>) {

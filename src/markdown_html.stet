@@ -9,6 +9,9 @@ const attribute_chars =
 
 const end_of_value = ascii_set(" \n\"'=<>`")
 const end_of_url = ascii_set_where(c => c <= ' ' or c is '<' | '>')
+const not_in_mailbox = ascii_set(`"(),:;<>@[\]`)
+const mailbox_chars = ascii_set_where(c => c is '!'..='~' and not not_in_mailbox.has(c))
+const max_domain_label = 63  // This limit is CommonMark's.
 pub const spaces = ascii_set(" \n")
 
 const verbatim_tags: List<Text> = ["pre", "script", "style", "textarea"]
@@ -75,6 +78,22 @@ pub fn autolink_size(text: Str) -> Size? {
   if text[end] == '>' { end + 1 } else { none }
 }
 
+// The same, for one such as <name@host>.
+pub fn email_autolink_size(text: Str) -> Size? {
+  var at = text.skip(1, mailbox_chars)
+  if at == 1 or text.get(at) != '@' { return none }
+  loop {
+    start = at + 1
+    at = text.skip(start, name_chars)
+    if not (1 <= at - start <= max_domain_label) or text[start] == '-' or text[at - 1] == '-' {
+      return none
+    }
+
+    if text.get(at) == '>' { return at + 1 }
+    if text.get(at) != '.' { return none }
+  }
+}
+
 // If the text begins with a whole start or end tag, returns its size.
 pub fn tag_size(text: Str) -> Size? {
   name_start = if text.starts_with("</") { 2 } else { 1 }
@@ -109,3 +128,8 @@ expect tag_size("<a [b](c)>") is none
 expect tag_size("<3>") is none
 expect autolink_size("<ab:é>c") == 7
 expect autolink_size(each("<a:b>", "<ab:c d>", "<ab:c", "<1a:b>", "<")) is none
+expect email_autolink_size("<a@b>c") == 5
+
+expect email_autolink_size(
+  each("<@b>", "<a@>", "<a@b.>", "<a@-b>", "<a@b->", "<a@b_c>", "<a@b", "<a b@c>", "<")
+) is none
