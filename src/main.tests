@@ -1076,3 +1076,36 @@ test "neither === after a definition nor a backtick in an e-mail address hides a
     """
   expect_report(files, 0, expected)
 }
+
+test "a script or a textarea in a paragraph hides links, if it has an end tag" with scenarios {
+  files: [(Str, [u8])] = [
+    (
+      "docs/index.md",
+      """
+        Hi <script>f[i](x)</script> [a](a.md)
+
+        Type <textarea>[x](x.md)</textarea> here.
+
+        Use the <script> tag, as in [b](b.md).
+        """,
+    ),
+    ("docs/a.md", "# A"),
+    ("docs/b.md", "# B"),
+    ("docs/x.md", "# X"),
+  ]
+  expected = """
+    4 pages, 1 stranded. The front page is index.md
+
+    Links to add
+      In index.md, link to x.md
+        entry  x.md
+
+    Clicks from the front page
+       0  index.md
+       1  a.md
+       1  b.md
+       -  x.md
+
+    """
+  expect_report(files, 1, expected)
+}
