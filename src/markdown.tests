@@ -270,3 +270,26 @@ test "an e-mail autolink is one link, and hides none of the others" (
 
   expect targets("{source} `c` ``d`` ?> -->") == expected
 }
+
+type RawTag = script | textarea
+
+table Contents | text: Str {
+  markdown     | "f[i](hidden)"
+  html         | "<a href=hidden>"
+  refresh      | "<meta http-equiv=refresh content='0; hidden'>"
+  paragraphs   | "<a href=hidden>\n\nf[i](hidden)\n\n<a href=hidden> "
+}
+
+test "inside a paragraph or a tag, a script or a textarea hides just what's before its end tag" (
+  parts: List<(Wrapper, RawTag, Contents?)>,
+  nestings: List<Nesting>,
+) {
+  var source = "", expected = List<Text>()
+  for number, (wrapper, tag, inside) in parts {
+    rest = inside.map(one => "{one.text}</{tag.name.upper_ascii()}>") else ""
+    source.add("{wrapper.start}x <{tag.name} id=x>{rest}<a href={number}>{wrapper.end}\n\n")
+    expected.push("{number}")
+  }
+
+  expect targets(nested(source, nestings)) == expected.join(" ")
+}
