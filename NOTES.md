@@ -57,6 +57,8 @@
 - Code examples are fenced and indented blocks, code spans, `<pre>`, `<code>` and `<samp>`. No site
   generator is assumed, and README.md says whose links that misjudges.
 - One of those tags hides just what comes before its end tag, and nothing if it has none.
+- In Markdown, `<script>` and `<textarea>` hide links in the same way inside a paragraph or another
+  tag. One that begins a block of HTML, or is in an HTML page, needs no end tag to hide the rest.
 - `<base>` is ignored, and a query or a fragment is dropped unchecked.
 - Without `--site`, a link that has a scheme or begins with `/` is ignored, and one that climbs out
   of the folder is broken, even if it comes back in. Names match exactly: `a.html` doesn't find a.md.

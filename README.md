@@ -106,8 +106,7 @@ No site generator is assumed, so **some generators' links are misjudged, with no
   names and Docusaurus's numbered ones. So is one to a page that the generator makes, such as a list
   of tags, or to a file that it copies in from outside the folder.
 - **Counted, though no reader can click it:** a link in Jekyll's `{% highlight %}`, in `$math$`, an
-  unused footnote or `<template>`, or in a `<script>` or a `<textarea>` that's inside a paragraph or
-  another tag of a Markdown page.
+  unused footnote or `<template>`, or in a `<style>` that's inside a Markdown paragraph.
 
 ## What's proved, and what's tested
 The proofs cover the middle of the job. Reading the folder comes before them and printing the report

@@ -1,6 +1,7 @@
 // Collects the links that a reader can click, and the refreshes that a browser would obey, leaving
 // out those in code examples.
 import html
+import html/scan
 import ./refresh
 
 // `target` is the link's URL, with the escapes of the page's own format undone.
@@ -15,28 +16,50 @@ pub data Link {
 type Mark { link_count: Size, is_in_noscript: Bool }
 
 // A code example's links are dropped at its end tag. So a tag that's never closed, because it was
-// forgotten or is only mentioned, hides nothing.
+// forgotten or is only mentioned, hides nothing. In Markdown, the same goes for a script or a
+// textarea, unless it begins a block.
 pub type Collector {
+  is_markdown: Bool,
   pub links: List<Link> = [],
   is_in_noscript: Bool = false,
   open_code_tags: Map<Text, List<Mark>> = Map(),  // by name
 }
 
-pub fn Collector.new() -> Collector { Collector {} }
+pub fn Collector.for_markdown() -> Collector { Collector { is_markdown: true } }
 
 // Reads a whole HTML page, or a piece of HTML from a Markdown one.
 pub fn Collector.read_html(edit self, source: Str, first_line: Size) {
-  var tokens = html.tokenizer(source), line = first_line, start = 0
+  var tokens = html.tokenizer(source), offset = 0, line = first_line, start = 0
+  var unclosed = Set<Text>()  // the raw tags whose ends it's no use to search for again
   while tokens.next() is some(token) {
+    end = offset + tokens.position
     match token {
-      :start(tag) => @open(tag, line)
+      :start(tag) => {
+        @open(tag, line)
+
+        // With no end tag in this piece, the tokenizer would take all the rest for text.
+        if start > 0
+            and @is_raw(tag)
+            and not tag.foreign
+            and (unclosed.has(tag.name)
+              or scan.raw_text_end(source, end, tag.name) == source.size) {
+          unclosed.add(tag.name)
+          tokens = html.tokenizer(source[end..])
+          offset = end
+        }
+      }
       :end(name) => @close(name)
       :text(_) | :comment(_) => {}
     }
 
-    line += source.bytes[start..tokens.position].count(byte => byte == '\n')
-    start = tokens.position
+    line += source.bytes[start..end].count(byte => byte == '\n')
+    start = end
   }
+}
+
+// In an HTML page, the tokenizer alone hides what's in these.
+fn Collector.is_raw(self, tag: html.Tag) -> Bool {
+  @is_markdown and tag.name is "script" | "textarea"
 }
 
 fn Collector.open(edit self, tag: html.Tag, line: Size) {
@@ -49,7 +72,7 @@ fn Collector.open(edit self, tag: html.Tag, line: Size) {
       @add(target.trim(), line, is_refresh: true)
     }
     "noscript" => @is_in_noscript = true
-    "pre" | "code" | "samp" if not tag.is_self_closing => {
+    _ if (tag.name is "pre" | "code" | "samp" or @is_raw(tag)) and not tag.is_self_closing => {
       mark = Mark { link_count: @links.size, is_in_noscript: @is_in_noscript }
       @open_code_tags.get_or_insert(tag.name, []).push(mark)
     }
@@ -72,7 +95,7 @@ fn Collector.close(edit self, name: Str) {
 }
 
 pub fn in_html(source: Str) -> List<Link> {
-  var collector = Collector.new()
+  var collector = Collector { is_markdown: false }
   collector.read_html(source, 1)
   collector.links
 }

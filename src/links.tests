@@ -27,3 +27,7 @@ test "a refresh is collected with the links, unless it's malformed" {
   expect in_html(source + `<META HTTP-EQUIV=Refresh CONTENT="0; c\d&amp;e">`)
     == [Link { line: 1, target: "c/d&e", is_refresh: true }]
 }
+
+test "a script or a textarea that's never closed hides the rest of an HTML page" {
+  expect targets("<a href=a><p><{each("script", "textarea")}><a href=b>") == "a"
+}

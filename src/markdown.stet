@@ -13,7 +13,7 @@ pub fn links_in(source: Str) -> List<Link> {
     if block.kind is :paragraph { take_definitions(edit block, edit definitions) }
   }
 
-  var collector = Collector.new()
+  var collector = Collector.for_markdown()
   for block in blocks {
     match block.kind {
       :html => collector.read_html(block.text, block.line)

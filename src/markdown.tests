@@ -85,7 +85,7 @@ test "code is skipped and the links around it are found, however it's nested" (
 const pieces: List<Text> = [
   "[", "]", "(", ")", "![", "]:", "`", "```", "\\", "<", ">", "<a href=", "<!--", "-->", "<pre>",
   "\"", "&", "&amp;", "\n", "\r", "\t", " ", "    ", "- ", "1.", "#", "=", "---", "[^", "a", "é",
-  "<?", "?>", "<!", "<ab:", "<a@b", "<p>", "|", "\n|-\n",
+  "<?", "?>", "<!", "<ab:", "<a@b", "<p>", "<script>", "|", "\n|-\n",
 ]
 
 test "no page makes the reader panic" (choices: List<u8>) {
@@ -292,4 +292,10 @@ test "inside a paragraph or a tag, a script or a textarea hides just what's befo
   }
 
   expect targets(nested(source, nestings)) == expected.join(" ")
+}
+
+test "what's in a script isn't markup, and one that begins a block needs no end tag" {
+  expect targets("<p><script>a<b; '<!--'</script><a href=x>") == "x"
+  expect targets("<script>\n<a href=x>\n\n[y](y)") == ""
+  expect links_in("<p><script>\n<textarea>\n<a href=x>") == [Link { line: 3, target: "x" }]
 }

@@ -53,7 +53,7 @@ def published_pages(count):
 def unclosed_markup():
     pieces = ["[", "[a](", "[a](<", '[a](b "', "[a]", "![", "a <!--", "<a b='", "<a b ", "- ", "> ", "[^"]
     pieces += ["a <?", "a <![CDATA[", "a <!b", "<ab:", "<code></pre>", "<p><!--\n\n"]
-    pieces += ["<a`", "<a@b.", "a\n-|-\n", "a\n|-\n", "[a]: b\n", "[a]: b\n=\n"]
+    pieces += ["<a`", "<a@b.", "a\n-|-\n", "a\n|-\n", "[a]: b\n", "[a]: b\n=\n", "<p><script>", "a <textarea>"]
     pages = [piece * 200_000 + "x" for piece in pieces]
     pages.append("".join("`" * size + " " for size in range(1, 2000)))
     pages.append("[" * 200_000 + "]" * 200_000)
