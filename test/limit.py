@@ -8,8 +8,9 @@ from files import link, write
 
 
 def survey(top, options):
+    """README.md gives 5 to 20 seconds, and this leaves room for a slow machine."""
     command = [os.environ["PROGRAM"], top, *options]
-    return subprocess.run(command, capture_output=True, text=True, timeout=300)
+    return subprocess.run(command, capture_output=True, text=True, timeout=90)
 
 
 def expect_report(top, distances, *options):
@@ -74,5 +75,22 @@ def at_the_limit():
     expect_refusal("edge", r"\w+/1999\.md", "--site", "/", "--skip", "v")
 
 
+def write_builds(top, count):
+    """Each build links to the one before through its `previous`. Returns the pages' distances."""
+    write(f"{top}/index.md", "".join(f"[x]({build}/)\n" for build in range(count)))
+    write(f"{top}/0/index.md")
+    for build in range(1, count):
+        write(f"{top}/{build}/index.md", "[x](previous/)")
+        link(f"{top}/{build}/previous", f"../{build - 1}")
+    return {"index.md": 0} | {f"{build}/index.md": 1 for build in range(count)}
+
+
+def builds():
+    expect_report("short", write_builds("short", 2000))
+    write_builds("long", 4000)
+    expect_refusal("long", r"\d+/(previous/)+index\.md")
+
+
 sections()
 at_the_limit()
+builds()
