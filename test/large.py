@@ -99,6 +99,12 @@ def mutual_links(count):
     assert survey("mutual").startswith(f"{count + 1} pages, 0 stranded")
 
 
+def cpu_seconds(top, *options):
+    before = resource.getrusage(resource.RUSAGE_CHILDREN).ru_utime
+    survey(top, *options)
+    return resource.getrusage(resource.RUSAGE_CHILDREN).ru_utime - before
+
+
 def grows_evenly(name, write_section, *options):
     """Eight times the sections should take about eight times the work, and not 64 times."""
     seconds = []
@@ -108,9 +114,7 @@ def grows_evenly(name, write_section, *options):
         link(f"{top}/fr/index.md", "../index.md")
         for section in range(count):
             write_section(top, section)
-        before = resource.getrusage(resource.RUSAGE_CHILDREN).ru_utime
-        survey(top, *options)
-        seconds.append(resource.getrusage(resource.RUSAGE_CHILDREN).ru_utime - before)
+        seconds.append(cpu_seconds(top, *options))
     assert seconds[1] < 1 + 20 * seconds[0], seconds
 
 
@@ -151,6 +155,39 @@ def drawn(top, section):
             front.write(f"[x]({rng.choice(paths)})\n")
 
 
+def length_is_free(name, write_build, *options):
+    """One long chain of builds should take about as long as many short ones with as many addresses."""
+    seconds = []
+    for chains, length in (100, 80), (1, 800):
+        top = f"{name}-{length}"
+        builds = [(chain, build) for chain in range(chains) for build in range(length)]
+        write(f"{top}/index.md", "".join(f"[x]({chain}/{build}/)\n" for chain, build in builds))
+        for chain, build in builds:
+            if build:
+                link(f"{top}/{chain}/{build}/previous", f"../{build - 1}")
+            write_build(f"{top}/{chain}/{build}", build, length)
+        seconds.append(cpu_seconds(top, *options))
+    assert seconds[1] < 1 + 3 * seconds[0], seconds
+
+
+def two_way_build(folder, build, length):
+    """The folders make loops, though no link goes round them."""
+    write(f"{folder}/index.md", "[x](previous/)" if build else "")
+    link(f"{folder}/next", f"../{(build + 1) % length}")
+
+
+def branching_build(folder, build, _length):
+    """The way on isn't the first that's taken, and each address has a link to suggest."""
+    write(f"{folder}/index.md", "[x](logs/)" + ("[x](previous/)" if build else ""))
+    write(f"{folder}/logs/index.md", "[x](../)")
+    write(f"{folder}/notes.md")
+
+
+def broken_build(folder, build, _length):
+    """A link is broken at every address, though the report gives none of them."""
+    write(f"{folder}/index.md", "[x](/gone.md)" + ("[x](previous/)" if build else ""))
+
+
 many_pages(int(sys.argv[1]) if len(sys.argv) > 1 else 200)
 published_pages(10_000)
 many_loops(200)
@@ -162,3 +199,6 @@ grows_evenly("mirrored", mirrored)
 grows_evenly("translated", half_translated)
 grows_evenly("drawn-skip", drawn, "--skip", "fr/*/a.md", "--skip", "*/b.md")
 grows_evenly("mirrored-skip", mirrored, "--skip", "de/a*")
+length_is_free("two-way", two_way_build)
+length_is_free("branching", branching_build)
+length_is_free("broken", broken_build, "--site", "/")
