@@ -2,6 +2,7 @@
 // address's last name, and doesn't lead to the real parent of a folder behind a symbolic link.
 part proofs/addresses
 
+import ./folder_set { FolderSet }
 import ./reader { Trail }
 import ./route { Route }
 import ./site { Document, Site }
@@ -22,14 +23,18 @@ pub type Destination =
 // What's at the one address that a link spells.
 type Response = last(Destination) | redirect(place: Size, number: Size)
 
-type Parent = outside | cut_off | place(Size)
+// A place that was cut off keeps the one that first led to it, but only to spell its path.
+type Parent = outside | cut_off(Size) | place(Size)
 
-// A folder at one of its addresses.
+// A folder at one of its addresses. There may be millions, with thousands of names in each address,
+// so nothing that's kept or done for every place may grow with that length.
 type Place {
   folder: Size,
   parent: Parent,
   name: Text,  // the last one in the address
-  prefix: Text,
+  // The folders that the address is in, since it was last cut off. Most places lead to no other, so
+  // they share their parents' sets, and a place's own folder is only added when it's needed.
+  passed: FolderSet,
   has_looped: Bool,  // a symbolic link on the way led back to a folder that the address was in
   children: Map<Text, Size> = Map(),
 }
@@ -81,11 +86,22 @@ pub spec fn Places.is_outcome(
 pub fn Places.new() -> Places {
   claim every tree: Tree { result.fits(tree) }
 
-  top = Place { folder: top_folder, parent: :outside, name: "", prefix: "", has_looped: false }
+  passed = FolderSet.new()
+  top = Place { folder: top_folder, parent: :outside, name: "", passed, has_looped: false }
   Places { list: [top], trails: proof_only([:top]) }
 }
 
-pub fn Places.path_of(self, address: Address) -> Text { @list[address.place].prefix + address.name }
+pub fn Places.path_of(self, address: Address) -> Text {
+  var names: List<Str> = [address.name], place = address.place
+  while @list[place].parent is :place(parent) | :cut_off(parent) {
+    decreases place
+
+    names.push(@list[place].name)
+    place = parent
+  }
+
+  names.reversed().join("/")
+}
 
 // Follows a link, and any redirects that it arrives at.
 pub fn Places.follow(edit self, site: Site, from: Size, route: Route) -> Destination fails Fault {
@@ -137,7 +153,7 @@ fn Places.request(edit self, site: Site, from: Size, route: Route) -> Response f
         first = address.way_back(route.climbs - done, route.names) else return :last(:elsewhere)
         break
       }
-      :cut_off => return :last(:cut_off)
+      :cut_off(_) => return :last(:cut_off)
     }
   }
 
@@ -176,7 +192,7 @@ fn Places.request_stand_in(self, site: Site, place: Size) -> Response fails Faul
 
   match @list[place].parent {
     :outside => fail Fault.no_index
-    :cut_off => :last(:cut_off)
+    :cut_off(_) => :last(:cut_off)
     :place(parent) => {
       (name, file) =
         site.stand_in_for(@list[parent].folder, @list[place].name) else fail Fault.no_index
@@ -208,16 +224,17 @@ fn Places.enter(edit self, site: Site, from: Size, name: Str, folder: Size) -> S
 
   if @list[from].children.get(name) is some(known) { return known }
 
+  @list[from].passed.add(@list[from].folder)
   here = @list[from]
-  is_loop = site.tree.is_symlink(here.folder, name) and @passes_through(from, folder)
+  is_loop = site.tree.is_symlink(here.folder, name) and here.passed.has(folder)
   is_cut_off = is_loop and here.has_looped
   if is_cut_off and @after_loops.get(folder) is some(known) { return known }
 
   place = Place {
     folder,
-    parent: if is_cut_off { :cut_off } else { :place(from) },
+    parent: if is_cut_off { :cut_off(from) } else { :place(from) },
     name,
-    prefix: "{here.prefix}{name}/",
+    passed: if is_cut_off { FolderSet.new() } else { here.passed },
     has_looped: here.has_looped or is_loop,
   }
 
@@ -228,24 +245,6 @@ fn Places.enter(edit self, site: Site, from: Size, name: Str, folder: Size) -> S
   number
 }
 
-fn Places.passes_through(self, last: Size, folder: Size) -> Bool {
-  proved require last < @trails.size
-  claim terminates
-  claim result == @trails[last].passes_through(folder)
-
-  var place = last
-  while @list[place].folder != folder {
-    invariant place < @trails.size
-      and @trails[place].passes_through(folder) == @trails[last].passes_through(folder)
-    decreases place
-
-    :place(parent) = @list[place].parent else return false
-    place = parent
-  }
-
-  true
-}
-
 // Whether the start of the place's address has been forgotten.
 pub fn Places.is_cut_off(self, last: Size) -> Bool {
   proved require last < @trails.size
@@ -254,5 +253,5 @@ pub fn Places.is_cut_off(self, last: Size) -> Bool {
   var place = last
   while @list[place].parent is :place(parent) { place = parent }
 
-  @list[place].parent is :cut_off
+  @list[place].parent is :cut_off(_)
 }

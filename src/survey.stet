@@ -239,17 +239,20 @@ fn group_dead_ends(
     if later[dead_end.node] is none { continue }
     page = found.web.nodes[dead_end.node].page
     if site.skipped.has(page) { continue }
-    path = places.path_of(found.addresses[dead_end.node])
+    address = found.addresses[dead_end.node]
     match dead_end.link {
       :written(position) => {
         link = site.pages[page].links[position]
         failure = Failure { page, line: link.line, target: link.target, fault: dead_end.fault }
         edit shown = written.get_or_insert(failure, Set())
         if not link.route.is_from_top {
+          path = places.path_of(address)
           shown.add(ShownAddress { path, is_today: today[dead_end.node] is not none })
         }
       }
-      :suggested(entry) => if entries.has(entry) { suggested.get_or_insert(entry, []).push(path) }
+      :suggested(entry) => if entries.has(entry) {
+        suggested.get_or_insert(entry, []).push(places.path_of(address))
+      }
     }
   }
 

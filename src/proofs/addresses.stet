@@ -12,7 +12,10 @@ spec fn is_filed(
   trail = trails.get(number) else return false
   place.folder == trail.folder() and match place.parent {
     :outside => trail is :top
-    :cut_off => trail is :after_cut(folder) and after_loops.get(folder) is some(n) and n == number
+    :cut_off(from) => from < number
+      and trail is :after_cut(folder)
+      and after_loops.get(folder) is some(n)
+      and n == number
     :place(parent) => parent < number
       and trail is :inside(above, name, _)
       and above == trails[parent]
