@@ -1109,3 +1109,24 @@ test "a script or a textarea in a paragraph hides links, if it has an end tag" w
     """
   expect_report(files, 1, expected)
 }
+
+test "a suggested link gets ten warnings at most, and then a line for the rest" with scenarios {
+  first_ten = [0, 1, 10, 2, 3, 4, 5, 6, 7, 8]
+  warnings = first_ten.map(number => "    The link won't work when read at {number}/home.md\n")
+  listed = "    entry  a.md\n{warnings.join("")}"
+  scenarios.run(main, autostart: false, () => {
+    write_file("docs/a.md", "")
+    for number in 0..=10 {
+      write_file("docs/{number}/logo.png", "")
+      file_details.make_symlink("../index.md", "docs/{number}/home.md")
+    }
+
+    links = first_ten.map(number => "[Home](/{number}/home.md)").join(" ")
+    write_file("docs/index.md", links)
+    expect run_command("docs --site /").stdout.contains("{listed}\nClicks")
+
+    write_file("docs/index.md", "[Home](/9/home.md) {links}")
+    expect run_command("docs --site /").stdout
+      .contains("{listed}    The link won't work at other addresses either\n\nClicks")
+  })
+}
