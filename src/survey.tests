@@ -1,3 +1,4 @@
+import ./report
 import ./samples { redirect, site_of }
 
 // Shows each cluster as its entry page and then its other pages.
@@ -275,4 +276,33 @@ test "a ring's entry is an index page, then the nearest the top, then the first 
 
   entries = survey(site, "front.md").clusters.map(cluster => cluster.suggestion.entry)
   expect entries.map(entry => site.pages[entry].path) == [best?.path else panic("there's a page")]
+}
+
+// These sort one way as names, and another with a slash after them.
+const home_names: List<Text> = ["a", "a-b", "a.b", "a0", "home"]
+
+test "the warnings are for the first ten addresses, as they're spelled" (
+  homes: List<(Name, Name?, Name?)>,
+) {
+  paths = Set.of(homes.map(((first, second, third)) => {
+    [some(first), second, third].filter_map(name => home_names[try name] + "/").join("") + "home.md"
+  })).keys()
+
+  // The second lap of a loop is cut off, and goes by the address that first led there.
+  looped: List<Text> = ["z/home.md", "z/l/home.md", "z/l/l/home.md"]
+  links = (paths + looped).map(path => "[](/{path})").join(" ")
+  var lines: List<Text> = ["index.md: {links}", "lost.md", "z/home.md -> ../index.md", "z/l -> ."]
+  for path in paths { lines.push("{path} -> /docs/index.md") }
+
+  site = site_of(lines.map(line => line[..]), "/")
+  text = report.render(site, survey(site, "."))
+  var expected = (paths + looped).sorted()
+    .first_items(10)
+    .map(path => { "    The link won't work when read at {path}" })
+
+  if paths.size + looped.size > 10 {
+    expected.push("    The link won't work at other addresses either")
+  }
+
+  expect text.lines().filter(line => line.contains("won't")).join("\n") == expected.join("\n")
 }

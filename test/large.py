@@ -50,6 +50,23 @@ def published_pages(count):
     assert report.startswith(f"{2 * count + 1:,} pages, 0 stranded") and "Broken" not in report
 
 
+def many_homes(count):
+    """The front page has an address in each section, where none of the suggested links works."""
+    write("homes/index.md", "[Contents](/contents.md)")
+    write("homes/contents.md", "".join(f"[x]({n}/intro.md)\n" for n in range(count)))
+    for n in range(count):
+        link(f"homes/{n}/home.md", "../index.md")
+        write(f"homes/{n}/intro.md", "[Home](home.md)")
+        for page in range(4):
+            write(f"homes/{n}/{page}.md")
+
+    first_ten = sorted(f"{n}/home.md" for n in range(count))[:10]
+    warnings = "".join(f"    The link won't work when read at {home}\n" for home in first_ten)
+    warnings += "    The link won't work at other addresses either\n"
+    report = survey("homes", "--site", "/")
+    assert report.count(warnings) == 4 * count and report.count("won't work") == 44 * count
+
+
 def unclosed_markup():
     pieces = ["[", "[a](", "[a](<", '[a](b "', "[a]", "![", "a <!--", "<a b='", "<a b ", "- ", "> ", "[^"]
     pieces += ["a <?", "a <![CDATA[", "a <!b", "<ab:", "<code></pre>", "<p><!--\n\n"]
@@ -155,18 +172,19 @@ def drawn(top, section):
             front.write(f"[x]({rng.choice(paths)})\n")
 
 
-def length_is_free(name, write_build, *options):
+def length_is_free(name, write_build):
     """One long chain of builds should take about as long as many short ones with as many addresses."""
     seconds = []
     for chains, length in (100, 80), (1, 800):
         top = f"{name}-{length}"
         builds = [(chain, build) for chain in range(chains) for build in range(length)]
-        write(f"{top}/index.md", "".join(f"[x]({chain}/{build}/)\n" for chain, build in builds))
+        write(f"{top}/index.md", "[x](/all.md)")
+        write(f"{top}/all.md", "".join(f"[x]({chain}/{build}/)\n" for chain, build in builds))
         for chain, build in builds:
             if build:
                 link(f"{top}/{chain}/{build}/previous", f"../{build - 1}")
             write_build(f"{top}/{chain}/{build}", build, length)
-        seconds.append(cpu_seconds(top, *options))
+        seconds.append(cpu_seconds(top, "--site", "/"))
     assert seconds[1] < 1 + 3 * seconds[0], seconds
 
 
@@ -188,8 +206,16 @@ def broken_build(folder, build, _length):
     write(f"{folder}/index.md", "[x](/gone.md)" + ("[x](previous/)" if build else ""))
 
 
+def homing_build(folder, build, _length):
+    """The front page has as many addresses as the builds, and a link to suggest fails at each."""
+    write(f"{folder}/index.md", "[x](home.md)" + ("[x](previous/)" if build else ""))
+    link(f"{folder}/home.md", "../../index.md")
+    write(f"{folder}/../../stranded.md")
+
+
 many_pages(int(sys.argv[1]) if len(sys.argv) > 1 else 200)
 published_pages(10_000)
+many_homes(5000)
 many_loops(200)
 mutual_links(6)
 deep_folders()
@@ -201,4 +227,5 @@ grows_evenly("drawn-skip", drawn, "--skip", "fr/*/a.md", "--skip", "*/b.md")
 grows_evenly("mirrored-skip", mirrored, "--skip", "de/a*")
 length_is_free("two-way", two_way_build)
 length_is_free("branching", branching_build)
-length_is_free("broken", broken_build, "--site", "/")
+length_is_free("broken", broken_build)
+length_is_free("homing", homing_build)

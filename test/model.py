@@ -21,7 +21,8 @@ from reader import ABOVE_TOP, MISSING, NO_INDEX, Link, browse
 NAME = r"[^\n]+?"
 CLUSTER = (
     rf"  In ({NAME}), link to (\S+)\n    entry  ({NAME})\n((?:    then   .*\n)*)"
-    r"((?:    also   .*\n)*)((?:    The link won't work when read at .*\n)*)"
+    r"((?:    also   .*\n)*)((?:    The link won't work when read at .*\n){,10})"
+    r"(    The link won't work at other addresses either\n)?"
 )
 BROKEN_LINK = rf"  ({NAME}):(\d+): (\S+): (.*)\n((?:    when read at .*\n)*)"
 ADDRESS = rf"    when read at ({NAME})(, once the links above are added)?\n"
@@ -42,6 +43,7 @@ class Cluster(NamedTuple):
     pages: list
     bypassing: list
     broken_at: list
+    is_broken_elsewhere: bool
 
 
 class Report(NamedTuple):
@@ -88,11 +90,11 @@ def survey(site, front, suggestions=()):
     assert re.fullmatch(rf"{len(rows)} pages?, {len(stranded)} stranded", counts)
 
     clusters = []
-    for source, url, entry, pages, also, addresses in items(CLUSTER, sections["Links to add"]):
+    for source, url, entry, pages, also, addresses, more in items(CLUSTER, sections["Links to add"]):
         pages = [name(page) for page in items(r"    then   (.+)\n", pages)]
         also = [name(page) for page in items(r"    also   (.+), when the link is read .*\n", also)]
         addresses = [name(address) for address in items(r".* when read at (.+)\n", addresses)]
-        clusters.append(Cluster(name(source), url, name(entry), pages, also, addresses))
+        clusters.append(Cluster(name(source), url, name(entry), pages, also, addresses, bool(more)))
     listed = [page for one in clusters for page in [one.entry] + one.pages + one.bypassing]
     assert sorted(listed) == sorted(stranded)
     assert not any(site.is_skipped(cluster.source) for cluster in clusters)
@@ -181,12 +183,12 @@ def check_broken_links(site, mended, start, report):
         assert site.open(address, must_be_folder=False).page == page
         assert site.click(address, link.path, "follow").fault == fault
 
-    warned = {
-        (cluster.source, cluster.url, site.after_cut(address))
-        for cluster in report.clusters
-        for address in cluster.broken_at
-    }
-    assert warned == {(page, url, at) for page, line, url, _, at, _ in expected("cut") if not line}
+    failing = {(page, url, at) for page, line, url, _, at, _ in expected("cut") if not line}
+    for cluster in report.clusters:
+        places = {at for page, url, at in failing if (page, url) == (cluster.source, cluster.url)}
+        warned = {site.after_cut(address) for address in cluster.broken_at}
+        assert warned <= places and len(warned) == min(len(places), 10)
+        assert cluster.is_broken_elsewhere == (len(places) > 10)
 
 
 def front_page(site, front):
