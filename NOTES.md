@@ -157,5 +157,6 @@ These hold for links, frames and redirects' targets alike.
   addresses, the link to `a.md` may lead to x/a.md from the other, which then needs no link.
 - The link goes on the nearest reachable index page in or above the entry's folder, passing over one
   that's skipped, or that a symbolic link also puts in another folder. Failing that it goes on the
-  front page, and the report says if it won't work at one of that page's other addresses.
+  front page, and the report says if it won't work at one of that page's other addresses. It gives
+  the first ten of those, in order of their bytes, and then one more line if there are others.
 - No suggestion can be dropped, but where pages have several addresses, a smaller set may exist.

@@ -103,6 +103,53 @@ pub fn Places.path_of(self, address: Address) -> Text {
   names.reversed().join("/")
 }
 
+// What a name in a path leads to: a place, or one of the addresses that are being sorted.
+type Step = place(Size) | address(position: Size)
+
+// Returns the addresses in the order of their paths, which may be too many and too long to spell.
+pub fn Places.sorted_by_path(self, addresses: [Address]) -> List<Address> {
+  var steps_from = Map<Size, List<(Text, Step)>>()
+  for position, address in addresses {
+    var place = address.place, step = (address.name, Step.address(position))
+    loop {
+      decreases place
+
+      edit steps = steps_from.get_or_insert(place, [])
+      steps.push(step)
+      if steps.size > 1 { break }  // The way to this place is already known.
+      :place(parent) | :cut_off(parent) = @list[place].parent else break
+      step = ("{@list[place].name}/", :place(place))
+      place = parent
+    }
+  }
+
+  var sorted = List<Address>(), pending: List<Step> = [:place(top_place)]
+  while pending.pop() is some(step) {
+    decreases (steps_from.size, pending.size)
+
+    match step {
+      :address(position) => sorted.push(addresses[position])
+      :place(place) => {
+        var steps = steps_from.swap_remove(place) else continue
+        steps.sort_by(((name, _)) => name[..])
+        for (_, next) in reverse steps { pending.push(next) }
+      }
+    }
+  }
+
+  sorted
+}
+
+// Whether the link would be broken, if it were read at that address.
+pub fn Places.fails_at(edit self, site: Site, address: Address, route: Route) -> Bool {
+  proved require @fits(site.tree)
+  require address.place < @list.size
+  claim @fits(site.tree)
+
+  _ = @follow(site, address.place, route) catch _ { return true }
+  false
+}
+
 // Follows a link, and any redirects that it arrives at.
 pub fn Places.follow(edit self, site: Site, from: Size, route: Route) -> Destination fails Fault {
   proved require @fits(site.tree) and from < @trails.size

@@ -13,8 +13,9 @@ import ./tree { Fault }
 // One of a page's links.
 pub type LinkId = written(position: Size) | suggested(entry: Size)
 
-// A link that leads nowhere from one node's address.
-pub data DeadEnd { node: Size, link: LinkId, fault: Fault }
+// A written link that leads nowhere from one node's address. A suggested link gets none, since
+// there could be one for each stranded page at each of the front page's addresses.
+pub data DeadEnd { node: Size, position: Size, fault: Fault }
 
 // `addresses` and `visits` have an item for each of the web's nodes.
 pub data Crawl {
@@ -221,7 +222,7 @@ fn Reached.explore(
     invariant lead_to_each(edges, (old @visits).size, @visits.size)
 
     destination = places.follow(site, place, route_of(page, offered, link)) catch fault {
-      dead_ends.push(DeadEnd { node, link, fault })
+      if link is :written(position) { dead_ends.push(DeadEnd { node, position, fault }) }
       continue
     }
 

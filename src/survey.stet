@@ -14,6 +14,7 @@ import ./tours { Tour }
 import ./tree { Fault }
 
 pub const address_limit = 5_000_000
+const max_warnings = 10  // under each suggested link
 
 // A link that fails in the same way at each of these addresses of its page. A link from the root
 // fails at all of them alike, so none is listed.
@@ -26,11 +27,10 @@ pub spec fn is_listed(list: [BrokenLink], failure: Failure) -> Bool {
 // An address that's reached today, or else once the suggested links are added.
 pub data ShownAddress { path: Text, is_today: Bool }
 
-pub data Cluster {
-  suggestion: Suggestion,
-  members: Members,
-  broken_at: List<Text> = [],  // the addresses of the link's page from which it would lead nowhere
-}
+// The first few addresses of its page from which a suggested link would lead nowhere.
+pub data Warnings { addresses: List<Text> = [], has_more: Bool = false }
+
+pub data Cluster { suggestion: Suggestion, members: Members, broken_at: Warnings }
 
 pub spec fn Cluster.count_of(self, page: Size) -> Int {
   Int(@suggestion.entry == page) + @members.count_of(page)
@@ -106,10 +106,11 @@ pub fn survey(site: Site, front_path: Str, max_addresses: Size = address_limit) 
   proof only_tries_stranded_pages(site, places.visit(front), distances, offered)
   found = crawl(site, edit places, front, offered, max_addresses)
   entries = clusters.choose_entries(site, found.web)
-  (broken_links, broken_suggestions) = group_dead_ends(site, places, found, entries)
+  broken_links = group_dead_ends(site, places, found, entries)
 
   members = clusters.members(found.web, entries)
-  all_clusters = list_clusters(members, offered, broken_suggestions)
+  warnings = warn_of_suggestions(site, edit places, found, offered, entries)
+  all_clusters = list_clusters(members, offered, warnings)
 
   proof clusters_hold_for_reader(site, offered, found, entries, members, all_clusters)
   proof links_are_listed(all_clusters, members, offered, entries)
@@ -124,13 +125,13 @@ pub fn survey(site: Site, front_path: Str, max_addresses: Size = address_limit) 
 fn list_clusters(
   members: Map<Size, Members>,
   offered: Map<Size, Suggestion>,
-  broken_suggestions: Map<Size, List<Text>>,
+  warnings: Map<Size, Warnings>,
 ) -> List<Cluster> {
   proved require every entry, suggestion in offered { suggestion.entry == entry }
   claim are_listed(result, members, offered)
 
   var list = members.map((entry, found) => {
-    broken_at = broken_suggestions.get(entry)?.sorted() else []
+    broken_at = warnings.get(entry) else Warnings {}
     Cluster { suggestion: offered[entry], members: found, broken_at }
   })
 
@@ -212,23 +213,57 @@ fn find_front(site: Site, edit places: Places, path: Str) -> Address fails NoFro
   address
 }
 
-// Returns the broken links, and the addresses at which each suggested link would be broken. A
-// stranded page is judged at the addresses that it will have once the entries' links are added.
+// Returns the warnings for the entries' links that go on the front page. Any other goes on an index
+// page, and works at each of its addresses.
+fn warn_of_suggestions(
+  site: Site,
+  edit places: Places,
+  found: Crawl,
+  offered: Map<Size, Suggestion>,
+  entries: Set<Size>,
+) -> Map<Size, Warnings> {
+  proved require places.fits(site.tree)
+
+  front_page = found.addresses[0].page
+  var reached = List<Address>()
+  for node, distance in found.web.node_distances(entries) {
+    address = found.addresses[node]
+    if distance is not none and address.page == front_page { reached.push(address) }
+  }
+
+  homes = places.sorted_by_path(reached)
+  var by_entry = Map<Size, Warnings>()
+  for entry in entries {
+    if offered[entry].source != front_page { continue }
+    edit warnings = by_entry.get_or_insert(entry, Warnings {})
+    for home in homes {
+      if not places.fails_at(site, home, offered[entry].route) { continue }
+      warnings.has_more = warnings.addresses.size == max_warnings
+      if warnings.has_more { break }
+      warnings.addresses.push(places.path_of(home))
+    }
+  }
+
+  by_entry
+}
+
+// Returns the broken links. A stranded page is judged at the addresses that it will have once the
+// entries' links are added.
 fn group_dead_ends(
   site: Site,
   places: Places,
   found: Crawl,
   entries: Set<Size>,
-) -> (List<BrokenLink>, Map<Size, List<Text>>) {
+) -> List<BrokenLink> {
   claim every failure: Failure {
-    is_listed(result.0, failure)
+    is_listed(result, failure)
       == (not site.skipped.has(failure.page)
         and has_dead_end(site, found, entries, found.dead_ends.size, failure))
   }
 
   today = found.web.node_distances(Set())
   later = found.web.node_distances(entries)
-  var written = Map<Failure, Set<ShownAddress>>(), suggested = Map<Size, List<Text>>()
+  var written = Map<Failure, Set<ShownAddress>>()
   for done, dead_end in found.dead_ends {
     invariant every failure: Failure {
       written.has(failure)
@@ -239,24 +274,16 @@ fn group_dead_ends(
     if later[dead_end.node] is none { continue }
     page = found.web.nodes[dead_end.node].page
     if site.skipped.has(page) { continue }
-    address = found.addresses[dead_end.node]
-    match dead_end.link {
-      :written(position) => {
-        link = site.pages[page].links[position]
-        failure = Failure { page, line: link.line, target: link.target, fault: dead_end.fault }
-        edit shown = written.get_or_insert(failure, Set())
-        if not link.route.is_from_top {
-          path = places.path_of(address)
-          shown.add(ShownAddress { path, is_today: today[dead_end.node] is not none })
-        }
-      }
-      :suggested(entry) => if entries.has(entry) {
-        suggested.get_or_insert(entry, []).push(places.path_of(address))
-      }
+    link = site.pages[page].links[dead_end.position]
+    failure = Failure { page, line: link.line, target: link.target, fault: dead_end.fault }
+    edit shown = written.get_or_insert(failure, Set())
+    if not link.route.is_from_top {
+      path = places.path_of(found.addresses[dead_end.node])
+      shown.add(ShownAddress { path, is_today: today[dead_end.node] is not none })
     }
   }
 
-  (list_broken_links(written), suggested)
+  list_broken_links(written)
 }
 
 fn list_broken_links(written: Map<Failure, Set<ShownAddress>>) -> List<BrokenLink> {

@@ -21,8 +21,10 @@ spec fn is_recorded(
     :page(visit) => any edge in edges {
       edge.to < visits.size and visits[edge.to] == visit and edge.suggestion == link.suggestion()
     }
-    :broken(fault) => any end in dead_ends {
-      end.node == node and end.link == link and end.fault == fault
+    :broken(fault) => if link is :written(position) {
+      any end in dead_ends {
+        end.node == node and end.position == position and end.fault == fault
+      }
     }
     :ignored => true
   }
@@ -66,7 +68,7 @@ spec fn are_broken(
 ) -> Bool {
   every end in dead_ends {
     end.node < visits.size
-      and click(site, offered, visits[end.node], end.link) == :broken(end.fault)
+      and click(site, offered, visits[end.node], :written(end.position)) == :broken(end.fault)
   }
 }
 

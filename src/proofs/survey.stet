@@ -389,10 +389,9 @@ spec fn is_failure(
   end: DeadEnd,
   failure: Failure,
 ) -> Bool {
-  :written(position) = end.link else return false
   node = found.web.nodes.get(end.node) else return false
   page = site.pages.get(node.page) else return false
-  link = page.links.get(position) else return false
+  link = page.links.get(end.position) else return false
   node.page == failure.page
     and link.line == failure.line
     and link.target == failure.target
