@@ -2,6 +2,7 @@
 """Runs the built program on large and awkward trees, each of which should take seconds at most."""
 import os
 import random
+import re
 import resource
 import subprocess
 import sys
@@ -65,6 +66,19 @@ def many_homes(count):
     warnings += "    The link won't work at other addresses either\n"
     report = survey("homes", "--site", "/")
     assert report.count(warnings) == 4 * count and report.count("won't work") == 44 * count
+
+
+def ring_of_builds(count):
+    """Each stranded build links to the latest, and to the one before through a symbolic link."""
+    write("ring/index.md")
+    link("ring/latest", f"{count:06}")
+    write("ring/000001/index.md", "[x](../latest/)")
+    for n in range(2, count + 1):
+        write(f"ring/{n:06}/index.md", "[x](../latest/) [y](previous.md)")
+        link(f"ring/{n:06}/previous.md", f"../{n - 1:06}/index.md")
+
+    entries = re.findall(r"entry  (\d+)/", survey("ring"))
+    assert sorted(map(int, entries)) == list(range(2, count - 1, 2))
 
 
 def unclosed_markup():
@@ -216,6 +230,7 @@ def homing_build(folder, build, _length):
 many_pages(int(sys.argv[1]) if len(sys.argv) > 1 else 200)
 published_pages(10_000)
 many_homes(5000)
+ring_of_builds(100_000)
 many_loops(200)
 mutual_links(6)
 deep_folders()
