@@ -186,6 +186,35 @@ def drawn(top, section):
             front.write(f"[x]({rng.choice(paths)})\n")
 
 
+def ring(top, section):
+    """Four more builds, each older than the last. Each links to the latest and to one or two before."""
+    rng = random.Random(section)
+    if section == 0:
+        link(f"{top}/latest", "b99999")
+    for build in range(99999 - 4 * section, 99995 - 4 * section, -1):
+        steps = [1, 2] if rng.random() < 0.3 else [1]
+        write(f"{top}/b{build}/index.md", "[x](../latest/)" + "".join(f"[x]({n}.md)" for n in steps))
+        for n in steps:
+            link(f"{top}/b{build}/{n}.md", f"../b{build - n}/index.md")
+    return f"{top}/b{build}/index.md"
+
+
+def busy_ring(top, section):
+    """Only the older builds lead to a long manual, and to a second address of the whole tree."""
+    oldest = ring(top, section)
+    write(f"{top}/manual/{section}.md", f"[x]({section + 1}.md)")
+    if section == 0:
+        link(f"{top}/mirror", ".")
+    if section > 900:
+        with open(oldest, "a") as page:
+            page.write("[x](../manual/0.md) [x](../mirror/)")
+
+
+def ring_and_drawn(top, section):
+    ring(top, section)
+    drawn(top, section)
+
+
 def length_is_free(name, write_build):
     """One long chain of builds should take about as long as many short ones with as many addresses."""
     seconds = []
@@ -240,6 +269,9 @@ grows_evenly("mirrored", mirrored)
 grows_evenly("translated", half_translated)
 grows_evenly("drawn-skip", drawn, "--skip", "fr/*/a.md", "--skip", "*/b.md")
 grows_evenly("mirrored-skip", mirrored, "--skip", "de/a*")
+grows_evenly("ring", ring)
+grows_evenly("busy-ring", busy_ring, "--skip", "manual/*0.md")
+grows_evenly("drawn-ring", ring_and_drawn)
 length_is_free("two-way", two_way_build)
 length_is_free("branching", branching_build)
 length_is_free("broken", broken_build)
