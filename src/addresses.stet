@@ -51,6 +51,7 @@ pub type Places {
   claim @trails.size == @list.size and @trails.get(top_place) is some(:top)
   claim every number in 0..@list.size { is_filed(@list, @after_loops, @trails, number) }
   claim remembers_rightly(@list, @after_loops, @trails)
+  claim every number, place in @list { knows_its_folders(place, @trails[number]) }
   // No two places stand for the same trail.
   claim every a in 0..@trails.size {
     every b in 0..a { @trails[a] != @trails[b] }

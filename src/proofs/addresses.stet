@@ -25,6 +25,13 @@ spec fn is_filed(
   }
 }
 
+// Whether the place's set has just the trail's folders, apart perhaps from its own.
+spec fn knows_its_folders(place: Place, trail: Trail) -> Bool {
+  every folder: Size {
+    trail.passes_through(folder) == (folder == place.folder or place.passed.has(folder))
+  }
+}
+
 // Whether each place that's remembered is the one that would be worked out again.
 spec fn remembers_rightly(list: [Place], after_loops: Map<Size, Size>, trails: [Trail]) -> Bool {
   (every number, place in list {
