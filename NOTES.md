@@ -1,10 +1,7 @@
 # Notes
 
 ## Open questions about the spec
-- **Do the links on a skipped page still lead anywhere?** Here they do, as rule 1 asks, since a
-  reader can click them. So a page whose only link is on a reachable draft isn't called stranded.
-- **Is a link to a page that can't be read broken, if `--skip` matches its path?** Here it is. The
-  page is still under "Not read", and a reader who clicks the link gets nothing.
+None.
 
 ## Rules that must always hold
 1. A page's distance is the fewest clicks that take me to it from the front page, and it's called
@@ -25,7 +22,7 @@
 11. A skipped page is never counted, listed as a page, or given a suggested link, and nothing
     written on it is called broken.
 12. `--skip` changes no other page's distance. Without it, no page is skipped.
-13. A page whose relative refresh only reloads it is never a redirect.
+13. A page whose relative refresh only reloads it, as judged without `--site`, is never a redirect.
 
 ## Other rules
 ### Pages
@@ -109,9 +106,11 @@ These hold for links, frames and redirects' targets alike.
 - A page is skipped if a pattern matches the path that the report would list it by, or that of a
   folder above it. Its other addresses and its published names aren't matched, so with
   `latest -> v2`, `--skip latest` skips nothing. A byte that's shown as `\xNN` is matched as itself.
-- A skipped page needn't be reachable. If it's reached, its links are followed, and a click on it
-  counts in other pages' distances. If it isn't, its links reach nothing.
-- A link to a skipped page isn't broken. One to a missing file still is, whatever its path.
+- A reachable skipped page's links are followed, and a click on it counts in other pages' distances.
+  So a page whose only link is on a reachable draft isn't stranded.
+- A skipped page needn't be reachable. If it isn't, its links reach nothing.
+- A link to a skipped page isn't broken. But one to a missing file, or to a page that can't be read,
+  is broken even if a pattern matches its path.
 - A redirect isn't a page, so it's never skipped, and a link to one that leads nowhere is broken.
   Nor is anything left out of "Not read".
 - There's no front page if the page where the survey would start is skipped.
