@@ -45,8 +45,8 @@ read, there are too many addresses or an option is wrong, and 3 if the report co
 
 Symbolic links give a page several addresses, and its links are judged from each one that's reached,
 as a browser would: at latest/index.md, `..` undoes `latest`. NOTES.md says how loops are cut off,
-and has the other details. A frame counts as a link. A redirect, which is a file with
-`<meta http-equiv="refresh">`, isn't a page but a way to one, and takes no click.
+and has the other details. A frame counts as a link. If a suggested link won't work at some of the
+front page's addresses, the report gives the first ten, and says if there are more.
 
 A tree of 100,000 pages takes about 4 seconds and 400 MB. But symbolic links such as `home -> ..`
 can multiply the addresses, so there's a **limit of 5,000,000 addresses** for all the pages
@@ -54,8 +54,36 @@ together, counting those that a link to a stranded page is tried at. Past it the
 the error gives the last address reached, to show which symbolic links are at fault. Getting that
 far takes 5 to 20 seconds and 1 to 2.5 GB, or more if each page has many links.
 
-Nothing outside FOLDER is read. If docs/index.md points to ../README.md, survey the folder above,
-with `--front docs/index.md`.
+There are some other limits:
+- Nothing outside FOLDER is read. If docs/index.md points to ../README.md, survey the folder above,
+  with `--front docs/index.md`.
+- An address may pass through any number of symbolic links, though Linux stops at 40. So a page may
+  be called reachable at an address that won't open.
+- Links in ISO-2022-JP pages may be missed.
+- Choosing the entries for tens of thousands of interlinked stranded pages can take minutes, in one
+  rare case: some of them lead to a new address of a reachable page, from which a suggested link
+  would reach other pages than it does today.
+
+## Redirects
+A file with `<meta http-equiv="refresh">` is a redirect, which isn't a page but a way to one. It
+takes no click, and its other links don't count. The first refresh decides, with two exceptions:
+- If it has no target, or the target leads straight back to the file, that's an ordinary page at
+  every address. This is judged from the file's own path, always as without `--site`.
+- If it's inside `<noscript>`, and the file has any link, even an ignored one, that's spelled
+  differently from the target, the file is a page. The refresh then counts as a link, of one click.
+
+Those rules **still misjudge** some files.
+- **A real page is taken for a redirect,** so the pages that it links to may be called stranded:
+  - if it reloads itself from the root, by a full URL, by a published name, by climbing out of the
+    folder and back in, or only at another of its addresses. A link to it may be called broken too.
+  - if it's in a circle of two or more files, such as a slide show. A link to it is called broken.
+  - if it moves on after a long delay, as when a session expires.
+  - if its refresh is inside `<noscript>`, and scripts write all of its other links.
+- **A redirect is taken for a page,** so it's counted, takes a click and may be called stranded:
+  - if its refresh is inside `<noscript>`, and it has a link in a footer, or links to its target by
+    another spelling, such as `./v2/` for `v2/`.
+  - if it reloads itself at its own path, but leads elsewhere from another address. That refresh
+    isn't followed.
 
 ## Published sites
 By default only relative links are followed, and they have to name their files exactly. If yours are
@@ -163,6 +191,7 @@ The rest is **only tested**:
 
 test/model.py covers most of those by comparing the report with a slow reader's findings, on random
 trees of real files, with and without loops, redirects, `--site` and `--skip`. It also writes in the
-suggested links, and leaves each one out in turn. test/large.py checks that the time grows in step
-with the pages, on a few kinds of tree, and test/limit.py runs trees on both sides of the limit.
-Memory was measured by hand. Failures of permission are tested on a simulated disk only.
+suggested links, and leaves each one out in turn. src/clusters.tests compares the choice of entries
+with a slow one. test/large.py checks that the time grows in step with the pages, and not with the
+length of their addresses, on a few kinds of tree. test/limit.py runs trees on both sides of the
+limit. Memory was measured by hand. Failures of permission are tested on a simulated disk only.
