@@ -180,6 +180,6 @@ proof fn goes_on_within(
 
 proof fn are_too_many(site: Site, offered: Map<Size, Suggestion>, visits: [Visit], limit: Int) {
   require are_reachable(site, offered, visits), visits.all_distinct(visit => visit)
-  require visits.size > limit
+  require limit < visits.size <= Size.max_items()
   claim tours.has_more_addresses(site, offered.values(), visits[0], limit)
 }
