@@ -1130,3 +1130,295 @@ test "a suggested link gets ten warnings at most, and then a line for the rest" 
       .contains("{listed}    The link won't work at other addresses either\n\nClicks")
   })
 }
+
+test "the largest cluster comes first, and a ring is entered at its best page" with scenarios {
+  files: [(Str, [u8])] = [
+    ("docs/index.md", "# Home"),
+    ("docs/a.md", "[X](x/)"),
+    ("docs/x/index.md", "[A](../a.md)"),
+    ("docs/z.md", "[B](y/b.md)"),
+    ("docs/y/b.md", "[Z](../z.md) [C](c.md)"),
+    ("docs/y/c.md", "# C"),
+    ("docs/m.md", "[N](n.md)"),
+    ("docs/n.md", "[M](m.md)"),
+    ("docs/p.md", "[Q](q.md)"),
+    ("docs/q.md", "[S](s.md)"),
+    ("docs/r.md", "[S](s.md)"),
+    ("docs/s.md", "# S"),
+  ]
+  expected = """
+    12 pages, 11 stranded. The front page is index.md
+
+    Links to add
+      In index.md, link to z.md
+        entry  z.md
+        then   y/b.md
+        then   y/c.md
+      In index.md, link to m.md
+        entry  m.md
+        then   n.md
+      In index.md, link to p.md
+        entry  p.md
+        then   q.md
+      In index.md, link to r.md
+        entry  r.md
+        then   s.md
+      In index.md, link to x/index.md
+        entry  x/index.md
+        then   a.md
+
+    Clicks from the front page
+       0  index.md
+       -  a.md
+       -  m.md
+       -  n.md
+       -  p.md
+       -  q.md
+       -  r.md
+       -  s.md
+       -  x/index.md
+       -  y/b.md
+       -  y/c.md
+       -  z.md
+
+    """
+  expect_report(files, 1, expected)
+}
+
+test "links in used references and in footnotes count, but not those in front matter or images"
+    with scenarios {
+  files: [(Str, [u8])] = [
+    (
+      "docs/index.md",
+      """
+        ---
+        title: "[x](x.md)"
+        ---
+        See [the guide][G], [old] and a note[^1]. ![Logo](gone.png)
+
+        [g]: guide.md
+        [old]: gone.md
+        [unused]: x.md
+
+        [^1]: In [notes](notes.md).
+        """,
+    ),
+    ("docs/guide.md", "# Guide"),
+    ("docs/notes.md", "# Notes"),
+    ("docs/x.md", "# X"),
+  ]
+  expected = """
+    4 pages, 1 stranded. The front page is index.md
+
+    Links to add
+      In index.md, link to x.md
+        entry  x.md
+
+    Broken links
+      index.md:7: gone.md: there's no such file or folder
+
+    Clicks from the front page
+       0  index.md
+       1  guide.md
+       1  notes.md
+       -  x.md
+
+    """
+  expect_report(files, 1, expected)
+}
+
+test "a folder stands for its first index name, and a link has to name its file exactly"
+    with scenarios {
+  files: [(Str, [u8])] = [
+    (
+      "docs/index.md",
+      """
+        [A](a)
+        [B](b/)
+        [C](c/)
+        [D](d.md/)
+        [D](D.md)
+        [Zip](f.zip)
+        """,
+    ),
+    ("docs/a/index.html", "<h1>A</h1>"),
+    ("docs/a/index.md", "# A"),
+    ("docs/a/README.md", "# A"),
+    ("docs/b/readme.md", "# B"),
+    ("docs/c/notes.txt", "Notes"),
+    ("docs/d.md", "# D"),
+    ("docs/f.zip", "[D](d.md)"),
+  ]
+  expected = """
+    6 pages, 3 stranded. The front page is index.md
+
+    Links to add
+      In a/index.html, link to README.md
+        entry  a/README.md
+      In a/index.html, link to index.md
+        entry  a/index.md
+      In index.md, link to d.md
+        entry  d.md
+
+    Broken links
+      index.md:3: c/: the folder has no index page
+      index.md:4: d.md/: a file is used as a folder
+      index.md:5: D.md: there's no such file or folder
+
+    Clicks from the front page
+       0  index.md
+       1  a/index.html
+       1  b/readme.md
+       -  a/README.md
+       -  a/index.md
+       -  d.md
+
+    """
+  expect_report(files, 1, expected)
+}
+
+test "an href's backslashes and escapes are undone, and a suggested link is escaped"
+    with scenarios {
+  files: [(Str, [u8])] = [
+    (
+      "docs/index.html",
+      """
+        <a href="sub\\a%20b.HTM?x=1&amp;y#top">A</a>
+        <area href="c&amp;d.md">
+        <a href="sub\\gone.html">Gone</a>
+        """,
+    ),
+    ("docs/sub/a b.HTM", "<h1>A</h1>"),
+    ("docs/c&d.md", "# C"),
+    ("docs/C# (new).md", "# New"),
+  ]
+  expected = """
+    4 pages, 1 stranded. The front page is index.html
+
+    Links to add
+      In index.html, link to C%23%20%28new%29.md
+        entry  C# (new).md
+
+    Broken links
+      index.html:3: sub/gone.html: there's no such file or folder
+
+    Clicks from the front page
+       0  index.html
+       1  c&d.md
+       1  sub/a b.HTM
+       -  C# (new).md
+
+    """
+  expect_report(files, 1, expected)
+}
+
+test "with --front below the top, a suggested link may climb up from the front page"
+    with scenarios {
+  files: [(Str, [u8])] = [
+    ("docs/index.md", "[Guide](guide/) [FAQ](faq.md)"),
+    ("docs/faq.md", "# FAQ"),
+    ("docs/guide/index.md", "[Setup](setup.md)"),
+    (
+      "docs/guide/setup.md",
+      """
+        # Setup
+        [Up](../../index.md)
+        """,
+    ),
+  ]
+  expected = """
+    4 pages, 2 stranded. The front page is guide/index.md
+
+    Links to add
+      In guide/index.md, link to ../index.md
+        entry  index.md
+        then   faq.md
+
+    Broken links
+      guide/setup.md:2: ../../index.md: it climbs out of the documentation folder
+
+    Clicks from the front page
+       0  guide/index.md
+       1  guide/setup.md
+       -  faq.md
+       -  index.md
+
+    """
+  expect_report(files, 1, expected, "--front guide")
+}
+
+test "a reachable skipped page's links are followed, but a stranded one's reach nothing"
+    with scenarios {
+  files: [(Str, [u8])] = [
+    ("docs/index.md", "[Draft](drafts/a.md)"),
+    ("docs/drafts/a.md", "[B](../b.md) [Gone](gone.md)"),
+    ("docs/drafts/z.md", "[C](../c.md)"),
+    ("docs/b.md", "# B"),
+    ("docs/c.md", "# C"),
+  ]
+  expected = """
+    3 pages, 1 stranded. The front page is index.md
+
+    Links to add
+      In index.md, link to c.md
+        entry  c.md
+
+    Clicks from the front page
+       0  index.md
+       2  b.md
+       -  c.md
+
+    """
+  expect_report(files, 1, expected, "--skip drafts")
+}
+
+test "an autolink into the site counts, but not a bare URL, or a link in samp or a script"
+    with scenarios {
+  files: [(Str, [u8])] = [
+    (
+      "docs/index.md",
+      """
+        <https://example.org/docs/a> https://example.org/docs/x.md
+
+        <script>
+
+        [X](x.md)
+        """,
+    ),
+    (
+      "docs/a.html",
+      """
+        <noscript><meta http-equiv="refresh" content="60; url=a.html"></noscript>
+        <meta http-equiv="refresh" content="0; url=x.md">
+        <a href="b.md">B</a>
+        """,
+    ),
+    ("docs/b.md", "It prints <samp>[X](x.md)</samp>. Use <code> as in [C](c.md)."),
+    ("docs/c.md", "# C"),
+    ("docs/x.md", "# X"),
+  ]
+  expected = """
+    5 pages, 1 stranded. The front page is index.md
+
+    Links to add
+      In index.md, link to x.md
+        entry  x.md
+
+    Clicks from the front page
+       0  index.md
+       1  a.html
+       2  b.md
+       3  c.md
+       -  x.md
+
+    """
+  expect_report(files, 1, expected, "--site https://example.org/docs/")
+}
+
+test "a name that differs from an index's only in case is no front page" with scenarios {
+  files: [(Str, [u8])] = [("docs/Index.md", "[A](a.md)"), ("docs/a.md", "# A")]
+  stderr = "stranded: no front page: the folder has no index page. Choose one with --front\n"
+  scenarios.run(main, autostart: false, files: files, () => {
+    expect run_command("docs") == CommandResult { exit_code: 2, stderr }
+  })
+}
