@@ -5,6 +5,7 @@ import ./addresses { Address, Places, top_place }
 import ./clicks { is_link, leads_to, leads_to_page }
 import ./clusters { Members, follows_entry, leads_through }
 import ./crawl { Crawl, DeadEnd, TooManyAddresses, click, crawl }
+import ./entry_choice { choose_entries }
 import ./pruning
 import ./reader { Visit }
 import ./route { Route }
@@ -105,7 +106,7 @@ pub fn survey(site: Site, front_path: Str, max_addresses: Size = address_limit) 
   offered = suggestions.for_stranded_pages(site, distances, front.page, front_address)
   proof only_tries_stranded_pages(site, places.visit(front), distances, offered)
   found = crawl(site, edit places, front, offered, max_addresses)
-  entries = clusters.choose_entries(site, found.web)
+  entries = choose_entries(site, found.web)
   broken_links = group_dead_ends(site, places, found, entries)
 
   members = clusters.members(found.web, entries)
