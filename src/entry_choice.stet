@@ -5,6 +5,7 @@
 import graph { Graph, UnionFind }
 import ./clicks { Web }
 import ./pruning
+import ./reach { Reach }
 import ./site { Site }
 
 // Returns the entry pages, whose links reach every page, and are all needed for that.
@@ -41,53 +42,10 @@ fn find_rings(web: Web, distances: [Size?]) -> List<Size> {
   Graph.of_lists(successors).strongly_connected_components().labels.map(label => Size(label))
 }
 
-// What a reader has reached so far. A suggestion is only followed from some of its page's
-// addresses, which are fixed when this is made.
-type Reach {
-  written: Graph,
-  landings: List<List<Int>>,  // the nodes that each suggestion leads to
-  is_marked: List<Bool>,      // for each node
-  is_reached: List<Bool>,     // for each page
-}
-
-// Begins with all that the `added` links reach, and follows suggestions from just those addresses.
-fn Reach.new(web: Web, added: Set<Size>) -> Reach {
-  written = Graph.of(web.nodes, (edges, node) => {
-    for edge in node.edges {
-      if edge.suggestion is none { edges.add(edge.to) }
-    }
-  })
-
-  is_marked = web.node_distances(added).map(clicks => clicks is not none)
-  var landings = List.filled(web.page_count, List<Int>())
-  for number, node in web.nodes {
-    for edge in node.edges {
-      if is_marked[number] and edge.suggestion is some(entry) { landings[entry].push(edge.to) }
-    }
-  }
-
-  is_reached = web.page_distances(added).map(clicks => clicks is not none)
-  Reach { written, landings, is_marked, is_reached }
-}
-
-// Follows the entry's link, and returns the new pages that it reached, apart from skipped ones.
-fn Reach.add(edit self, web: Web, entry: Size) -> List<Size> {
-  var gained = List<Size>()
-
-  // allow(slow-guard): it checks only this page's landings, each of which is used once.
-  for node in @written.mark_reached(edit @is_marked, @landings[entry], (_, _) => true) {
-    page = web.nodes[Int(node)].page
-    if not (@is_reached[page] or web.skipped.has(page)) { gained.push(page) }
-    @is_reached[page] = true
-  }
-
-  gained
-}
-
 // Proposes each page in turn, unless an earlier proposal leads to it. That may still propose too
 // many, since a page's links depend on the address that it's reached at.
 fn propose(web: Web, stranded: [Size]) -> List<Size> {
-  var reach = Reach(web, Set()), proposed = List<Size>()
+  var reach = Reach.at_least(web, Set()), proposed = List<Size>()
   for page in stranded {
     if not reach.is_reached[page] and not reach.add(web, page).is_empty() { proposed.push(page) }
   }
@@ -105,7 +63,7 @@ fn thin_out(web: Web, take proposed: List<Size>) -> List<Size> {
     indispensable = pruning.only_ways_in(web, Set.of(proposed))
     if indispensable.size == proposed.size { return proposed }
 
-    var reach = Reach(web, indispensable), kept = List<Size>()
+    var reach = Reach.at_least(web, indispensable), kept = List<Size>()
     for entry in proposed {
       if indispensable.has(entry) or not reach.add(web, entry).is_empty() { kept.push(entry) }
     }
@@ -127,7 +85,7 @@ fn thin_out(web: Web, take proposed: List<Size>) -> List<Size> {
 // indispensable ones' addresses do, then nothing in that group depends on the order of the drops.
 fn look_ahead(web: Web, proposed: [Size], indispensable: Set<Size>) -> List<Size> {
   needed = needed_at_best(web, proposed)
-  var reach = Reach(web, indispensable)
+  var reach = Reach.at_least(web, indispensable)
   groups = find_groups(web, Set.of(proposed), reach.is_marked)
   for entry in needed { _ = reach.add(web, entry) }
 
@@ -142,7 +100,7 @@ fn look_ahead(web: Web, proposed: [Size], indispensable: Set<Size>) -> List<Size
 // Returns the proposals that pruning would keep, if a link could be read at every address that any
 // of them gives its page. Each is the first to reach some page that no later one of those reaches.
 fn needed_at_best(web: Web, proposed: [Size]) -> Set<Size> {
-  var earlier = Reach { ..Reach(web, Set()), landings: Reach(web, Set.of(proposed)).landings }
+  var earlier = Reach.at_most(web, Set.of(proposed))
   var later = copy earlier, gains = List<List<Size>>(), needed = Set<Size>()
   for entry in proposed { gains.push(earlier.add(web, entry)) }
   for at, entry in reverse proposed {
