@@ -35,18 +35,18 @@ fn stranded_with(web: Web, added: Set<Size>) -> List<Size> {
 
 // Goes through every round, and searches the whole web for each proposal.
 fn thin_out_slowly(web: Web, proposed: [Size]) -> List<Size> {
-  indispensable = pruning.only_ways_in(web, Set.of(proposed))
+  only_ways = pruning.only_ways_in(web, Set.of(proposed))
   var nodes = copy web.nodes
-  for node, distance in web.node_distances(indispensable) {
+  for node, distance in web.node_distances(only_ways) {
     if distance is none { nodes[node].edges.retain(edge => edge.suggestion is none) }
   }
 
   sure = Web { ..web, nodes }
-  var added = copy indispensable, kept = List<Size>()
+  var added = copy only_ways, kept = List<Size>()
   for entry in proposed {
     before = stranded_with(sure, added)
     added.add(entry)
-    if indispensable.has(entry) or stranded_with(sure, added) != before { kept.push(entry) }
+    if only_ways.has(entry) or stranded_with(sure, added) != before { kept.push(entry) }
   }
 
   if kept.size == proposed.size { kept } else { thin_out_slowly(web, kept) }

@@ -40,7 +40,7 @@ pub fn prune(web: Web, proposed: [Size]) -> Set<Size>? {
   all = Set.of(proposed)
   if not reaches_all(web, all) { return none }
 
-  indispensable = only_ways_in(web, all)
+  only_ways = only_ways_in(web, all)
   var kept = copy all
   for at, suggestion in reverse proposed {
     invariant is_subset(kept, all) and reaches_every_page(web, kept)
@@ -48,7 +48,7 @@ pub fn prune(web: Web, proposed: [Size]) -> Set<Size>? {
       if kept.has(proposed[i]) { is_needed(web, kept, proposed[i]) }
     }
 
-    if indispensable.has(suggestion) or not kept.has(suggestion) { continue }
+    if only_ways.has(suggestion) or not kept.has(suggestion) { continue }
     var fewer = copy kept
     _ = fewer.swap_remove(suggestion)
     if reaches_all(web, fewer) {
