@@ -4,13 +4,11 @@ import html
 import html/scan
 import ./refresh
 
+// A browser follows a refresh by itself. redirects.stet decides what that makes of its file.
+pub type LinkKind = clickable | refresh | noscript_refresh
+
 // `target` is the link's URL, with the escapes of the page's own format undone.
-pub data Link {
-  line: Size,
-  target: Text,
-  is_refresh: Bool = false,
-  is_fallback: Bool = false,  // it's a refresh inside <noscript>
-}
+pub data Link { line: Size, target: Text, kind: LinkKind = :clickable }
 
 // How things stood at a code example's start tag.
 type Mark { link_count: Size, is_in_noscript: Bool }
@@ -69,7 +67,7 @@ fn Collector.open(edit self, tag: html.Tag, line: Size) {
     "meta" if tag.get("http-equiv")?.equals_no_case_ascii("refresh") == true => {
       content = tag.get("content") else return
       target = refresh.target_in(content) else return
-      @add(target.trim(), line, is_refresh: true)
+      @add(target.trim(), line, if @is_in_noscript { :noscript_refresh } else { :refresh })
     }
     "noscript" => @is_in_noscript = true
     _ if (tag.name is "pre" | "code" | "samp" or @is_raw(tag)) and not tag.is_self_closing => {
@@ -81,9 +79,8 @@ fn Collector.open(edit self, tag: html.Tag, line: Size) {
 }
 
 // A browser takes a backslash for a slash. In Markdown's own links, it's escaped first.
-fn Collector.add(edit self, url: Str, line: Size, is_refresh: Bool = false) {
-  is_fallback = is_refresh and @is_in_noscript
-  @links.push(Link { line, target: url.replace("\\", "/"), is_refresh, is_fallback })
+fn Collector.add(edit self, url: Str, line: Size, kind: LinkKind = :clickable) {
+  @links.push(Link { line, target: url.replace("\\", "/"), kind })
 }
 
 fn Collector.close(edit self, name: Str) {

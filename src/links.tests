@@ -25,7 +25,7 @@ test "a code tag that's left open in a cell doesn't hide the rest of the page" {
 test "a refresh is collected with the links, unless it's malformed" {
   source = `<meta http-equiv=refresh><meta http-equiv=refresh content=a><meta content="0; b">`
   expect in_html(source + `<META HTTP-EQUIV=Refresh CONTENT="0; c\d&amp;e">`)
-    == [Link { line: 1, target: "c/d&e", is_refresh: true }]
+    == [Link { line: 1, target: "c/d&e", kind: :refresh }]
 }
 
 test "a script or a textarea that's never closed hides the rest of an HTML page" {

@@ -36,3 +36,8 @@ pub fn site_of(entries: [Str], published_at: Str? = none, skip: [Str] = []) -> S
     copy text.bytes
   })
 }
+
+// Shows each page with the targets of its links.
+pub fn summary(site: Site) -> List<Text> {
+  site.pages.map(page => "{page.path}:" + page.links.map(link => " {link.target}").join(""))
+}

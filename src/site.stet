@@ -3,13 +3,14 @@ import system
 import extra/mime
 import ./links { Link }
 import ./markdown
+import ./redirects { role_of }
 import ./route { Route }
 import ./site_address { SiteAddress }
 import ./skip_pattern { SkipPattern }
 import ./tree { Fault, File, Tree }
 
 // The first of these that a folder has is its index page.
-const index_names: List<Text> = [
+pub const index_names: List<Text> = [
   "index.html", "index.htm", "index.md", "index.markdown", "README.md", "readme.md",
 ]
 
@@ -79,21 +80,18 @@ pub fn Site.load(
       continue
     }
 
-    var written = links_in(bytes, format_of(home) else panic("a home has a page's name"))
-    if written.find_where(link => link.is_refresh) is some(first)
-        and not leads_back(tree, number, home, written[first].target) {
-      if is_stub(written, written[first]) {
+    written = links_in(bytes, format_of(home) else panic("a home has a page's name"))
+    match role_of(tree, number, home, written) {
+      :redirect(target) => {
         contents[number] = :document(:redirect(redirects.size))
-        redirects.push(route_of(written[first].target, address))
-        continue
+        redirects.push(route_of(target, address))
       }
-
-      written[first].is_refresh = false  // It counts as one of the page's links.
+      :page(counted) => {
+        has_alias_elsewhere = names[number].any(name => name.folder != home.folder)
+        links = internal_links(counted, address)
+        found.push((number, Page { home, path: tree.path_of(home), links, has_alias_elsewhere }))
+      }
     }
-
-    has_alias_elsewhere = names[number].any(name => name.folder != home.folder)
-    links = internal_links(written, address)
-    found.push((number, Page { home, path: tree.path_of(home), links, has_alias_elsewhere }))
   }
 
   found.sort_by(((_, page)) => page.path[..])
@@ -144,33 +142,8 @@ fn links_in(bytes: [u8], format: Format) -> List<Link> {
   }
 }
 
-// Whether a link that's read at the file's home leads straight back to the file. That's judged as
-// without --site, so that the option can't change which files are pages.
-fn leads_back(tree: Tree, file: Size, home: File, target: Str) -> Bool {
-  way = Route.parse(target) else return route.stays_on_page(target)
-  var folder = home.folder
-  for _ in 0..way.climbs { folder = tree.folders[folder].parent else return false }
-  for at, name in way.names {
-    found = tree.look_up(folder, name) catch _ { return false }
-    match found {
-      :folder(inner) => folder = inner
-      :file(other) => return other == file and at == way.names.size - 1 and not way.must_be_folder
-    }
-  }
-
-  first_file(tree, folder, index_names) is some((_, index)) and index == file
-}
-
-// Whether the file is only there for its refresh. One inside <noscript> is just for the readers who
-// have no scripts, so any other link shows that the rest are meant to stay.
-fn is_stub(written: [Link], refresh: Link) -> Bool {
-  not refresh.is_fallback
-    or written.all(link => link.is_refresh or link.target.trim() == refresh.target)
-}
-
 fn internal_links(written: [Link], address: SiteAddress?) -> List<InternalLink> {
   written.filter_map(link => {
-    if link.is_refresh { return none }
     InternalLink { line: link.line, target: link.target, route: try route_of(link.target, address) }
   })
 }
@@ -237,17 +210,7 @@ pub fn Site.lacks_index(self, folder: Size) -> Bool {
 // index. Returns its name, which is in the same folder as that one, and its number.
 pub fn Site.stand_in_for(self, folder: Size, name: Str) -> (Text, Size)? {
   if @address is none or not @is_vacant(folder, name) { return none }
-  first_file(@tree, folder, names_published_as(name))
-}
-
-// Returns the first of the names that stands for a file in the folder, and that file's number.
-fn first_file(tree: Tree, folder: Size, names: [Text]) -> (Text, Size)? {
-  for name in names {
-    target = tree.look_up(folder, name) catch _ { continue }
-    if target is :file(file) { return (name, file) }
-  }
-
-  none
+  @tree.first_file(folder, names_published_as(name))
 }
 
 fn Site.is_vacant(self, folder: Size, name: Str) -> Bool {

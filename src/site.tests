@@ -1,9 +1,5 @@
-import ./samples { redirect, site_of }
+import ./samples { site_of, summary }
 import ./tree { top_folder }
-
-fn summary(site: Site) -> List<Text> {
-  site.pages.map(page => "{page.path}:" + page.links.map(link => " {link.target}").join(""))
-}
 
 test "a page is read in the format that its name gives" {
   text = "[a](a) <a href=b> [c](https://c)"
@@ -65,30 +61,4 @@ test "a stand-in is the first of the other names that is a file" {
 test "nothing stands in for what's there, even if that leads nowhere" {
   entry = each("a", "a -> gone", "a/README.md", "a/index.md: denied", "a/index.md -> /b.md")
   expect stand_in("a", [entry, "a.md"]) is none
-}
-
-// Whether a/index.md is a page, if it has a refresh with this target.
-fn is_page(target: Str, published_at: Str?) -> Bool {
-  refreshing = "a/index.md: {redirect(target)}"
-  site = site_of([refreshing, "a/README.md", "a/l -> .", "b.md -> a/index.md"], published_at)
-  site.pages.any(page => page.path == "a/index.md")
-}
-
-test "a refresh only reloads its file if it leads there from its own path, as without --site" {
-  published_at: Str? = each(none, "/docs/")
-  expect is_page(each("index.md", ".", "../a", "l/l/l/", "../b.md", "x/../?y"), published_at)
-  for target in ["README.md", "a/", "index.md/", "index.md/x", "index", "/docs/a", "../../docs/a"] {
-    expect not is_page(target, published_at)
-  }
-}
-
-test "a refresh in noscript is a link if any other is spelled differently, even an ignored one" {
-  fallback = "a.md: <noscript>{redirect("b/")}{redirect("c/")}</noscript>\n\n"
-  expect summary(site_of([fallback + "[x](./b/)"])) == ["a.md: b/ ./b/"]
-  expect summary(site_of([fallback + each("[x]()", "[x](#top)", "<ab:c>")])) == ["a.md: b/"]
-  expect summary(site_of([fallback + each("", "[x](b/)", "<a href=' b/'>", "`[x](c/)`")])) == []
-}
-
-test "a refresh in noscript that only reloads its page is no link" {
-  expect summary(site_of(["a.md: <noscript>{redirect("a.md")}</noscript> [x](b)"])) == ["a.md: b"]
 }

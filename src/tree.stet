@@ -107,6 +107,16 @@ pub fn Tree.look_up(self, folder: Size, name: Str) -> Target fails Fault {
   }
 }
 
+// Returns the first of the names that stands for a file in the folder, and that file's number.
+pub fn Tree.first_file(self, folder: Size, names: [Text]) -> (Text, Size)? {
+  for name in names {
+    target = @look_up(folder, name) catch _ { continue }
+    if target is :file(file) { return (name, file) }
+  }
+
+  none
+}
+
 fn Tree.item(self, folder: Size, name: Str) -> read Item fails Fault {
   @folders[folder].items.get(name) else fail Fault.missing
 }
