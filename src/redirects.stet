@@ -1,8 +1,8 @@
 // Decides whether a Markdown or HTML file is a page or a redirect, and which of its links count.
 // None of that depends on --site, so the option can't change which files are pages.
+import ./file_names { index_names }
 import ./links { Link }
 import ./route { Route }
-import ./site { index_names }
 import ./tree { File, Tree }
 
 pub type Role = page(links: List<Link>) | redirect(target: Text)

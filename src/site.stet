@@ -1,25 +1,14 @@
 // The pages of a tree, the links on each, and the redirects that lead to them.
-import system
-import extra/mime
+part site_lookups
+
+import ./file_names { index_names, published_index_names }
+import ./formats { format_of }
 import ./links { Link }
-import ./markdown
 import ./redirects { role_of }
 import ./route { Route }
 import ./site_address { SiteAddress }
 import ./skip_pattern { SkipPattern }
 import ./tree { Fault, File, Tree }
-
-// The first of these that a folder has is its index page.
-pub const index_names: List<Text> = [
-  "index.html", "index.htm", "index.md", "index.markdown", "README.md", "readme.md",
-]
-
-const published_index_names: List<Text> = index_names + ["_index.md"]
-
-table Format | content_type: Str {
-  markdown   | "text/markdown"
-  html       | "text/html"
-}
 
 pub data InternalLink { line: Size, target: Text, route: Route }
 
@@ -80,7 +69,7 @@ pub fn Site.load(
       continue
     }
 
-    written = links_in(bytes, format_of(home) else panic("a home has a page's name"))
+    written = formats.links_in(bytes, format_of(home) else panic("a home has a page's name"))
     match role_of(tree, number, home, written) {
       :redirect(target) => {
         contents[number] = :document(:redirect(redirects.size))
@@ -124,24 +113,6 @@ fn names_of_files(tree: Tree, edit unread: List<Unread>) -> List<List<File>> {
   names
 }
 
-fn format_of(file: File) -> Format? {
-  (_, extension) = file.name.cut_last('.')
-  match (try extension).lower_ascii() {
-    "md" | "markdown" => :markdown
-    "html" | "htm" => :html
-    else => none
-  }
-}
-
-fn links_in(bytes: [u8], format: Format) -> List<Link> {
-  text = decode(bytes, format).replace("\r\n", "\n").replace("\r", "\n")
-  source = text.trim_prefix("\u{feff}")
-  match format {
-    :markdown => markdown.links_in(source)
-    :html => links.in_html(source)
-  }
-}
-
 fn internal_links(written: [Link], address: SiteAddress?) -> List<InternalLink> {
   written.filter_map(link => {
     InternalLink { line: link.line, target: link.target, route: try route_of(link.target, address) }
@@ -156,19 +127,6 @@ pub fn route_of(target: Str, address: SiteAddress?) -> Route? {
   Route.parse(target) else address?.route_from_root(target)
 }
 
-// If a page isn't UTF-8 and doesn't say what it is, its stray bytes are escaped as they are in file
-// names, so that a link still matches its file.
-fn decode(bytes: [u8], format: Format) -> Text {
-  if bytes.utf8() is not none { return system.decode_file_name(bytes) }
-
-  mime.decode_web_page_strict(bytes, format.content_type) catch e {
-    match e {
-      mime.DecodeError(:no_charset) => system.decode_file_name(bytes)
-      else => mime.decode_web_page_lossy(bytes, format.content_type)
-    }
-  }
-}
-
 // Returns none for another kind of file, such as a download.
 pub fn Site.document_in(self, file: Size) -> Document? fails Fault {
   match @contents[file] {
@@ -176,50 +134,4 @@ pub fn Site.document_in(self, file: Size) -> Document? fails Fault {
     :unreadable_page => fail Fault.unreadable
     :other => none
   }
-}
-
-// Returns a folder's index, and its name there.
-pub fn Site.index_of(self, folder: Size) -> (Text, Document) fails Fault {
-  var first_fault: Fault? = none
-  names = if @address is none { index_names[..] } else { published_index_names[..] }
-  for name in names {
-    target = @tree.look_up(folder, name) catch fault {
-      if fault is not :missing and first_fault is none { first_fault = fault }
-      continue
-    }
-
-    if target is :file(file) and @document_in(file) is some(index) { return (name, index) }
-  }
-
-  fail first_fault else Fault.no_index
-}
-
-// Returns the folder's index, unless it has none or that's a redirect.
-pub fn Site.index_page(self, folder: Size) -> Size? {
-  (_, index) = @index_of(folder) catch _ { return none }
-  if index is :page(page) { page } else { none }
-}
-
-// An index that's there isn't lacking, even if it can't be read or followed.
-pub fn Site.lacks_index(self, folder: Size) -> Bool {
-  _ = @index_of(folder) catch fault { return fault is :no_index }
-  false
-}
-
-// On a published site, a file may stand in for a name that isn't there, or for a folder that has no
-// index. Returns its name, which is in the same folder as that one, and its number.
-pub fn Site.stand_in_for(self, folder: Size, name: Str) -> (Text, Size)? {
-  if @address is none or not @is_vacant(folder, name) { return none }
-  @tree.first_file(folder, names_published_as(name))
-}
-
-fn Site.is_vacant(self, folder: Size, name: Str) -> Bool {
-  target = @tree.look_up(folder, name) catch fault { return fault is :missing }
-  target is :folder(inner) and @lacks_index(inner)
-}
-
-fn names_published_as(name: Str) -> List<Text> {
-  if name == "index.html" { return published_index_names }
-  if name.strip_suffix(".html") is some(stem) { return ["{stem}.md", "{stem}.markdown"] }
-  ["{name}.html", "{name}.htm", "{name}.md", "{name}.markdown"]
 }
