@@ -4,10 +4,11 @@ import io
 import system
 import ./crawl { TooManyAddresses }
 import ./disk
+import ./front_page { NoFrontPage }
 import ./report
 import ./site_address { SiteAddress }
 import ./skip_pattern { SkipPattern }
-import ./survey { NoFrontPage }
+import ./survey
 
 claim never uses files except [files.read]
 

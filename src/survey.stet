@@ -1,35 +1,21 @@
 // Puts the findings about a site together.
 part proofs/survey
 
-import ./addresses { Address, Places, top_place }
+import ./addresses { Address, Places }
+import ./broken_links { BrokenLink, find_broken_links, has_dead_end, is_failure, is_listed }
 import ./clicks { is_link, leads_to, leads_to_page }
 import ./clusters { Members, follows_entry, leads_through }
 import ./crawl { Crawl, DeadEnd, TooManyAddresses, click, crawl }
 import ./entry_choice { choose_entries }
+import ./front_page { NoFrontPage, find_front, front_visit }
 import ./pruning
 import ./reader { Visit }
-import ./route { Route }
 import ./site { Failure, Site }
 import ./suggestions { Suggestion }
 import ./tours { Tour }
-import ./tree { Fault }
+import ./warnings { Warnings, warn_of_suggestions }
 
 pub const address_limit = 5_000_000
-const max_warnings = 10  // under each suggested link
-
-// A link that fails in the same way at each of these addresses of its page. A link from the root
-// fails at all of them alike, so none is listed.
-pub data BrokenLink { failure: Failure, addresses: List<ShownAddress> }
-
-pub spec fn is_listed(list: [BrokenLink], failure: Failure) -> Bool {
-  any link in list { link.failure == failure }
-}
-
-// An address that's reached today, or else once the suggested links are added.
-pub data ShownAddress { path: Text, is_today: Bool }
-
-// The first few addresses of its page from which a suggested link would lead nowhere.
-pub data Warnings { addresses: List<Text> = [], has_more: Bool = false }
 
 pub data Cluster { suggestion: Suggestion, members: Members, broken_at: Warnings }
 
@@ -54,8 +40,6 @@ pub data Survey {
   clusters: List<Cluster>,  // the largest first
   broken_links: List<BrokenLink>,
 }
-
-pub data NoFrontPage { reason: Text }
 
 // `front_path` is the address of a page or a folder, relative to the top folder.
 pub fn survey(site: Site, front_path: Str, max_addresses: Size = address_limit) -> Survey
@@ -107,7 +91,7 @@ pub fn survey(site: Site, front_path: Str, max_addresses: Size = address_limit) 
   proof only_tries_stranded_pages(site, places.visit(front), distances, offered)
   found = crawl(site, edit places, front, offered, max_addresses)
   entries = choose_entries(site, found.web)
-  broken_links = group_dead_ends(site, places, found, entries)
+  broken_links = find_broken_links(site, places, found, entries)
 
   members = clusters.members(found.web, entries)
   warnings = warn_of_suggestions(site, edit places, found, offered, entries)
@@ -154,18 +138,6 @@ fn list_clusters(
   list
 }
 
-// Where readers start, unless the path climbs out, leads to no page or to a skipped one, or goes
-// round a loop twice.
-pub spec fn front_visit(site: Site, path: Str) -> Visit? {
-  if path.size > Size.max_items() { return none }
-  way = try route_to(path)
-  if way.climbs > 0 { return none }
-  :page(visit) = reader.follow(site, :top, way) else return none
-  if visit.trail.is_cut_off() or site.skipped.has(visit.page) { none } else { visit }
-}
-
-fn route_to(path: Str) -> Route? { Route.parse(route.link_between("", path)) }
-
 fn distances_today(
   site: Site,
   edit places: Places,
@@ -184,122 +156,6 @@ fn distances_today(
   found = crawl(site, edit places, front, Map(), max_addresses)
   proof same_pages(site, Map(), found, Set(), [])
   found.web.page_distances(Set())
-}
-
-fn find_front(site: Site, edit places: Places, path: Str) -> Address fails NoFrontPage {
-  proved require places.fits(site.tree)
-  claim if succeeds { places.fits(site.tree) and result.place < places.trails.size }
-  claim if succeeds { result.page < site.pages.size }
-  claim if succeeds {
-    front_visit(site, path) == some(places.visit(result))
-  } else {
-    front_visit(site, path) is none
-  }
-
-  way = route_to(path)
-    else fail NoFrontPage { reason: "it has to be a path inside the documentation folder" }
-  if way.climbs > 0 { fail NoFrontPage { reason: Fault.above_top.message } }
-
-  destination = places.follow(site, top_place, way) catch fault {
-    fail NoFrontPage { reason: fault.message }
-  }
-
-  if destination is :elsewhere | :cut_off {
-    fail NoFrontPage { reason: "it redirects to an address that isn't followed" }
-  }
-
-  :page(address) = destination else fail NoFrontPage { reason: "it isn't Markdown or HTML" }
-  if places.is_cut_off(address.place) { fail NoFrontPage { reason: "it goes round a loop twice" } }
-  if site.skipped.has(address.page) { fail NoFrontPage { reason: "it's skipped" } }
-  address
-}
-
-// Returns the warnings for the entries' links that go on the front page. Any other goes on an index
-// page, and works at each of its addresses.
-fn warn_of_suggestions(
-  site: Site,
-  edit places: Places,
-  found: Crawl,
-  offered: Map<Size, Suggestion>,
-  entries: Set<Size>,
-) -> Map<Size, Warnings> {
-  proved require places.fits(site.tree)
-
-  front_page = found.addresses[0].page
-  var reached = List<Address>()
-  for node, distance in found.web.node_distances(entries) {
-    address = found.addresses[node]
-    if distance is not none and address.page == front_page { reached.push(address) }
-  }
-
-  homes = places.sorted_by_path(reached)
-  var by_entry = Map<Size, Warnings>()
-  for entry in entries {
-    if offered[entry].source != front_page { continue }
-    edit warnings = by_entry.get_or_insert(entry, Warnings {})
-    for home in homes {
-      if not places.fails_at(site, home, offered[entry].route) { continue }
-      warnings.has_more = warnings.addresses.size == max_warnings
-      if warnings.has_more { break }
-      warnings.addresses.push(places.path_of(home))
-    }
-  }
-
-  by_entry
-}
-
-// Returns the broken links. A stranded page is judged at the addresses that it will have once the
-// entries' links are added.
-fn group_dead_ends(
-  site: Site,
-  places: Places,
-  found: Crawl,
-  entries: Set<Size>,
-) -> List<BrokenLink> {
-  claim every failure: Failure {
-    is_listed(result, failure)
-      == (not site.skipped.has(failure.page)
-        and has_dead_end(site, found, entries, found.dead_ends.size, failure))
-  }
-
-  today = found.web.node_distances(Set())
-  later = found.web.node_distances(entries)
-  var written = Map<Failure, Set<ShownAddress>>()
-  for done, dead_end in found.dead_ends {
-    invariant every failure: Failure {
-      written.has(failure)
-        == (not site.skipped.has(failure.page)
-          and has_dead_end(site, found, entries, done, failure))
-    }
-
-    if later[dead_end.node] is none { continue }
-    page = found.web.nodes[dead_end.node].page
-    if site.skipped.has(page) { continue }
-    link = site.pages[page].links[dead_end.position]
-    failure = Failure { page, line: link.line, target: link.target, fault: dead_end.fault }
-    edit shown = written.get_or_insert(failure, Set())
-    if not link.route.is_from_top {
-      path = places.path_of(found.addresses[dead_end.node])
-      shown.add(ShownAddress { path, is_today: today[dead_end.node] is not none })
-    }
-  }
-
-  list_broken_links(written)
-}
-
-fn list_broken_links(written: Map<Failure, Set<ShownAddress>>) -> List<BrokenLink> {
-  claim every failure: Failure { is_listed(result, failure) == written.has(failure) }
-
-  var broken = List<BrokenLink>()
-  for failure, shown in written {
-    broken.push(BrokenLink {
-      failure,
-      addresses: shown.keys().sorted_by(address => address.path[..]),
-    })
-  }
-
-  broken.sort_by(link => (link.failure.page, link.failure.line))
-  broken
 }
 
 // Whether there's nothing for anyone to mend.

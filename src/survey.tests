@@ -1,4 +1,6 @@
+import ./broken_links { ShownAddress }
 import ./report
+import ./route
 import ./samples { redirect, site_of }
 
 // Shows each cluster as its entry page and then its other pages.

@@ -381,37 +381,6 @@ proof fn same_stranded_pages(
   same_pages(site, offered, found, Set(), [])
 }
 
-// Whether the dead end can be reached, and is that failure.
-spec fn is_failure(
-  site: Site,
-  found: Crawl,
-  entries: Set<Size>,
-  end: DeadEnd,
-  failure: Failure,
-) -> Bool {
-  node = found.web.nodes.get(end.node) else return false
-  page = site.pages.get(node.page) else return false
-  link = page.links.get(end.position) else return false
-  node.page == failure.page
-    and link.line == failure.line
-    and link.target == failure.target
-    and end.fault == failure.fault
-    and any clicks: Size { leads_to(found.web, entries, end.node, clicks) }
-}
-
-// The same, for any of the first `count` dead ends.
-spec fn has_dead_end(
-  site: Site,
-  found: Crawl,
-  entries: Set<Size>,
-  count: Int,
-  failure: Failure,
-) -> Bool {
-  any at, end in found.dead_ends {
-    at < count and is_failure(site, found, entries, end, failure)
-  }
-}
-
 proof fn dead_end_is_broken(
   site: Site,
   offered: Map<Size, Suggestion>,
