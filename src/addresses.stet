@@ -142,7 +142,7 @@ pub fn Places.sorted_by_path(self, addresses: [Address]) -> List<Address> {
 }
 
 // Whether the link would be broken, if it were read at that address.
-pub fn Places.fails_at(edit self, site: Site, address: Address, route: Route) -> Bool {
+pub fn Places.leads_nowhere(edit self, site: Site, address: Address, route: Route) -> Bool {
   proved require @fits(site.tree)
   require address.place < @list.size
   claim @fits(site.tree)

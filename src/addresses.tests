@@ -1,5 +1,5 @@
 import ./samples { site_of }
-import ./site { route_of }
+import ./site { parse_link }
 
 const entries: List<Str> = [
   "index.md", "logo.png", "secret.md: denied", "empty/a.txt", "same -> .",
@@ -12,7 +12,7 @@ fn click(targets: [Str], published_at: Str? = none) -> Text fails Fault {
   site = site_of(entries, published_at)
   var places = Places.new(), place = top_place, path = ""
   for target in targets {
-    way = route_of(target, site.address) else panic("it isn't ignored")
+    way = parse_link(target, site.address) else panic("it isn't ignored")
     destination = places.follow(site, place, way)
     :page(address) = destination else return "{destination}"
     place = address.place

@@ -70,11 +70,11 @@ fn detail_lines(site: Site, cluster: Cluster) -> List<Text> {
     lines.push("  also   {show(site.pages[page].path)}, when the link is read at another address")
   }
 
-  for address in cluster.broken_at.addresses {
+  for address in cluster.warnings.addresses {
     lines.push("  The link won't work when read at {show(address)}")
   }
 
-  if cluster.broken_at.has_more {
+  if cluster.warnings.has_more {
     lines.push("  The link won't work at other addresses either")
   }
 

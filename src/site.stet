@@ -73,7 +73,7 @@ pub fn Site.load(
     match role_of(tree, number, home, written) {
       :redirect(target) => {
         contents[number] = :document(:redirect(redirects.size))
-        redirects.push(route_of(target, address))
+        redirects.push(parse_link(target, address))
       }
       :page(counted) => {
         has_alias_elsewhere = names[number].any(name => name.folder != home.folder)
@@ -115,12 +115,16 @@ fn names_of_files(tree: Tree, edit unread: List<Unread>) -> List<List<File>> {
 
 fn internal_links(written: [Link], address: SiteAddress?) -> List<InternalLink> {
   written.filter_map(link => {
-    InternalLink { line: link.line, target: link.target, route: try route_of(link.target, address) }
+    InternalLink {
+      line: link.line,
+      target: link.target,
+      route: try parse_link(link.target, address),
+    }
   })
 }
 
 // Returns none if the link is ignored, wherever it's read.
-pub fn route_of(target: Str, address: SiteAddress?) -> Route? {
+pub fn parse_link(target: Str, address: SiteAddress?) -> Route? {
   claim if Route.parse(target) is some(relative) { result == some(relative) }
   claim if address is none { result == Route.parse(target) }
 

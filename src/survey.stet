@@ -17,7 +17,7 @@ import ./warnings { Warnings, warn_of_suggestions }
 
 pub const address_limit = 5_000_000
 
-pub data Cluster { suggestion: Suggestion, members: Members, broken_at: Warnings }
+pub data Cluster { suggestion: Suggestion, members: Members, warnings: Warnings }
 
 pub spec fn Cluster.count_of(self, page: Size) -> Int {
   Int(@suggestion.entry == page) + @members.count_of(page)
@@ -110,14 +110,14 @@ pub fn survey(site: Site, front_path: Str, max_addresses: Size = address_limit) 
 fn list_clusters(
   members: Map<Size, Members>,
   offered: Map<Size, Suggestion>,
-  warnings: Map<Size, Warnings>,
+  warnings_by_entry: Map<Size, Warnings>,
 ) -> List<Cluster> {
   proved require every entry, suggestion in offered { suggestion.entry == entry }
   claim are_listed(result, members, offered)
 
   var list = members.map((entry, found) => {
-    broken_at = warnings.get(entry) else Warnings {}
-    Cluster { suggestion: offered[entry], members: found, broken_at }
+    warnings = warnings_by_entry.get(entry) else Warnings {}
+    Cluster { suggestion: offered[entry], members: found, warnings }
   })
 
   spec items = members.entry_list()

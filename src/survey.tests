@@ -54,8 +54,7 @@ test "one link on a front page with two addresses may reconnect two pages" {
 
 test "a suggested link that would be broken at another address says so" {
   found = survey(site_of(["index.md: [](x/)", "x/index.md -> ../index.md", "a.md"]), ".")
-  expect found.clusters.map(cluster => cluster.broken_at)
-    == [Warnings { addresses: ["x/index.md"] }]
+  expect found.clusters.map(cluster => cluster.warnings) == [Warnings { addresses: ["x/index.md"] }]
 }
 
 test "a link is broken only at the addresses that are reached" {

@@ -33,7 +33,7 @@ pub fn warn_of_suggestions(
     if offered[entry].source != front_page { continue }
     edit warnings = by_entry.get_or_insert(entry, Warnings {})
     for home in homes {
-      if not places.fails_at(site, home, offered[entry].route) { continue }
+      if not places.leads_nowhere(site, home, offered[entry].route) { continue }
       warnings.has_more = warnings.addresses.size == max_warnings
       if warnings.has_more { break }
       warnings.addresses.push(places.path_of(home))
