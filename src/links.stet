@@ -10,54 +10,80 @@ pub type LinkKind = clickable | refresh | noscript_refresh
 // `target` is the link's URL, with the escapes of the page's own format undone.
 pub data Link { line: Size, target: Text, kind: LinkKind = :clickable }
 
-// How things stood at a code example's start tag.
-type Mark { link_count: Size, is_in_noscript: Bool }
+// How things stood at the start tag of an element that hides its links. Its end tag restores that.
+type Checkpoint { link_count: Size, is_in_noscript: Bool }
 
-// A code example's links are dropped at its end tag. So a tag that's never closed, because it was
-// forgotten or is only mentioned, hides nothing. In Markdown, the same goes for a script or a
-// textarea, unless it begins a block.
+// A hiding element's links are only dropped at its end tag. So a tag that's never closed, because
+// it was forgotten or is only mentioned, hides nothing.
 pub type Collector {
   is_markdown: Bool,
   pub links: List<Link> = [],
   is_in_noscript: Bool = false,
-  open_code_tags: Map<Text, List<Mark>> = Map(),  // by name
+  open_hiding_tags: Map<Text, List<Checkpoint>> = Map(),  // by name
 }
 
 pub fn Collector.for_markdown() -> Collector { Collector { is_markdown: true } }
 
+// Some HTML that has been read as far as `at`, which is on that line of its page.
+type Piece {
+  source: Str,
+  at: Size = 0,
+  line: Size,
+  never_closed: Set<Text> = Set(),  // the tags whose ends it's no use to search for again
+}
+
+fn Piece.move_to(edit self, position: Size) {
+  @line += @source.bytes[@at..position].count(byte => byte == '\n')
+  @at = position
+}
+
+fn Piece.lacks_end_tag(edit self, name: Str) -> Bool {
+  if @never_closed.has(name) { return true }
+  if scan.raw_text_end(@source, @at, name) < @source.size { return false }
+  @never_closed.add(name)
+  true
+}
+
 // Reads a whole HTML page, or a piece of HTML from a Markdown one.
 pub fn Collector.read_html(edit self, source: Str, first_line: Size) {
-  var tokens = html.tokenizer(source), offset = 0, line = first_line, start = 0
-  var unclosed = Set<Text>()  // the raw tags whose ends it's no use to search for again
+  var piece = Piece { source, line: first_line }
+  while piece.at < source.size { @read_with_one_tokenizer(edit piece) }
+}
+
+// Reads the rest of the piece, but stops after a raw tag that has no end tag in it. The tokenizer
+// would take all that follows for that element's text, so a new one has to go on from there.
+fn Collector.read_with_one_tokenizer(edit self, edit piece: Piece) {
+  start = piece.at
+  var tokens = html.tokenizer(piece.source[start..])
   while tokens.next() is some(token) {
-    end = offset + tokens.position
+    // By CommonMark, a raw tag that begins a block of HTML does hide all the rest of that block.
+    begins_block = piece.at == 0
+    line = piece.line
+    piece.move_to(start + tokens.position)
     match token {
       :start(tag) => {
         @open(tag, line)
-
-        // With no end tag in this piece, the tokenizer would take all the rest for text.
-        if start > 0
-            and @is_raw(tag)
-            and not tag.foreign
-            and (unclosed.has(tag.name)
-              or scan.raw_text_end(source, end, tag.name) == source.size) {
-          unclosed.add(tag.name)
-          tokens = html.tokenizer(source[end..])
-          offset = end
+        if @is_raw(tag) and not (begins_block or tag.foreign) and piece.lacks_end_tag(tag.name) {
+          return
         }
       }
       :end(name) => @close(name)
       :text(_) | :comment(_) => {}
     }
-
-    line += source.bytes[start..end].count(byte => byte == '\n')
-    start = end
   }
+
+  piece.at = piece.source.size
 }
 
-// In an HTML page, the tokenizer alone hides what's in these.
+// Whether it's a script or a textarea in Markdown, where its end tag may be in a later piece. In an
+// HTML page, the tokenizer alone hides what's in these.
 fn Collector.is_raw(self, tag: html.Tag) -> Bool {
   @is_markdown and tag.name is "script" | "textarea"
+}
+
+// Whether the tag begins a code example, or another element whose links a reader can't click.
+fn Collector.hides_links(self, tag: html.Tag) -> Bool {
+  (tag.name is "pre" | "code" | "samp" or @is_raw(tag)) and not tag.is_self_closing
 }
 
 fn Collector.open(edit self, tag: html.Tag, line: Size) {
@@ -70,9 +96,9 @@ fn Collector.open(edit self, tag: html.Tag, line: Size) {
       @add(target.trim(), line, if @is_in_noscript { :noscript_refresh } else { :refresh })
     }
     "noscript" => @is_in_noscript = true
-    _ if (tag.name is "pre" | "code" | "samp" or @is_raw(tag)) and not tag.is_self_closing => {
-      mark = Mark { link_count: @links.size, is_in_noscript: @is_in_noscript }
-      @open_code_tags.get_or_insert(tag.name, []).push(mark)
+    _ if @hides_links(tag) => {
+      checkpoint = Checkpoint { link_count: @links.size, is_in_noscript: @is_in_noscript }
+      @open_hiding_tags.get_or_insert(tag.name, []).push(checkpoint)
     }
     else => {}
   }
@@ -85,10 +111,10 @@ fn Collector.add(edit self, url: Str, line: Size, kind: LinkKind = :clickable) {
 
 fn Collector.close(edit self, name: Str) {
   if name == "noscript" { @is_in_noscript = false }
-  edit open = @open_code_tags.get(name) else return
-  mark = open.pop() else return
-  @links.truncate(mark.link_count)
-  @is_in_noscript = mark.is_in_noscript
+  edit open = @open_hiding_tags.get(name) else return
+  checkpoint = open.pop() else return
+  @links.truncate(checkpoint.link_count)
+  @is_in_noscript = checkpoint.is_in_noscript
 }
 
 pub fn in_html(source: Str) -> List<Link> {
