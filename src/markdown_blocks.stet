@@ -2,6 +2,7 @@
 // Quotes and list items have to be tracked, since they decide whether an indented line is code.
 import ./markdown_html { Ending }
 import ./markdown_syntax
+import ./markdown_tables
 
 pub type Kind = paragraph | heading | row | html
 
@@ -166,29 +167,58 @@ fn footnote_marker_size(rest: Str) -> Size? {
   if rest.get(end + 1) == ':' { end + 2 } else { none }
 }
 
+// Reads what's left of a line after its containers' markers.
 fn Splitter.read_leaf(edit self, line: Line, depth: Size) {
-  is_underline = @is_in_paragraph(depth) and (line.is_run_of('=') or line.is_run_of('-'))
   if line.is_blank() {
     @close(depth)
   } else if line.indent() >= code_indent {
     if @leaf is :paragraph { @append(line) } else { @close(depth) }
-  } else if (is_underline and @has_prose()) or line.is_rule() {
+  } else if not (@read_marked_leaf(line, depth) or @read_table_line(line, depth)) {
+    @read_paragraph_line(line, depth)
+  }
+}
+
+// Reads an underline, a rule, or the start of a fence, a heading or a block of HTML. Returns false
+// if the line is none of those.
+fn Splitter.read_marked_leaf(edit self, line: Line, depth: Size) -> Bool {
+  if @is_underline(line, depth) or line.is_rule() {
     @close(depth)
   } else if line.opens_fence() {
     @close(depth)
     @leaf = :fence(line.rest()[0], line.run_size())
   } else if line.is_heading() {
     @begin(:heading, line, depth)
-  } else if markdown_html.block_ending(line.rest(), @leaf is :paragraph) is some(ending) {
+  } else {
+    ending = markdown_html.block_ending(line.rest(), @leaf is :paragraph) else return false
     @begin(:html, line, depth)
     if not @ends_html(line, ending) { @leaf = :html(ending) }
-  } else if @is_in_paragraph(depth)
-      and not is_underline
-      and is_delimiter_row(line.rest(), @last_line()) {
-    @begin_table(line.number - 1)
-  } else if @leaf is :table and depth == @containers.size and not cells(line.rest()).is_empty() {
-    @blocks.push(Block { kind: :row, line: line.number, text: line.rest() })
-  } else if @leaf is :paragraph {
+  }
+
+  true
+}
+
+// Whether the line makes a heading of the open paragraph, which needs more than definitions.
+fn Splitter.is_underline(self, line: Line, depth: Size) -> Bool {
+  @is_in_paragraph(depth) and (line.is_run_of('=') or line.is_run_of('-')) and @has_prose()
+}
+
+// Reads the row of dashes that begins a table, or a later row. Returns false if it's neither.
+fn Splitter.read_table_line(edit self, line: Line, depth: Size) -> Bool {
+  if depth != @containers.size { return false }
+  match @leaf {
+    :paragraph if line.is_run_of('-') => return false  // Dashes alone can only be an underline.
+    :paragraph if markdown_tables.is_delimiter_row(line.rest(), @last_line()) =>
+      @begin_table(line.number - 1)
+    :table if markdown_tables.cell_count(line.rest()) > 0 =>
+      @blocks.push(Block { kind: :row, line: line.number, text: line.rest() })
+    else => return false
+  }
+
+  true
+}
+
+fn Splitter.read_paragraph_line(edit self, line: Line, depth: Size) {
+  if @leaf is :paragraph {
     @append(line)  // A paragraph goes on even if its containers' markers are left out.
   } else {
     @begin(:paragraph, line, depth)
@@ -215,7 +245,6 @@ fn Splitter.begin(edit self, kind: Kind, line: Line, depth: Size) {
 
 fn Splitter.append(edit self, line: Line) { @blocks[@blocks.size - 1].text.add("\n{line.rest()}") }
 
-// Whether the open paragraph has more than definitions, which make no heading.
 fn Splitter.has_prose(self) -> Bool {
   text = @blocks[@blocks.size - 1].text[..]
   var at = 0
@@ -235,22 +264,6 @@ fn Splitter.begin_table(edit self, number: Size) {
   if header is not none { @blocks.push(Block { ..paragraph, text: above }) }
   @blocks.push(Block { kind: :row, line: number, text: header else above })
   @leaf = :table
-}
-
-// Whether it has a cell of dashes, perhaps between colons, for each of the header's cells.
-fn is_delimiter_row(row: Str, header: Str) -> Bool {
-  if row[0] is not ('|' | ':' | '-') { return false }
-  marks = cells(row).map(cell => copy cell.trim().trim_prefix(":").trim_suffix(":"))
-  not marks.is_empty()
-    and marks.all(mark => not mark.is_empty() and mark.skip(0, "-") == mark.size)
-    and marks.size == cells(header).size
-}
-
-// Splits a row at the pipes that aren't escaped. Those at its ends may be left out.
-fn cells(row: Str) -> List<Text> {
-  var found = row.trim().trim_prefix("|").replace(`\|`, `\`).split('|').map(cell => copy cell)
-  if found.last() == "" { _ = found.pop() }
-  found
 }
 
 fn Line.new(number: Size, source: Str) -> Line {
