@@ -27,7 +27,7 @@ pub fn links_in(source: Str) -> List<Link> {
 // Moves the definitions from the start of a paragraph into `definitions`, where the first one wins.
 fn take_definitions(edit block: Block, edit definitions: Map<Text, Link>) {
   var at = 0
-  while markdown_syntax.definition(block.text, at) is some(found) {
+  for found in markdown_syntax.definitions_in(block.text) {
     _ = definitions.get_or_insert(found.label, Link { line: block.line, target: found.target })
     block.line += block.text[at..found.end].count("\n")
     at = found.end
@@ -119,11 +119,8 @@ fn Prose.hidden_end(edit self) -> Size? {
 }
 
 fn Prose.read_autolink(self, edit collector: Collector) -> Size? {
-  rest = @text[@at..]
-  url_size = markdown_html.autolink_size(rest)
-  size = try (url_size else markdown_html.email_autolink_size(rest))
-  scheme = if url_size is none { "mailto:" } else { "" }
-  collector.links.push(Link { line: @line, target: scheme + rest[1..size - 1] })
+  (target, size) = try markdown_html.autolink(@text[@at..])
+  collector.links.push(Link { line: @line, target })
   @at + size
 }
 

@@ -247,9 +247,8 @@ fn Splitter.append(edit self, line: Line) { @blocks[@blocks.size - 1].text.add("
 
 fn Splitter.has_prose(self) -> Bool {
   text = @blocks[@blocks.size - 1].text[..]
-  var at = 0
-  while markdown_syntax.definition(text, at) is some(found) { at = found.end }
-  at < text.size
+  prose_start = markdown_syntax.definitions_in(text).last()?.end else 0
+  prose_start < text.size
 }
 
 fn Splitter.last_line(self) -> Str {

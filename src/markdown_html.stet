@@ -70,8 +70,15 @@ pub fn ends_in_comment(line: Str, starts_in_comment: Bool) -> Bool {
   html.tokens(source).last() is some(:comment(_))
 }
 
+// If the text begins with an autolink of either kind, returns its target and its size.
+pub fn autolink(text: Str) -> (Text, Size)? {
+  if url_autolink_size(text) is some(size) { return (text[1..size - 1], size) }
+  size = try email_autolink_size(text)
+  ("mailto:{text[1..size - 1]}", size)
+}
+
 // If the text begins with an autolink such as <https://host/>, returns its size.
-pub fn autolink_size(text: Str) -> Size? {
+fn url_autolink_size(text: Str) -> Size? {
   colon = text.skip(1, scheme_chars)
   if text.get(colon) != ':' or not (3 <= colon <= 33 and text[1].is_letter()) { return none }
   end = colon + (try text.bytes[colon..].find_in(end_of_url))
@@ -79,7 +86,7 @@ pub fn autolink_size(text: Str) -> Size? {
 }
 
 // The same, for one such as <name@host>.
-pub fn email_autolink_size(text: Str) -> Size? {
+fn email_autolink_size(text: Str) -> Size? {
   var at = text.skip(1, mailbox_chars)
   if at == 1 or text.get(at) != '@' { return none }
   loop {
@@ -126,8 +133,8 @@ expect tag_size(`<a href="a>b" hidden id=c>d`) == 26
 expect tag_size("</code\n>") == 8
 expect tag_size("<a [b](c)>") is none
 expect tag_size("<3>") is none
-expect autolink_size("<ab:é>c") == 7
-expect autolink_size(each("<a:b>", "<ab:c d>", "<ab:c", "<1a:b>", "<")) is none
+expect url_autolink_size("<ab:é>c") == 7
+expect url_autolink_size(each("<a:b>", "<ab:c d>", "<ab:c", "<1a:b>", "<")) is none
 expect email_autolink_size("<a@b>c") == 5
 
 expect email_autolink_size(

@@ -23,8 +23,21 @@ pub fn inline_target(text: Str, start: Size) -> Found? {
   if text.get(close) == ')' { Found { text: target.text, end: close + 1 } } else { none }
 }
 
+// The definitions that a paragraph begins with.
+pub type Definitions { paragraph: Str, at: Size = 0 }
+
+pub fn definitions_in(paragraph: Str) -> Definitions { Definitions { paragraph } }
+
+pub Definitions is Iterator {
+  fn next(edit self) -> Definition? {
+    found = try definition(@paragraph, @at)
+    @at = found.end
+    found
+  }
+}
+
 // Reads the line `[label]: destination "title"`.
-pub fn definition(text: Str, start: Size) -> Definition? {
+fn definition(text: Str, start: Size) -> Definition? {
   name = try label(text, start)
   if name.text.is_empty() or text.get(name.end) != ':' { return none }
   target_start = text.skip(name.end + 1, spaces)
