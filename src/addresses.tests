@@ -47,7 +47,7 @@ test "an address may go round a loop once" {
   expect click(["v/2/up/2/a.md", "../../a.md"]) == "v/2/a.md is v/2/a.md"
 }
 
-test "after that, what came before is cut off" {
+test "at a loop's second lap, what came before is cut off" {
   expect click(["same/", "same/", "same/", "same/"]) == "same/same/index.md is index.md"
   expect click(["same/same/v/old.md", "../index.md"]) == "same/same/index.md is index.md"
   expect click(["same/same/", "../index.md"]) == "cut_off"
@@ -60,7 +60,7 @@ test "on a published site, a link that climbs out is followed if it comes back i
   expect click(["../../v/old.md"], "/") == "v/old.md is v/old.md"
 }
 
-test "and otherwise it's ignored" {
+test "on a published site, a link that climbs out and doesn't come back in is ignored" {
   way = each("..", "../index.md", "../docs-old/", "../en/docs/", "../../docs/", "../../fr/docs/")
   expect click([way], "/en/docs") == "elsewhere"
 }
@@ -75,7 +75,7 @@ test "a file stands in for the address's last name, and not for the real folder'
   expect click(["v/1/a.md", "."], "/") fails :no_index
 }
 
-test "it stands in for a name at which a loop is cut off, unless that name has been forgotten" {
+test "a file stands in for a name at which a loop is cut off, unless that name has been forgotten" {
   expect click(["first/again/again/"], "/") == "first/again/again.md is v/1/again.md"
   expect click(["first/again/again/a.md", "."], "/") == "cut_off"
   expect click(["first/again/again/a.md", "."]) fails :no_index

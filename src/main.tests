@@ -80,7 +80,7 @@ test "a page's own address is named if only a suggestion leads there" with scena
   })
 }
 
-test "a reader that goes away ends the tool with 141" with scenarios {
+test "the tool exits with 141 if its output is closed" with scenarios {
   with_docs(() => {
     process = start_command("docs")
     process.close_output()

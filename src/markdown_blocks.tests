@@ -30,7 +30,7 @@ test "indented code is dropped" {
   expect kept("a\n2. b\n\n    x") == "a\n2. b"
 }
 
-test "other indented lines are kept" {
+test "an indented line that continues a paragraph, a list item or a footnote is kept" {
   expect kept("a\n    b") == "a\nb"
   expect kept("- a\n    - b\n\t\t- c\n\n    d") == "a|b|c|d"
   expect kept("10. a\nb\n\n    c") == "a\nb|c"

@@ -6,7 +6,7 @@ expect target_of(`(a(1)\).md)`) == "a(1)).md"
 expect target_of(`(a&amp;b&copy.md)`) == "a&b&copy.md"
 expect target_of("()") == ""
 
-test "a malformed destination isn't one" {
+test "a malformed destination makes no inline link" {
   expect target_of(each("(a b.md)", "(a.md", "(a(.md)", "(<a\nb>)", `(a.md "x)`, " (a.md)")) is none
 }
 

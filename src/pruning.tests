@@ -25,7 +25,7 @@ test "there's no answer if the proposals leave a page stranded" {
 
 type Small = Int where 0 <= it <= 4
 
-test "the shortcut doesn't change the answer" (links: List<(Small, Small, Small?)>) {
+test "pruning is the same as trying every suggestion" (links: List<(Small, Small, Small?)>) {
   var all_links: List<(Size, Size, Size?)> = [(0, 1, 1), (0, 2, 2), (0, 3, 3), (0, 4, 4)]
   for (from, to, suggestion) in links { all_links.push((from, to, suggestion)) }
   web = web_of(all_links)

@@ -9,7 +9,7 @@ expect SiteAddress.parse(each("http://é.org", "HTTPS://É.Org/", "https://me:wo
 expect SiteAddress.parse("http://[::1]:080/Docs")
   == SiteAddress { host: "[::1]:080", path: ["Docs"] }
 
-test "anything else isn't a site's address" {
+test "a site's address has to be a path or an http or https URL, with no query or fragment" {
   text = each(
     "",
     "docs/",
@@ -49,7 +49,7 @@ test "a link's host may be in any case, but its port has to be written alike" {
   expect route_at("https://host:443", each("https://host/a", "https://host:0443/a")) is none
 }
 
-test "no other link starts at the root" {
+test "a link that's relative, or has another host or scheme, doesn't start at the site's root" {
   target = each("", "#top", "a//host/b", "///a", "//host.org/a", "//host@evil/a", "ftp://host/a")
   expect route_at("https://host", target) is none
   expect route_at("/", each("https://host/a", "//host/a", "///a")) is none

@@ -15,7 +15,7 @@ test "a star stands for any characters, or none, within one name" {
   expect covers("*a*ab", "aaab") and not covers("ab*ba", "aba")
 }
 
-test "all else matches exactly" {
+test "in a pattern, every character but a star matches exactly" {
   name =
     each("?.md", "[a].md", `{a,b}.md`, `\a.md`, `a.md\`, `\?`, "%61.md", "A.md", " a.md", "...")
   expect covers(name, name) and not covers(name, "a.md")

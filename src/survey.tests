@@ -91,7 +91,7 @@ test "a front page that's behind two laps of a loop is refused" {
   expect survey(site_of(["index.md", "a.md", "l -> ."]), "l/l") fails NoFrontPage { .. }
 }
 
-test "so is one that redirects to there" {
+test "a front page that redirects to behind two laps of a loop is refused" {
   site = site_of(["index.md: {redirect("l/l/a.md")}", "a.md", "l -> ."])
   expect survey(site, ".") fails NoFrontPage { .. }
 }

@@ -47,7 +47,8 @@ test "with --site, a link from the root is followed if it lies in the site's pat
   expect_report(files, 1, expected, "--site /docs/")
 }
 
-test "so is a link to the site's own host" with scenarios {
+test "with --site, a link to the site's own host is followed if it lies in the site's path"
+    with scenarios {
   files: [(Str, [u8])] = [
     (
       "docs/index.html",
@@ -277,7 +278,8 @@ test "--front takes a published name, and so does a link that climbs out and bac
   expect_report(files, 1, expected, "--site /en/manual/ --front start")
 }
 
-test "without --site, none of its rules hold" with scenarios {
+test "without --site, no link is followed from the root, from outside or by a published name"
+    with scenarios {
   files: [(Str, [u8])] = [
     (
       "docs/index.md",

@@ -197,7 +197,8 @@ test "a page that reloads itself by its own name is no redirect" with scenarios 
   expect_report(files, 0, expected)
 }
 
-test "nor is one that comes back another way, but a circle of two is broken" with scenarios {
+test "a page that reloads itself by another path is no redirect, but a circle of two is broken"
+    with scenarios {
   files: [(Str, [u8])] = [
     (
       "docs/index.html",
