@@ -1,7 +1,7 @@
 import ./samples { site_of }
 import ./site { parse_link }
 
-const entries: List<Str> = [
+const entries: List<Text> = [
   "index.md", "logo.png", "secret.md: denied", "empty/a.txt", "same -> .",
   "v/2/README.md", "v/2/a.md", "v/old.md", "v/2/up -> ..", "latest -> v/2",
   "v/1/a.md", "v/1/again -> .", "v/1/again.md", "first -> v/1", "first.md",

@@ -1,3 +1,5 @@
+import ./samples { pick }
+
 fn targets(source: Str) -> Text { links_in(source).map(link => link.target).join(" ") }
 
 test "each link has the line where its target is written" {
@@ -89,7 +91,7 @@ const pieces: List<Text> = [
 ]
 
 test "no page makes the reader panic" (choices: List<u8>) {
-  source = choices.map(choice => pieces[Int(choice) % pieces.size]).join("")
+  source = choices.map(choice => pick(pieces, choice)).join("")
   expect links_in(source).all(link => 1 <= link.line <= source.count("\n") + 1)
 }
 
@@ -143,7 +145,7 @@ test "nothing in markup makes a link, or hides the ones around it" (
 ) {
   var source = "[`a`](before)", autolinks = ""
   for (markup, choices) in pieces_of_markup {
-    inside = choices.map(choice => contents[Int(choice) % contents.size]).join("")
+    inside = choices.map(choice => pick(contents, choice)).join("")
     source.add(" {markup.start}{inside}{markup.end}")
     if markup is :autolink { autolinks.add(" https://host/{inside}") }
   }
@@ -177,7 +179,7 @@ test "a comment in a block of HTML hides its own lines, and no others" (
 ) {
   var body = "", expected = List<Text>()
   for number, (opening, choices) in comments {
-    lines = choices.map(choice => commented_lines[Int(choice) % commented_lines.size]).join("\n")
+    lines = choices.map(choice => pick(commented_lines, choice)).join("\n")
     body.add("{opening.text}<!--\n{lines}\n<br> --> <a href=a{number}>\n\n[b](b{number})\n\n")
     expected.append(["a{number}", "b{number}"])
   }
@@ -211,8 +213,8 @@ test "a table has the links that its rows have by themselves, each at its own li
   var expected: List<Link> = [Link { line: 2, target: "2" }]
   for (edges, before, after) in rows {
     line = lines.size + 1
-    first = loose_ends[Int(before) % loose_ends.size]
-    last = loose_ends[Int(after) % loose_ends.size]
+    first = pick(loose_ends, before)
+    last = pick(loose_ends, after)
     row = "{edges.start}{first} | [a]({line}) | {last}{edges.end}"
     lines.push(row)
     for link in links_in(row) { expected.push(Link { ..link, line }) }
@@ -263,7 +265,7 @@ test "an e-mail autolink is one link, and hides none of the others" (
 ) {
   var source = "[`a`](before)", expected = "before"
   for (first, others) in mailboxes {
-    name = ([first] + others).map(choice => mailbox_pieces[Int(choice) % mailbox_pieces.size])
+    name = ([first] + others).map(choice => pick(mailbox_pieces, choice))
     source.add(" <{name.join("")}@b-c.de> [b](between)")
     expected.add(" mailto:{name.join("")}@b-c.de between")
   }

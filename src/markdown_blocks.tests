@@ -1,3 +1,5 @@
+import ./samples { pick }
+
 // Shows the blocks that are kept, with | between them.
 fn kept(source: Str) -> Text { split(source).map(block => block.text).join("|") }
 
@@ -102,11 +104,9 @@ test "the top of a page is dropped just when it has a setting, and no prose" (
   after: List<u8>,
   prose: u8?,
 ) {
-  var lines = (before + after).map(choice => yaml_lines[Int(choice) % yaml_lines.size])
+  var lines = (before + after).map(choice => pick(yaml_lines, choice))
   lines.insert(before.size, "key: value")
-  if prose is some(choice) {
-    lines.insert(after.size, prose_lines[Int(choice) % prose_lines.size])
-  }
+  if prose is some(choice) { lines.insert(after.size, pick(prose_lines, choice)) }
 
   top = "---\n{lines.join("\n")}\n---"
 

@@ -1,3 +1,5 @@
+import ./samples { pick }
+
 test "the delay may be any number, and `url=` and the quotes may be left out" {
   delay = each("0", " 300", "1.5", ".5.")
   separator = each(";", " , ", "\n")
@@ -18,6 +20,6 @@ expect target_in(each("", " ", "url=a.md", "; url=a.md", "-1; url=a.md", "0url=a
 const pieces: List<Text> = ["0", ".", ";", ",", " ", "url", "U", "=", "'", "\"", "é"]
 
 test "any content is read without a panic" (choices: List<u8>) {
-  content = "0" + choices.map(choice => pieces[Int(choice) % pieces.size]).join("")
+  content = "0" + choices.map(choice => pick(pieces, choice)).join("")
   expect content.contains(target_in(content) else "")
 }

@@ -1,4 +1,4 @@
-// Builds sites for tests, with no disk.
+// Builds sites and other inputs for tests, with no disk.
 import ./site { Site, Unread }
 import ./site_address { SiteAddress }
 import ./skip_pattern { SkipPattern }
@@ -12,7 +12,7 @@ pub fn redirect(target: Str) -> Text {
 // Each entry is `path -> target` for a symbolic link, `path: text` for a file, or just the path of
 // an empty file. A file whose text is "denied" can't be read. `published_at` is as for --site,
 // and `skip` as for --skip.
-pub fn site_of(entries: [Str], published_at: Str? = none, skip: [Str] = []) -> Site {
+pub fn site_of(entries: [Text], published_at: Str? = none, skip: [Str] = []) -> Site {
   var tree = Tree.new("/docs"), folders = Set<Text>(), texts = Map<Text, Text>()
   for entry in entries {
     (head, text) = entry.cut_text(": ")
@@ -41,3 +41,6 @@ pub fn site_of(entries: [Str], published_at: Str? = none, skip: [Str] = []) -> S
 pub fn summary(site: Site) -> List<Text> {
   site.pages.map(page => "{page.path}:" + page.links.map(link => " {link.target}").join(""))
 }
+
+// Returns the item that a generated number stands for.
+pub fn pick(items: [Text], choice: u8) -> Text { items[Int(choice) % items.size] }

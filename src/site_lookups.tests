@@ -15,7 +15,7 @@ test "on a published site, _index.md is the last choice" {
   expect site_of(["_index.md", "readme.md"], "/").index_of(top_folder) == ("readme.md", :page(1))
 }
 
-fn stand_in(name: Str, entries: [Str]) -> Text? {
+fn stand_in(name: Str, entries: [Text]) -> Text? {
   site_of(entries, "/").stand_in_for(top_folder, name).map(((other, _)) => copy other)
 }
 

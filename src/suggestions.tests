@@ -1,7 +1,7 @@
 import ./samples { site_of }
 
 // Returns the suggestion for the one stranded page, where index.md is the front page.
-fn suggest(stranded: Str, others: [Str]) -> Text {
+fn suggest(stranded: Str, others: [Text]) -> Text {
   site = site_of(["index.md", stranded] + others)
   distances: List<Size?> = site.pages.map(page => if page.path == stranded { none } else { 0 })
   front = site.pages.find_where(page => page.path == "index.md") else panic("it was added")

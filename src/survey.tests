@@ -1,10 +1,10 @@
 import ./broken_links { ShownAddress }
 import ./report
 import ./route
-import ./samples { redirect, site_of }
+import ./samples { pick, redirect, site_of }
 
 // Shows each cluster as its entry page and then its other pages.
-fn clusters_of(entries: [Str], skip: [Str] = []) -> List<Text> {
+fn clusters_of(entries: [Text], skip: [Str] = []) -> List<Text> {
   site = site_of(entries, skip: skip)
   survey(site, ".").clusters.map(cluster => {
     pages = [cluster.suggestion.entry] + cluster.members.after_entry
@@ -35,7 +35,7 @@ test "a page that two entries lead to is in the nearer one's cluster" {
 }
 
 test "a stranded page may lead to a new address of a reachable one" {
-  entries = [
+  entries: List<Text> = [
     "index.md: [](a.md)", "a.md: [](b.md)", "x/a.md -> ../a.md", "x/b.md", "y.md: [](x/a.md)",
   ]
   expect clusters_of(entries) == ["y.md x/b.md"]
@@ -47,7 +47,7 @@ test "a page reached only where its links fail doesn't reconnect what they name"
 }
 
 test "one link on a front page with two addresses may reconnect two pages" {
-  entries = ["index.md: [](x/)", "x/index.md -> ../index.md", "a.md", "x/a.md"]
+  entries: List<Text> = ["index.md: [](x/)", "x/index.md -> ../index.md", "a.md", "x/a.md"]
   expect clusters_of(entries) == ["a.md"]  // It doesn't lead to x/a.md, which is page 2.
   expect survey(site_of(entries), ".").clusters[0].members == Members { bypassing_entry: [2] }
 }
@@ -143,7 +143,13 @@ test "a stranded page's addresses count, and so do those of a link that's only t
 }
 
 test "a reader can pass through a skipped page, but only if it's reached" {
-  entries = ["index.md: [](x/a.md)", "x/a.md: [](../a.md)", "x/b.md: [](../b.md)", "a.md", "b.md"]
+  entries: List<Text> = [
+    "index.md: [](x/a.md)",
+    "x/a.md: [](../a.md)",
+    "x/b.md: [](../b.md)",
+    "a.md",
+    "b.md",
+  ]
   expect survey(site_of(entries, skip: ["x"]), ".").distances == [2, none, 0, 1, none]
   expect clusters_of(entries, ["x"]) == ["b.md"]
 }
@@ -158,33 +164,40 @@ test "a skipped index isn't its ring's entry" {
 }
 
 test "a link isn't kept for the skipped page that it leads to from another address" {
-  entries = ["index.md: [](x/)", "x/index.md -> ../index.md", "a.md", "x/a.md"]
+  entries: List<Text> = ["index.md: [](x/)", "x/index.md -> ../index.md", "a.md", "x/a.md"]
   expect survey(site_of(entries, skip: ["x"]), ".").clusters.map(cluster => cluster.members)
     == [Members {}]
 
   // The link to y/b.md leads to x/y/b.md as well, and from there to a.md.
-  more = entries[..] + ["y/b.md", "x/y/b.md: [](../../a.md)"]
+  more = entries + ["y/b.md", "x/y/b.md: [](../../a.md)"]
   expect clusters_of(more, ["x"]) == ["y/b.md"]
 }
 
 test "a page is skipped by the path that it's listed by, at whichever address it's reached" {
-  entries = ["index.md: [](latest/a.md)", "latest -> v2", "v2/a.md: [](gone.md)", "v2/b.md"]
+  entries: List<Text> = [
+    "index.md: [](latest/a.md)",
+    "latest -> v2",
+    "v2/a.md: [](gone.md)",
+    "v2/b.md",
+  ]
   expect survey(site_of(entries, skip: ["latest"]), ".") == survey(site_of(entries), ".")
   site = site_of(entries, skip: ["v2"])
   expect survey(site, ".").is_clean(site)
 }
 
 test "the front page is judged by the page where the survey starts" {
-  entries = [each("index.md -> v2/a.md", "index.md: {redirect("v2/a.md")}"), "v2/a.md"]
-  expect survey(site_of(entries.map(entry => entry[..]), skip: ["index.md"]), ".").distances == [0]
-  expect survey(site_of(entries.map(entry => entry[..]), skip: ["v2"]), ".") fails NoFrontPage {
-    ..,
-  }
+  entries: List<Text> = [each("index.md -> v2/a.md", "index.md: {redirect("v2/a.md")}"), "v2/a.md"]
+  expect survey(site_of(entries, skip: ["index.md"]), ".").distances == [0]
+  expect survey(site_of(entries, skip: ["v2"]), ".") fails NoFrontPage { .. }
 }
 
 test "a redirect and a page that can't be read aren't skipped" {
-  entries = ["index.md: [](x/a.md) [](x/b.md)", "x/a.md: denied", "x/b.md: {redirect("gone.md")}"]
-  site = site_of(entries.map(entry => entry[..]), skip: ["x"])
+  entries: List<Text> = [
+    "index.md: [](x/a.md) [](x/b.md)",
+    "x/a.md: denied",
+    "x/b.md: {redirect("gone.md")}",
+  ]
+  site = site_of(entries, skip: ["x"])
   expect site.unread.map(item => item.path) == ["x/a.md"]
   expect survey(site, ".").broken_links.map(link => link.failure.fault)
     == [:unreadable, :dead_redirect]
@@ -233,8 +246,8 @@ test "any tree that has a front page can be reconnected, and --site makes no pag
     paths.add(path)
   }
 
-  plain = survey(site_of(lines.map(line => line[..])), ".")
-  published = survey(site_of(lines.map(line => line[..]), "/{folders[published_at]}"), ".")
+  plain = survey(site_of(lines), ".")
+  published = survey(site_of(lines, "/{folders[published_at]}"), ".")
   for found in [plain, published] {
     expect found.clusters.sum(cluster => 1 + cluster.members.count())
       == found.distances.count(clicks => clicks is none)
@@ -256,7 +269,7 @@ test "a ring's entry is an index page, then the nearest the top, then the first 
   aliased: u8?,
 ) {
   paths = Set.of(([first] + others).map(((folder, name)) => {
-    ring_folders[Int(folder) % ring_folders.size] + ring_names[name]
+    pick(ring_folders, folder) + ring_names[name]
   })).keys()
 
   var lines: List<Text> = ["front.md"]
@@ -264,12 +277,10 @@ test "a ring's entry is an index page, then the nearest the top, then the first 
     lines.push("{path}: []({route.link_between(path, paths[(at + 1) % paths.size])})")
   }
 
-  if aliased is some(choice) {
-    lines.push("x/index.html -> /docs/{paths[Int(choice) % paths.size]}")
-  }
+  if aliased is some(choice) { lines.push("x/index.html -> /docs/{pick(paths, choice)}") }
 
   // A page is an index page if a reader who starts at its folder is already there.
-  site = site_of(lines.map(line => line[..]))
+  site = site_of(lines)
   best = site.pages.filter(page => page.path != "front.md").min_by(page => {
     folder = site.tree.folders[page.home.folder].prefix
     index = survey(site, "./{folder}").distances.find(0) catch _ { none }
@@ -296,7 +307,7 @@ test "the warnings are for the first ten addresses, as they're spelled" (
   var lines: List<Text> = ["index.md: {links}", "lost.md", "z/home.md -> ../index.md", "z/l -> ."]
   for path in paths { lines.push("{path} -> /docs/index.md") }
 
-  site = site_of(lines.map(line => line[..]), "/")
+  site = site_of(lines, "/")
   text = report.render(site, survey(site, "."))
   var expected = (paths + looped).sorted()
     .first_items(10)
