@@ -4,20 +4,10 @@ import os
 import random
 import re
 import resource
-import subprocess
 import sys
-import time
 
-from files import link, write
-
-
-def survey(top, *options):
-    start = time.monotonic()
-    command = [os.environ["PROGRAM"], top, *options]
-    run = subprocess.run(command, capture_output=True, text=True, timeout=120)
-    print(f"{top}: {time.monotonic() - start:.1f} s")
-    assert run.returncode in (0, 1) and not run.stderr, run.stderr
-    return run.stdout
+from files import link, write, write_builds
+from program import survey
 
 
 def many_pages(folders):
@@ -215,7 +205,7 @@ def ring_and_drawn(top, section):
     drawn(top, section)
 
 
-def length_is_free(name, write_build):
+def length_is_free(name, write_chain):
     """One long chain of builds should take about as long as many short ones with as many addresses."""
     seconds = []
     for chains, length in (100, 80), (1, 800):
@@ -223,37 +213,35 @@ def length_is_free(name, write_build):
         builds = [(chain, build) for chain in range(chains) for build in range(length)]
         write(f"{top}/index.md", "[x](/all.md)")
         write(f"{top}/all.md", "".join(f"[x]({chain}/{build}/)\n" for chain, build in builds))
-        for chain, build in builds:
-            if build:
-                link(f"{top}/{chain}/{build}/previous", f"../{build - 1}")
-            write_build(f"{top}/{chain}/{build}", build, length)
+        for chain in range(chains):
+            write_chain(f"{top}/{chain}", length)
         seconds.append(cpu_seconds(top, "--site", "/"))
     assert seconds[1] < 1 + 3 * seconds[0], seconds
 
 
-def two_way_build(folder, build, length):
+def two_way_chain(top, length):
     """The folders make loops, though no link goes round them."""
-    write(f"{folder}/index.md", "[x](previous/)" if build else "")
-    link(f"{folder}/next", f"../{(build + 1) % length}")
+    for build, folder in enumerate(write_builds(top, length)):
+        link(f"{folder}/next", f"../{(build + 1) % length}")
 
 
-def branching_build(folder, build, _length):
+def branching_chain(top, length):
     """The way on isn't the first that's taken, and each address has a link to suggest."""
-    write(f"{folder}/index.md", "[x](logs/)" + ("[x](previous/)" if build else ""))
-    write(f"{folder}/logs/index.md", "[x](../)")
-    write(f"{folder}/notes.md")
+    for folder in write_builds(top, length, "[x](logs/)"):
+        write(f"{folder}/logs/index.md", "[x](../)")
+        write(f"{folder}/notes.md")
 
 
-def broken_build(folder, build, _length):
+def broken_chain(top, length):
     """A link is broken at every address, though the report gives none of them."""
-    write(f"{folder}/index.md", "[x](/gone.md)" + ("[x](previous/)" if build else ""))
+    write_builds(top, length, "[x](/gone.md)")
 
 
-def homing_build(folder, build, _length):
+def homing_chain(top, length):
     """The front page has as many addresses as the builds, and a link to suggest fails at each."""
-    write(f"{folder}/index.md", "[x](home.md)" + ("[x](previous/)" if build else ""))
-    link(f"{folder}/home.md", "../../index.md")
-    write(f"{folder}/../../stranded.md")
+    for folder in write_builds(top, length, "[x](home.md)"):
+        link(f"{folder}/home.md", "../../index.md")
+    write(f"{top}/../stranded.md")
 
 
 many_pages(int(sys.argv[1]) if len(sys.argv) > 1 else 200)
@@ -272,7 +260,7 @@ grows_evenly("mirrored-skip", mirrored, "--skip", "de/a*")
 grows_evenly("ring", ring)
 grows_evenly("busy-ring", busy_ring, "--skip", "manual/*0.md")
 grows_evenly("drawn-ring", ring_and_drawn)
-length_is_free("two-way", two_way_build)
-length_is_free("branching", branching_build)
-length_is_free("broken", broken_build)
-length_is_free("homing", homing_build)
+length_is_free("two-way", two_way_chain)
+length_is_free("branching", branching_chain)
+length_is_free("broken", broken_chain)
+length_is_free("homing", homing_chain)

@@ -1,16 +1,11 @@
 #!/usr/bin/env python3
 """Runs the built program on trees on both sides of the limit of 5,000,000 addresses."""
-import os
 import re
-import subprocess
 
-from files import link, write
+import program
+from files import link, write, write_builds
 
-
-def survey(top, options):
-    """README.md gives 5 to 20 seconds, and this leaves room for a slow machine."""
-    command = [os.environ["PROGRAM"], top, *options]
-    return subprocess.run(command, capture_output=True, text=True, timeout=90)
+TIMEOUT = 90  # README.md gives 5 to 20 seconds, and this leaves room for a slow machine.
 
 
 def expect_report(top, distances, *options):
@@ -18,12 +13,12 @@ def expect_report(top, distances, *options):
     expected = f"{len(rows):,} pages, 0 stranded. The front page is index.md\n"
     expected += "\nClicks from the front page\n"
     expected += "".join(f"  {clicks:2}  {page}\n" for clicks, page in rows)
-    run = survey(top, options)
+    run = program.run(top, *options, timeout=TIMEOUT)
     assert (run.returncode, run.stderr) == (0, "") and run.stdout == expected, run.stderr
 
 
 def expect_refusal(top, address, *options):
-    run = survey(top, options)
+    run = program.run(top, *options, timeout=TIMEOUT)
     assert (run.returncode, run.stdout) == (2, ""), run.returncode
     assert re.fullmatch(rf"stranded: too many addresses: .* {address}\n", run.stderr), run.stderr
 
@@ -75,19 +70,16 @@ def at_the_limit():
     expect_refusal("edge", r"\w+/1999\.md", "--site", "/", "--skip", "v")
 
 
-def write_builds(top, count):
-    """Each build links to the one before through its `previous`. Returns the pages' distances."""
+def write_listed_builds(top, count):
+    """The front page links to every build of a chain. Returns the pages' distances."""
     write(f"{top}/index.md", "".join(f"[x]({build}/)\n" for build in range(count)))
-    write(f"{top}/0/index.md")
-    for build in range(1, count):
-        write(f"{top}/{build}/index.md", "[x](previous/)")
-        link(f"{top}/{build}/previous", f"../{build - 1}")
+    write_builds(top, count)
     return {"index.md": 0} | {f"{build}/index.md": 1 for build in range(count)}
 
 
 def builds():
-    expect_report("short", write_builds("short", 2000))
-    write_builds("long", 4000)
+    expect_report("short", write_listed_builds("short", 2000))
+    write_listed_builds("long", 4000)
     expect_refusal("long", r"\d+/(previous/)+index\.md")
 
 
