@@ -192,6 +192,6 @@ The rest is **only tested**:
 test/model.py covers most of those by comparing the report with a slow reader's findings, on random
 trees of real files, with and without loops, redirects, `--site` and `--skip`. It also writes in the
 suggested links, and leaves each one out in turn. src/entry_choice.tests compares the choice of entries
-with a slow one. test/large.py checks that the time grows in step with the pages, and not with the
+with a slow one. test/growth.py checks that the time grows in step with the pages, and not with the
 length of their addresses, on a few kinds of tree. test/limit.py runs trees on both sides of the
 limit. Memory was measured by hand. Failures of permission are tested on a simulated disk only.
