@@ -4,6 +4,9 @@
 The reader cuts loops off as NOTES.md says, so every tree is compared exactly. In case that rule is
 itself wrong, the report is also compared with a reader who never cuts a loop off, and with one who
 never enters one.
+
+A comparison is only as good as the trees that are drawn. So each check also returns some features,
+as a dict of their names and whether its tree has them, and every feature has to come up often.
 """
 import collections
 import os
@@ -16,7 +19,7 @@ import urllib.parse
 from typing import NamedTuple
 
 import trees
-from reader import ABOVE_TOP, MISSING, NO_INDEX, Link, browse
+from reader import ABOVE_TOP, FAULTS, MISSING, NO_INDEX, Link, browse
 
 NAME = r"[^\n]+?"
 CLUSTER = (
@@ -27,13 +30,6 @@ CLUSTER = (
 BROKEN_LINK = rf"  ({NAME}):(\d+): (\S+): (.*)\n((?:    when read at .*\n)*)"
 ADDRESS = rf"    when read at ({NAME})(, once the links above are added)?\n"
 FROM_ROOT = r"(?i)(https?:)?/"
-
-# check() names 17 kinds of tree, and there are nine reasons for a link to be broken. With --site,
-# climbing out isn't one of them, and compare_with_plain() names six more kinds.
-FEATURE_COUNTS = {False: 26, True: 31}
-
-# With --skip, only the kinds that skipped_features() names are counted, and a skipped front page.
-SKIP_FEATURE_COUNT = 7
 
 
 class Cluster(NamedTuple):
@@ -198,24 +194,37 @@ def front_page(site, front):
     return start if start.page and site.after_cut(start.address)[0] is None else None
 
 
-def compare_with_plain(site, front, distances, clicks):
-    """--site puts no page farther away. Returns the kinds of link that it made a difference to."""
+def compare_with_plain(site, front, distances):
+    """--site puts no page farther away."""
     plain = site.without_site()
     if front_page(plain, front):
         before = survey(plain, front).distances
         assert before == site.listed(browse(plain, site.links, [front_page(plain, front)]).distances)
         assert all(distances[page] <= count for page, count in before.items())
 
-    features = set()
-    for address, path in clicks:
-        without, answer = plain.request(address, path), site.request(address, path)
-        if answer.page and without.fault in (MISSING, NO_INDEX, ABOVE_TOP):
-            features.add(f"a page, though {without.fault}")
-        elif without.fault and not answer.fault and not answer.address:
-            features.add("a climb out of the site")
-        elif path.startswith("/") and (answer.page or answer.fault):
-            features.add("a broken link from the root" if answer.fault else "a link from the root")
-    return features
+
+def published_features(site, clicks):
+    """The kinds of link that --site makes a difference to."""
+    plain = site.without_site()
+    answers = [(plain.request(*click), site.request(*click)) for click in clicks]
+    mended = {without.fault for without, answer in answers if answer.page}
+    from_root = [site.request(address, path) for address, path in clicks if path.startswith("/")]
+    return {
+        **{f"a page, though {fault}": fault in mended for fault in (MISSING, NO_INDEX, ABOVE_TOP)},
+        "a climb out of the site": any(
+            without.fault and not answer.fault and not answer.address for without, answer in answers
+        ),
+        "a link from the root": any(answer.page for answer in from_root),
+        "a broken link from the root": any(answer.fault for answer in from_root),
+    }
+
+
+def fault_features(site, report):
+    """Each reason for a link to be broken. With --site, climbing out isn't one of them."""
+    possible = FAULTS - {ABOVE_TOP} if site.published else FAULTS
+    found = {fault for _, _, _, fault, *_ in report.broken}
+    assert found <= possible, found
+    return {fault: fault in found for fault in sorted(possible)}
 
 
 def skipped_features(site, mended, start, report):
@@ -225,7 +234,7 @@ def skipped_features(site, mended, start, report):
     reached = browse(site, unlinked, [start]).distances
     entries = [cluster.entry for cluster in report.clusters]
     indexes = {site.request(entry, ".").page for entry in entries}
-    features = {
+    return {
         "nothing skipped": not skipped,
         "a skipped page that's stranded": skipped - set(today.distances),
         "a skipped page that's reached": skipped & set(today.distances),
@@ -233,34 +242,13 @@ def skipped_features(site, mended, start, report):
         "a broken link on a skipped page": skipped & {page for page, *_ in today.broken},
         "a skipped index that's passed over": skipped & indexes & set(today.distances),
     }
-    return {feature for feature in features if features[feature]}
 
 
-def check(site, front):
-    """Returns what the tree had to try."""
-    start = front_page(site, front)
-    if not start or site.is_skipped(start.page):
-        run = run_program(site, front)
-        assert run.returncode == 2 and not run.stdout and b"no front page" in run.stderr
-        if site.skip:
-            return {"a skipped front page"} if start else set()
-        return {"no front page"}
-
-    report = survey(site, front)
-    suggestions = [(cluster.source, cluster.url) for cluster in report.clusters]
-    mended = with_links(site, suggestions)
-    assert report.front == start.address and report.unread == site.unread
-    check_distances(site, site.links, start, report.distances)
-    check_suggestions(site, front, start, suggestions)
-    check_clusters(site, mended, start, report.clusters)
-    check_broken_links(site, mended, start, report)
-
-    visits = browse(site, mended, [start]).visits
-    clicks = [(visit.address, link.path) for visit in visits for link in mended[visit.page]]
+def tree_features(site, front, start, report, visits, clicks):
     answers = [site.request(*click) for click in clicks if site.click(*click).page]
     redirects = [answer for answer in answers if answer.page in site.redirects]
     targets = [site.request(one.address, site.redirects[one.page]) for one in redirects]
-    features = {
+    return {
         "no loop": not any(site.is_looped(visit.address) for visit in visits),
         "a loop": any(site.is_looped(visit.address) for visit in visits),
         "a cut": any(site.after_cut(visit.address)[0] for visit in visits),
@@ -278,14 +266,44 @@ def check(site, front):
         ),
         "a page with a refresh in noscript": any(one.page in site.fallbacks for one in visits),
         "a redirect in noscript": any(one.page in site.fallbacks for one in redirects),
-        "an escaped suggestion": any("%" in url for _, url in suggestions),
+        "an escaped suggestion": any("%" in one.url for one in report.clusters),
         "a page that bypasses its entry": any(one.bypassing for one in report.clusters),
         "a suggestion that fails somewhere": any(one.broken_at for one in report.clusters),
     }
-    tried = {feature for feature in features if features[feature]} | {x[3] for x in report.broken}
+
+
+def check_report(site, front, start):
+    """With --skip, only the features that have to do with it are counted."""
+    report = survey(site, front)
+    suggestions = [(cluster.source, cluster.url) for cluster in report.clusters]
+    mended = with_links(site, suggestions)
+    assert report.front == start.address and report.unread == site.unread
+    check_distances(site, site.links, start, report.distances)
+    check_suggestions(site, front, start, suggestions)
+    check_clusters(site, mended, start, report.clusters)
+    check_broken_links(site, mended, start, report)
     if site.published:
-        tried |= compare_with_plain(site, front, report.distances, clicks)
-    return skipped_features(site, mended, start, report) if site.skip else tried
+        compare_with_plain(site, front, report.distances)
+    if site.skip:
+        return skipped_features(site, mended, start, report)
+
+    visits = browse(site, mended, [start]).visits
+    clicks = [(visit.address, link.path) for visit in visits for link in mended[visit.page]]
+    features = tree_features(site, front, start, report, visits, clicks) | fault_features(site, report)
+    return features | (published_features(site, clicks) if site.published else {})
+
+
+def check(site, front):
+    start = front_page(site, front)
+    is_skipped = start and site.is_skipped(start.page)
+    features = {"a skipped front page": is_skipped} if site.skip else {"no front page": not start}
+    features["a report"] = start and not is_skipped
+    if features["a report"]:
+        return features | check_report(site, front, start)
+
+    run = run_program(site, front)
+    assert run.returncode == 2 and not run.stdout and b"no front page" in run.stderr
+    return features
 
 
 def draw_patterns(rng, site, front):
@@ -305,15 +323,15 @@ def check_trees(count, is_published, is_skipping=False):
             site, front = trees.draw(rng, os.path.abspath(base), is_published)
             if is_skipping:
                 site.skip = draw_patterns(rng, site, front)
-            tried.update(check(site, front))
+            for feature, is_there in check(site, front).items():
+                tried[feature] += bool(is_there)
         except Exception:
             print(f"{base} failed")
             raise
 
     print(dict(tried))
-    expected = SKIP_FEATURE_COUNT if is_skipping else FEATURE_COUNTS[is_published]
-    assert len(tried) == expected, "a case never came up"
-    assert min(tried.values()) >= count / 100, "a case is too rare"
+    rare = {feature: times for feature, times in tried.items() if times < count / 100}
+    assert not rare, f"these came up too rarely, or never: {rare}"
 
 
 def main():

@@ -19,11 +19,15 @@ ABOVE_TOP = "it climbs out of the documentation folder"
 NO_INDEX = "the folder has no index page"
 NOT_FOLDER = "a file is used as a folder"
 DEAD_REDIRECT = "its redirect leads nowhere"
+UNREADABLE = "it leads to a page or a folder that can't be read"
+SYMLINK_LEAVES = "a symbolic link leads out of the documentation folder"
 SYMLINK_FAULTS = {
     errno.ENOENT: "a symbolic link points to nothing",
     errno.ENOTDIR: NOT_FOLDER,
     errno.ELOOP: "symbolic links point to each other without end",
 }
+FAULTS = {MISSING, ABOVE_TOP, NO_INDEX, NOT_FOLDER, DEAD_REDIRECT, UNREADABLE, SYMLINK_LEAVES}
+FAULTS |= set(SYMLINK_FAULTS.values())
 
 
 class Link(NamedTuple):
@@ -108,7 +112,7 @@ class Site:
             raise Broken(MISSING)
         real = os.path.relpath(os.path.realpath(full), self.top)
         if real.split("/")[0] == "..":
-            raise Broken("a symbolic link leads out of the documentation folder")
+            raise Broken(SYMLINK_LEAVES)
         try:
             return real, os.stat(full).st_mode
         except OSError as error:
@@ -189,7 +193,7 @@ class Site:
         elif must_be_folder:
             raise Broken(NOT_FOLDER)
         if real in self.unread:
-            raise Broken("it leads to a page or a folder that can't be read")
+            raise Broken(UNREADABLE)
         return Click(target, self.pages.get(real))
 
     def index_of(self, folder):
