@@ -4,6 +4,7 @@ import os
 import posixpath
 import re
 import urllib.parse
+from typing import NamedTuple
 
 from reader import ABOVE_TOP, INDEX_NAMES, MISSING, Click, Link, Published, Site
 
@@ -79,110 +80,132 @@ def draw_address(rng, names):
     return Published(path, host, f"https://{host}{spelled}" if host else spelled)
 
 
+class Names(NamedTuple):
+    """The few names that a tree is made of, so that a random link often finds something."""
+
+    a: str  # These two are for folders, and for symbolic links to them.
+    b: str
+    s: str  # And these are only for symbolic links.
+    t: str
+    index: str
+    common: list  # of files, with the index first
+    rare: list  # of files. It grows if the tree gets a pipe or a README.
+
+    def folders(self):
+        a, b = self.a, self.b
+        return ["", a, b, f"{a}/{a}", f"{a}/{b}", f"{b}/{a}"]
+
+    def steps(self):
+        """Returns the names that may be in the middle of a path."""
+        return [self.a, self.b, self.s, self.t]
+
+
 def draw(rng, base, is_published=False):
     """Makes a tree in base/docs, and returns it with the link that leads to its front page."""
+    top = f"{base}/docs"
+    names = draw_names(rng, is_published)
+    files = make_files(rng, top, names)
+    make_unreadable_pages(rng, top, names)
+    make_symlinks(rng, top, names, files)
+    if rng.random() < 0.2:
+        make_page_by_symlink(top, names)
+
+    site = Site(top, draw_address(rng, [names.a, names.b, "docs"]) if is_published else None)
+    add_refreshes(rng, site, names)
+    add_links(rng, site, names)
+    settle_redirects(site)
+    return site, "." if rng.random() < 0.6 else random_path(rng, site, names, names.index)
+
+
+def draw_names(rng, is_published):
     is_odd = rng.random() < 0.5
     a, b, s, t, p, q = rng.sample(ODD_NAMES, 6) if is_odd else "abstpq"
-    folders = ["", a, b, f"{a}/{a}", f"{a}/{b}", f"{b}/{a}"]
     index, other_index = rng.sample(INDEX_NAMES + (["_index.md"] if is_published else []), 2)
     if is_published:
         q = rng.choice([a, b, s, q])  # So a page may have a folder's name.
-    file_names = [index, p + rng.choice(EXTENSIONS), q + rng.choice(EXTENSIONS)]
-    rare_names = [other_index, "notes.txt"]
-    top = f"{base}/docs"
+    common = [index, p + rng.choice(EXTENSIONS), q + rng.choice(EXTENSIONS)]
+    return Names(a, b, s, t, index, common, [other_index, "notes.txt"])
 
+
+def make_files(rng, top, names):
+    """Makes the folders, with some empty files in them, and returns those files' paths."""
     files = []
-    for folder in folders:
+    for folder in names.folders():
         os.makedirs(f"{top}/{folder}", exist_ok=True)
-        for name in file_names + rare_names:
+        for name in names.common + names.rare:
             path = posixpath.join(folder, name)
-            if path == index or rng.random() < (0.6 if name in file_names else 0.2):
+            if path == names.index or rng.random() < (0.6 if name in names.common else 0.2):
                 files.append(path)
                 open(f"{top}/{path}", "w").close()
+    return files
 
-    os.mkdir(f"{base}/outside")
-    with open(f"{base}/outside/index.md", "w") as file:
+
+def make_unreadable_pages(rng, top, names):
+    """Makes a page outside the tree, which mustn't be read, and perhaps one inside that can't be."""
+    outside = f"{os.path.dirname(top)}/outside"
+    os.mkdir(outside)
+    with open(f"{outside}/index.md", "w") as file:
         file.write("[x](private.md)")
     if rng.random() < 0.4:
-        os.mkfifo(f"{top}/{a}/pipe.md")  # Even root can't read this as a page.
-        rare_names += ["pipe.md"] * 2
+        os.mkfifo(f"{top}/{names.a}/pipe.md")  # Even root can't read this as a page.
+        names.rare.extend(["pipe.md"] * 2)
 
-    targets = [path for path in files if not path.endswith(".txt")] + [index] * 4
+
+def make_symlinks(rng, top, names, files):
+    """They lead to pages and to folders, and some loop, dangle or lead outside."""
+    base, folders = os.path.dirname(top), names.folders()
+    pages = [path for path in files if not path.endswith(".txt")] + [names.index] * 4
     for _ in range(rng.randint(0, 10)):
         folder = rng.choice(folders)
         if rng.random() < 0.5:
-            name = rng.choice(file_names)
-            target = rng.choice(targets + ["../outside/index.md", f"{s}/{index}"])
+            name = rng.choice(names.common)
+            target = rng.choice(pages + ["../outside/index.md", f"{names.s}/{names.index}"])
         else:
-            name = rng.choice([a, b, s, t])
-            target = rng.choice(folders * 2 + [s, f"{a}/{t}", f"{folder}/{name}", "..", "../outside"])
+            name = rng.choice(names.steps())
+            others = [names.s, f"{names.a}/{names.t}", f"{folder}/{name}", "..", "../outside"]
+            target = rng.choice(folders * 2 + others)
         at = f"{top}/{folder}/{name}"
         spellings = [f"{top}/{target}", os.path.relpath(f"{top}/{target}", f"{top}/{folder}")]
         spellings.append(os.path.relpath(base, f"{top}/{folder}") + f"/docs/{target}")
         if not os.path.lexists(at):
             os.symlink(rng.choice(spellings), at)
 
-    if rng.random() < 0.2:
-        open(f"{top}/{b}/README", "w").close()
-        os.symlink(f"../{b}/README", f"{top}/{a}/about.md")
-        rare_names += ["README", "about.md"]
 
-    site = Site(top, draw_address(rng, [a, b, "docs"]) if is_published else None)
+def make_page_by_symlink(top, names):
+    """Only a symbolic link gives this file a page's name."""
+    open(f"{top}/{names.b}/README", "w").close()
+    os.symlink(f"../{names.b}/README", f"{top}/{names.a}/about.md")
+    names.rare.extend(["README", "about.md"])
 
-    def as_published(path):
-        """Returns a path that may have another ending, and come by way of the site's own path."""
-        if rng.random() < 0.5:
-            ending = rng.choice(["", "/", ".html", ".html/"])
-            path = re.sub(r"\.(md|markdown|html?)$", ending, path.replace(index, "index.md"))
-        own = site.published.path
-        root = rng.choice([own, own, own, f"/{a}/", f"/{a}/..{own}", f"{own[:-1] or '/'}-old/"])
-        back = "../" * rng.randint(1, 4) + rng.choice([own[1:], own[1:].partition("/")[2]])
-        return rng.choice(["", "", root, back]) + path
 
-    def random_path(address):
-        """Returns a path that usually leads somewhere from the address."""
-        for _ in range(12):
-            climbs = [".."] * rng.choice([0, 0, 0, 1, 1, 2])
-            names = rng.choices([a, b, s, t], k=rng.choice([0, 1, 1, 2, 3]))
-            last = rng.choice(file_names * 2 + rare_names + [".", "./", "x/..", f"{index}/", None])
-            path = "/".join(climbs + names + ([last] if last else [])) or "."
-            if is_published:
-                path = as_published(path)
-                if site.click(address, path) == Click() and rng.random() < 0.8:
-                    continue
-            fault = site.click(address, path).fault
-            if fault is None or fault not in (MISSING, ABOVE_TOP) and rng.random() < 0.5:
-                break
-        return path
-
-    def path_back(page):
-        """Returns a path that leads to the page, or nearly, by any of its names."""
-        tries = [random_path(page) for _ in range(10)]
-        found = [path for path in tries if site.request(page, path).page == page]
-        own = posixpath.basename(page)
-        return rng.choice(found + [own, f"{own}/", "../" * rng.randint(0, 2) + page])
-
-    paths = [posixpath.join(top, folder, name) for folder in folders for name in file_names]
+def add_refreshes(rng, site, names):
+    """Gives some files a refresh, which may lead away, lead back, or only look like one."""
+    paths = [posixpath.join(site.top, folder, name) for folder in names.folders() for name in names.common]
     aliased = {os.path.realpath(path) for path in paths if os.path.islink(path)}
     share_of_redirects = rng.choice([0, 0.15, 0.4])
     for page in site.links:
         if rng.random() < 0.3:
-            add_false_meta(rng, site, page, random_path(page))
+            add_false_meta(rng, site, page, random_path(rng, site, names, page))
         if rng.random() < share_of_redirects:
-            add_refresh(rng, site, page, random_path(page))
-        elif rng.random() < (0.5 if f"{top}/{page}" in aliased else 0.1):
-            add_refresh(rng, site, page, path_back(page))
+            add_refresh(rng, site, page, random_path(rng, site, names, page))
+        elif rng.random() < (0.5 if f"{site.top}/{page}" in aliased else 0.1):
+            add_refresh(rng, site, page, path_back(rng, site, names, page))
         elif rng.random() < 0.1:
             add_text(site, page, meta(rng, rng.choice(RELOADS)) + meta(rng, "0; URL"), "gone.md")
 
+
+def add_links(rng, site, names):
     for page in site.links:
         if page in site.fallbacks and rng.random() < 0.5:
-            add_stub_text(rng, site, page, random_path(page))
+            add_stub_text(rng, site, page, random_path(rng, site, names, page))
             continue
         for _ in range(rng.randint(0, 3)):
-            add_decoy(rng, site, page, random_path(page))
-            add_link(rng, site, page, random_path(page))
+            add_decoy(rng, site, page, random_path(rng, site, names, page))
+            add_link(rng, site, page, random_path(rng, site, names, page))
 
+
+def settle_redirects(site):
+    """A file with a refresh in <noscript> is a page if it got another link. Redirects aren't pages."""
     for page, refresh in site.fallbacks.items():
         if site.spellings[page] - {refresh.url}:
             del site.redirects[page]
@@ -191,7 +214,41 @@ def draw(rng, base, is_published=False):
     for redirect in site.redirects:
         del site.links[redirect]
 
-    return site, "." if rng.random() < 0.6 else random_path(index)
+
+def random_path(rng, site, names, address):
+    """Returns a path that usually leads somewhere from the address."""
+    for _ in range(12):
+        climbs = [".."] * rng.choice([0, 0, 0, 1, 1, 2])
+        steps = rng.choices(names.steps(), k=rng.choice([0, 1, 1, 2, 3]))
+        last = rng.choice(names.common * 2 + names.rare + [".", "./", "x/..", f"{names.index}/", None])
+        path = "/".join(climbs + steps + ([last] if last else [])) or "."
+        if site.published:
+            path = as_published(rng, site, names, path)
+            if site.click(address, path) == Click() and rng.random() < 0.8:
+                continue
+        fault = site.click(address, path).fault
+        if fault is None or fault not in (MISSING, ABOVE_TOP) and rng.random() < 0.5:
+            break
+    return path
+
+
+def as_published(rng, site, names, path):
+    """Returns a path that may have another ending, and come by way of the site's own path."""
+    if rng.random() < 0.5:
+        ending = rng.choice(["", "/", ".html", ".html/"])
+        path = re.sub(r"\.(md|markdown|html?)$", ending, path.replace(names.index, "index.md"))
+    own = site.published.path
+    root = rng.choice([own, own, own, f"/{names.a}/", f"/{names.a}/..{own}", f"{own[:-1] or '/'}-old/"])
+    back = "../" * rng.randint(1, 4) + rng.choice([own[1:], own[1:].partition("/")[2]])
+    return rng.choice(["", "", root, back]) + path
+
+
+def path_back(rng, site, names, page):
+    """Returns a path that leads to the page, or nearly, by any of its names."""
+    tries = [random_path(rng, site, names, page) for _ in range(10)]
+    found = [path for path in tries if site.request(page, path).page == page]
+    own = posixpath.basename(page)
+    return rng.choice(found + [own, f"{own}/", "../" * rng.randint(0, 2) + page])
 
 
 def draw_pattern(rng, paths):
