@@ -20,19 +20,22 @@ None.
 10. A link that leads to a page without `--site` leads to the same page with it, so the option never
     strands a page or puts it farther away.
 11. A skipped page is never counted, listed as a page, or given a suggested link, and nothing
-    written on it is called broken.
-12. `--skip` changes no other page's distance. Without it, no page is skipped.
-13. A page whose relative refresh only reloads it, as judged without `--site`, is never a redirect.
+    written on it is called broken. It needn't be reachable, and skipping it changes no other page's
+    distance: its links are followed just when it's reached, and a click on it counts.
+12. A page whose relative refresh only reloads it, by any of its names, is never a redirect. That's
+    judged from the path that the report lists it by, and as without `--site`.
 
 ## Other rules
+These add to what SPEC.md and README.md say.
+
 ### Pages
-- A page is a file whose name ends in .md, .markdown, .html or .htm, in any case, or that a symbolic
-  link with such a name points to, unless it's a redirect. Hidden folders are surveyed too. Hard
-  links are separate pages.
+- The ending of a page's name may be in any case. A file is also a page if a symbolic link with a
+  page's name points to it. Hard links are separate pages.
 - A page that isn't valid UTF-8 is read by its byte order mark, or else by the character set that
   its HTML declares. With neither, its links' bytes are matched with the bytes of names.
 - A folder's index is the first of index.html, index.htm, index.md, index.markdown, README.md and
-  readme.md that it has. A link to a folder needs no slash, and is broken if there's no index.
+  readme.md that it has, and then, with `--site`, _index.md. A link to a folder needs no slash, and
+  is broken if there's no index.
 - A symbolic link may be absolute, or pass through the folders above, if it spells the documentation
   folder's real path to come back in.
 - A symbolic link out of the folder is reported and not read, and a link through it is broken. That
@@ -47,18 +50,15 @@ None.
   `<iframe>` count, each as one click. Images and comments don't.
 - In a table, as GitHub defines one, each row is read by itself, and isn't split into cells. So a
   code span may cross a `|`, but not the end of a row.
-- A Markdown autolink, such as `<https://example.org/docs/a>`, counts like any link with a host. A
-  bare URL doesn't. One such as `<name@example.org>` is a `mailto:` link, which is ignored.
+- A Markdown autolink, such as `<https://example.org/docs/a>`, counts like any link with a host.
+  One such as `<name@example.org>` is a `mailto:` link, which is ignored.
 - A comment in a block of HTML may have blank lines, as long as the page closes it.
 - Front matter is between `+++` lines, or between `---` lines if it has a setting and no prose.
-- Code examples are fenced and indented blocks, code spans, `<pre>`, `<code>` and `<samp>`. No site
-  generator is assumed, and README.md says whose links that misjudges.
-- One of those tags hides just what comes before its end tag, and nothing if it has none.
+- Code examples are fenced and indented blocks, code spans, `<pre>`, `<code>` and `<samp>`. One of
+  those tags hides just what comes before its end tag, and nothing if it has none.
 - In Markdown, `<script>` and `<textarea>` hide links in the same way inside a paragraph or another
   tag. One that begins a block of HTML, or is in an HTML page, needs no end tag to hide the rest.
-- `<base>` is ignored, and a query or a fragment is dropped unchecked.
-- Without `--site`, a link that has a scheme or begins with `/` is ignored, and one that climbs out
-  of the folder is broken, even if it comes back in. Names match exactly: `a.html` doesn't find a.md.
+- Without `--site`, a link that climbs out of the folder is broken, even if it comes back in.
 - A backslash in HTML's links is a slash, as in a browser, and the report writes it as one.
 - A link to another kind of file only needs that file to exist.
 - A broken reference is reported at the line of its definition.
@@ -74,18 +74,14 @@ None.
 
 ### With `--site`
 These hold for links, frames and redirects' targets alike.
-- The site's address is a path that begins with one `/`, or an http or https URL, and its last slash
-  is optional. Anything else, or one with a query or a fragment, is a wrong option. A user's name in
-  it is dropped.
-- A link that begins with one `/` has its dots and escapes undone. If it then lies in the site's
-  path, by whole names, the rest is followed from the top of the folder. Otherwise it's ignored.
-- The same goes for one that begins with `http://`, `https://` or `//` and the site's host, in any
-  case, with the port written alike.
-- Those links lead to the same place from every address, so a broken one has no "when read at".
+- The site's address needs no last slash, and a user's name in it is dropped. One that begins with
+  `//`, or has a query or a fragment, is a wrong option.
+- A link from the root lies in the site's path if it does by whole names, once its dots and escapes
+  are undone. It leads to the same place from every address, so a broken one has no "when read at".
+- A link to the site's host counts as one from the root. It may begin with `http://`, `https://` or
+  `//`, and be in any case, but its port has to be written alike.
 - A relative link that climbs out of the folder goes on from the site's path, where `..` at the root
-  stays there. It's followed if it comes back in, and otherwise ignored. So there's no warning for a
-  suggested link that leaves the site at another address of its page.
-- `_index.md` is the last choice for a folder's index.
+  stays there. There's no warning for a suggested link that leaves the site at another address.
 - If a link's address ends in a name that isn't there, or in a folder that has no index, other names
   are tried in the folder that holds it. The first file is taken as if the link had named it, with
   no slash after it, and its links are judged from that folder. With none, the link is broken for
@@ -100,62 +96,41 @@ These hold for links, frames and redirects' targets alike.
 - `--front` finds its page by those names too, but still can't begin with `/` or climb out.
 
 ### With `--skip`
-- A pattern is a path relative to the folder. A `*` stands for any characters, or none, within one
-  name, even a leading dot. All else matches exactly, and one last slash is dropped.
+- A `*` may stand for no characters, or for a leading dot. All else matches exactly, even a byte
+  that's shown as `\xNN`, and one last slash is dropped. A page's published names aren't matched.
 - A pattern that's empty, begins with `/`, or has `.`, `..` or nothing for a name is a wrong option.
-- A page is skipped if a pattern matches the path that the report would list it by, or that of a
-  folder above it. Its other addresses and its published names aren't matched, so with
-  `latest -> v2`, `--skip latest` skips nothing. A byte that's shown as `\xNN` is matched as itself.
-- A reachable skipped page's links are followed, and a click on it counts in other pages' distances.
-  So a page whose only link is on a reachable draft isn't stranded.
-- A skipped page needn't be reachable. If it isn't, its links reach nothing.
-- A link to a skipped page isn't broken. But one to a missing file, or to a page that can't be read,
-  is broken even if a pattern matches its path.
-- A redirect isn't a page, so it's never skipped, and a link to one that leads nowhere is broken.
-  Nor is anything left out of "Not read".
-- There's no front page if the page where the survey would start is skipped.
-- A suggested link's entry is never skipped. But if the link's page has several addresses, it may
-  lead to a skipped page from another of them, which isn't listed.
+- A link to a skipped page isn't broken. But a redirect or a page that can't be read is never
+  skipped, so a link to one may be broken even if a pattern matches its path.
 
 ### The limit on addresses
-- If pages would have to be judged at more than 5,000,000 addresses in all, the survey stops with no
-  report, and exit code 2. Standard error says "too many addresses", and gives the last one reached.
 - Each address counts once, however many links lead there. Those of redirects, of other kinds of
-  file and of pages that can't be read don't count. Those of skipped pages do, if they're reached.
-- The addresses that a link is only tried at count too. A link is tried for every stranded page that
-  isn't skipped, so a tree may be refused though the suggested links would keep it within the limit.
+  file and of pages that can't be read don't count.
+- A link is tried for every stranded page that isn't skipped.
+- Past the limit, standard error says "too many addresses".
 
 ### Redirects
-- A redirect is a Markdown or HTML file with `<meta http-equiv="refresh">` outside its code examples
-  and comments. That's read as a browser does, with any delay.
-- The first refresh decides, and one that a browser passes over, such as `content="url=a.md"` with
-  no delay, isn't one. If it has no target, or only a query or a fragment, the file is a page.
-- So it is, at every address, if the target leads straight back to the file, by any of its names.
-  That's judged from the path that the report lists it by, and always as without `--site`. The
-  refresh isn't a link, even inside `<noscript>`. A circle of two or more files is broken.
-- Otherwise, if the first refresh is inside `<noscript>`, and the file has any link that's spelled
-  differently from its target, the file is a page, and that refresh is a link of one click.
-  - An ignored link will do, such as `#top`, but not a later refresh or a link in a code example.
-  - Spellings are compared as the report would write them, without the spaces around them.
-  - A `<noscript>` lasts until the next `</noscript>`, or else to the end of the page.
-- A redirect isn't counted or listed, no suggested link goes on it or to it, and its other links
-  don't count. It can be its folder's index, and then no page is.
+- A refresh is read as a browser does, with any delay, in Markdown or in HTML. One in a code example
+  or a comment isn't one, and nor is one that a browser passes over, such as `content="url=a.md"`
+  with no delay. A target that's only a query or a fragment counts as none.
+- A refresh that only reloads its page isn't a link, even inside `<noscript>`.
+- A `<noscript>` lasts until the next `</noscript>`, or else to the end of the page. A refresh in it
+  is compared with the file's links as the report would write them, without the spaces around them.
+  A later refresh isn't one of those links.
+- No suggested link goes on a redirect or to it. It can be its folder's index, and then no page is.
 - A link that arrives at a redirect goes on to the target, which is judged like any link, from the
   address at which the redirect was reached. A redirect that no link arrives at isn't judged.
 - If the target is broken, or there's a 21st redirect in a row, the link that was clicked is broken:
   "its redirect leads nowhere". If the target would be ignored, so is the link.
 - If the front page is a redirect, the survey starts at the page where it ends, and the first line
-  gives that address. There's no front page if it ends at no page, or, as with `--front`, at an
-  address that goes round a loop twice, from which no suggested link could climb to the top.
+  gives that address. There's no front page if it ends at no page or at a skipped one, or, as with
+  `--front`, at an address that goes round a loop twice, from which no suggested link could climb to
+  the top.
 
 ### Suggestions
 - Among pages that all lead to each other, the entry is its own folder's index if any is, then the
   one nearest the top, then the first by name.
 - A page that several suggested links lead to goes under the one that has the shortest way to it.
-- A page that's reached without passing the entry is marked `also`. If the front page has two
-  addresses, the link to `a.md` may lead to x/a.md from the other, which then needs no link.
 - The link goes on the nearest reachable index page in or above the entry's folder, passing over one
   that's skipped, or that a symbolic link also puts in another folder. Failing that it goes on the
-  front page, and the report says if it won't work at one of that page's other addresses. It gives
-  the first ten of those, in order of their bytes, and then one more line if there are others.
-- No suggestion can be dropped, but where pages have several addresses, a smaller set may exist.
+  front page. The addresses at which it won't work are given in order of their bytes.
+- Where pages have several addresses, a smaller set of links than the suggested one may exist.

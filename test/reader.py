@@ -1,4 +1,4 @@
-"""A slow reader for model.py, written from SPEC.md and NOTES.md.
+"""A slow reader for model.py, written from SPEC.md, README.md and NOTES.md.
 
 It joins each link to its address as text, and asks Linux what is there.
 """
