@@ -37,9 +37,9 @@ fn Piece.move_to(edit self, position: Size) {
   @at = position
 }
 
-fn Piece.lacks_end_tag(edit self, name: Str) -> Bool {
+fn Piece.lacks_end_tag(edit self, name: Str, from: Size) -> Bool {
   if @never_closed.has(name) { return true }
-  if scan.raw_text_end(@source, @at, name) < @source.size { return false }
+  if scan.raw_text_end(@source, from, name) < @source.size { return false }
   @never_closed.add(name)
   true
 }
@@ -56,20 +56,25 @@ fn Collector.read_with_one_tokenizer(edit self, edit piece: Piece) {
   start = piece.at
   var tokens = html.tokenizer(piece.source[start..])
   while tokens.next() is some(token) {
-    // By CommonMark, a raw tag that begins a block of HTML does hide all the rest of that block.
-    begins_block = piece.at == 0
-    line = piece.line
-    piece.move_to(start + tokens.position)
+    end = start + tokens.position
     match token {
       :start(tag) => {
-        @open(tag, line)
-        if @is_raw(tag) and not (begins_block or tag.foreign) and piece.lacks_end_tag(tag.name) {
+        @open(tag, piece.line)
+
+        // By CommonMark, a raw tag that begins a block of HTML does hide the rest of that block.
+        begins_block = piece.at == 0
+        if @is_raw(tag)
+            and not (begins_block or tag.foreign)
+            and piece.lacks_end_tag(tag.name, end) {
+          piece.move_to(end)
           return
         }
       }
       :end(name) => @close(name)
       :text(_) | :comment(_) => {}
     }
+
+    piece.move_to(end)
   }
 
   piece.at = piece.source.size
