@@ -79,7 +79,7 @@ These hold for links, frames and redirects' targets alike.
 - A link from the root lies in the site's path if it does by whole names, once its dots and escapes
   are undone. It leads to the same place from every address, so a broken one has no "when read at".
 - A link to the site's host counts as one from the root. It may begin with `http://`, `https://` or
-  `//`, and be in any case, but its port has to be written alike.
+  `//`, and its host may be in any case, but its port has to be written alike.
 - A relative link that climbs out of the folder goes on from the site's path, where `..` at the root
   stays there. There's no warning for a suggested link that leaves the site at another address.
 - If a link's address ends in a name that isn't there, or in a folder that has no index, other names
